@@ -1,0 +1,162 @@
+// The liquid between the two plates, counted in whole units. Other modules can only change a Plate
+// through these methods, so its rules hold wherever they choose to push the water.
+import ./ways_out { are_exits, are_joined, find_exits }
+
+// How many units fill a cell.
+pub const full = 1000
+
+pub type Length = Int where 3 <= it <= 4096
+
+// A request to move up to this many units of water into a cell.
+pub data Push { cell: Size, units: u16 }
+
+// The outermost ring of cells is the rim, which holds no liquid. Each of its cells is an outlet,
+// unless it has been sealed. `drained` counts the units that have left by each cell.
+pub type Plate {
+  pub readonly width: Length,
+  pub readonly height: Length,
+  pub readonly syrup: List<u16>,
+  pub readonly water: List<u16>,
+  pub readonly is_outlet: List<Bool>,
+  pub readonly exits: List<Size?>,
+  pub readonly drained: List<Int>,
+  pub readonly injected: Int = 0,
+}
+  where syrup.size == width * height
+    and water.size == syrup.size
+    and is_outlet.size == syrup.size
+    and exits.size == syrup.size
+    and drained.size == syrup.size
+  // Every cell inside the rim is always exactly full.
+  claim every cell in 0..@syrup.size {
+    @syrup[cell] + @water[cell] == room_in(cell, @width, @height)
+  }
+  claim every cell in 0..@syrup.size {
+    if @is_outlet[cell] { is_on_rim(cell, @width, @height) }
+  }
+  // Each unit that was injected is still there, and has pushed exactly one unit out.
+  claim @water.sum() == @injected and @drained.sum() == @injected
+  // The map of the ways out is never stale.
+  claim are_exits(@exits, @syrup, @is_outlet, @width)
+
+pub fn is_on_rim(cell: Int, width: Length, height: Length) -> Bool {
+  (column, row) = (cell % width, cell / width)
+  column == 0 or column == width - 1 or row == 0 or row == height - 1
+}
+
+fn room_in(cell: Int, width: Length, height: Length) -> u16 {
+  if is_on_rim(cell, width, height) { 0 } else { full }
+}
+
+// Whether a chain of cells with syrup in them leads from an open outlet to this cell.
+pub spec fn Plate.has_way_out(self, cell: Int) -> Bool {
+  any outlet in 0..@is_outlet.size {
+    @is_outlet[outlet] and are_joined(outlet, cell, @syrup, @width)
+  }
+}
+
+// A plate that's full of syrup, and open all round.
+pub fn Plate.new(width: Length, height: Length) -> Plate {
+  claim result.width == width and result.height == height and result.injected == 0
+  claim every cell, is_open in result.is_outlet { is_open == is_on_rim(cell, width, height) }
+
+  size = width * height
+  syrup = List.filled_by(size, cell => room_in(cell, width, height))
+  is_outlet = List.filled_by(size, cell => is_on_rim(cell, width, height))
+  exits = find_exits(syrup, is_outlet, width)
+  Plate {
+    width,
+    height,
+    syrup,
+    water: List.filled(size, 0),
+    is_outlet,
+    exits,
+    drained: List.filled(size, 0),
+  }
+}
+
+// Whether the cell has syrup that can still be pushed out.
+pub inline fn Plate.can_drain(self, cell: Size) -> Bool {
+  require cell < @syrup.size
+
+  claim result == (@syrup[cell] > 0 and @has_way_out(cell))
+
+  @syrup[cell] > 0 and @exits[cell] is not none
+}
+
+// Whether the cell has syrup that's cut off from every outlet.
+pub inline fn Plate.is_island(self, cell: Size) -> Bool {
+  require cell < @syrup.size
+
+  claim result == (@syrup[cell] > 0 and not @has_way_out(cell))
+
+  @syrup[cell] > 0 and @exits[cell] is none
+}
+
+pub spec fn units_for(cell: Int, pushes: [Push]) -> Int {
+  pushes.sum(push => if push.cell == cell { Int(push.units) } else { 0 })
+}
+
+// One stroke of the pump. Its pushes all happen at once, by the ways out that were open as it
+// began.
+pub fn Plate.inject(edit self, pushes: [Push]) {
+  require every push in pushes { push.cell < @syrup.size }
+
+  // Syrup that has a way out gives way to all that's pushed at it. The rest stays where it is.
+  claim every cell in 0..@syrup.size {
+    before = (old @syrup)[cell]
+    @syrup[cell]
+      == if (old self).has_way_out(cell) {
+        max(before - units_for(cell, pushes), 0)
+      } else {
+        before
+      }
+  }
+
+  // Syrup only leaves by an outlet that's open, and none comes back.
+  claim every cell in 0..@drained.size {
+    before = (old @drained)[cell]
+    if @is_outlet[cell] { @drained[cell] >= before } else { @drained[cell] == before }
+  }
+
+  // Injection stops when nothing has a way out.
+  claim if every cell in 0..@syrup.size { not (old self).can_drain(cell) } {
+    @injected == old @injected
+  }
+
+  claim @is_outlet == old @is_outlet and @width == old @width and @height == old @height
+
+  for done, push in pushes {
+    invariant every cell in 0..@syrup.size {
+      asked = if @exits[cell] is none { 0 } else { units_for(cell, pushes[..done]) }
+      @syrup[cell] == max((old @syrup)[cell] - asked, 0)
+    }
+
+    outlet = @exits[push.cell] else continue
+    units = min(push.units, @syrup[push.cell])
+    @injected += units
+    @water[push.cell] += units
+    @syrup[push.cell] -= units
+    @drained[outlet] += units
+  }
+
+  @exits = find_exits(@syrup, @is_outlet, @width)
+}
+
+// Opens or seals those of these cells that are on the rim. No liquid moves.
+pub fn Plate.set_outlets(edit self, cells: [Size], is_open: Bool) {
+  require every cell in cells { cell < @syrup.size }
+
+  claim every cell in 0..@is_outlet.size {
+    is_chosen = cells.has(cell) and is_on_rim(cell, @width, @height)
+    @is_outlet[cell] == if is_chosen { is_open } else { (old @is_outlet)[cell] }
+  }
+
+  claim @syrup == old @syrup and @water == old @water and @drained == old @drained
+
+  for cell in cells {
+    if is_on_rim(cell, @width, @height) { @is_outlet[cell] = is_open }
+  }
+
+  @exits = find_exits(@syrup, @is_outlet, @width)
+}
