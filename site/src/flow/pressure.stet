@@ -25,6 +25,13 @@ fn Layer.new(width: Size, height: Size) -> Layer {
   Layer { width, height, east: zeros, south: zeros, loss: zeros, supply: zeros, pressure: zeros }
 }
 
+pub fn Layer.remove_pipes(edit self) {
+  @east.fill(0)
+  @south.fill(0)
+  @loss.fill(0)
+  @supply.fill(0)
+}
+
 pub type Solver { pub fine: Layer, coarser: List<Layer> }
 
 pub fn Solver.new(width: Size, height: Size) -> Solver {
@@ -87,7 +94,8 @@ inline fn Layer.covering(self, column: Int, row: Int) -> Int {
 
 // Makes this layer a half-size copy of `fine`, supplied by what's still out of balance there.
 fn Layer.summarize(edit self, fine: Layer) {
-  self = Layer(@width, @height)
+  @remove_pipes()
+  @pressure.fill(0)
   for row in 1..fine.height - 1 {
     for column in 1..fine.width - 1 {
       (cell, block) = (row * fine.width + column, @covering(column, row))

@@ -1,0 +1,42 @@
+import math { tau }
+import shading { direction, vec2 }
+
+const small = Layout { width: 90, height: 90 }
+const middle = vec2(45, 45)
+
+fn run_for(edit print: Print, steps: Int) {
+  for _ in 0..steps { print.step() }
+}
+
+fn is_wet(print: Print, at: Vec2) -> Bool { print.plate.water[print.layout.cell_near(at)] > 500 }
+
+// How many separate fingers cross a circle around the middle.
+fn count_fingers(print: Print, radius: F32) -> Int {
+  ring = List.filled_by(121, k => is_wet(print, middle + direction(F32(k) / 120 * tau) * radius))
+  List.filled_by(120, k => ring[k + 1] and not ring[k]).count(is_start => is_start)
+}
+
+test "a round drop splits into fingers" {
+  set_time_limit(120s)
+  var print = Print(small, :honey, 1)
+  expect print.inject(middle)
+  run_for(edit print, 200)
+  expect is_wet(print, middle) and count_fingers(print, 25) >= 6
+}
+
+test "nothing moves until there's a drop" {
+  var print = Print(small, :honey, 1)
+  run_for(edit print, 5)
+  expect print.plate.injected == 0
+}
+
+test "the water runs until all the syrup that's left is cut off, and then stops" {
+  set_time_limit(120s)
+  var print = Print(Layout { width: 40, height: 30 }, each(Syrup.nectar, :honey, :treacle), 2)
+  expect print.inject(vec2(12, 12))
+  run_for(edit print, 400)
+  cells = List.filled_by(40 * 30, cell => Size(cell))
+  expect cells.all(cell => not print.plate.can_drain(cell))
+  expect cells.any(cell => print.plate.is_island(cell))
+  expect cells.all(cell => not print.inject(print.layout.center_of(cell)))
+}
