@@ -4,9 +4,13 @@ import ./flow/glass { Glass }
 import ./flow/outline { Outline }
 import ./flow/pump { Pump }
 import ./flow/syrups { Syrup }
+import ./history { History }
+import ./inks { Ink }
 import ./layout { Layout }
 import ./rules/plate { Plate, Push, full }
+import ./snapshot { Contents, Snapshot }
 
+pub const steps_per_second = 30
 const drop_radius: F32 = 4.5
 
 pub unique type Print {
@@ -16,6 +20,8 @@ pub unique type Print {
   glass: Glass,
   outline: Outline,
   pump: Pump,
+  history: History,
+  strokes: Int = 0,
 }
 
 export fn Print.new(layout: Layout, syrup: Syrup, seed: u32) -> Print {
@@ -26,11 +32,12 @@ export fn Print.new(layout: Layout, syrup: Syrup, seed: u32) -> Print {
     glass: Glass(layout, seed),
     outline: Outline(layout),
     pump: Pump(layout),
+    history: History(layout),
   }
 }
 
 // Injects a drop, which the pump feeds from then on. Returns false if no syrup could make room.
-export fn Print.inject(edit self, at: Vec2) -> Bool {
+export fn Print.inject(edit self, at: Vec2, ink: Ink) -> Bool {
   var pushes = List<Push>()
   @layout.each_within(drop_radius, @layout.center_of(@layout.cell_near(at)), (cell, distance) => {
     pushes.push(Push {
@@ -40,20 +47,43 @@ export fn Print.inject(edit self, at: Vec2) -> Bool {
   })
 
   before = @plate.injected
-  @push_water(pushes)
+  @push_water(pushes, ink)
   @plate.injected > before
 }
 
-// One stroke of the pump.
+// One stroke of the pump. The print's clock stands still unless water moves.
 export fn Print.step(edit self) {
-  @push_water(@pump.plan_stroke(@plate, @glass, @outline, @syrup))
+  pushes = @pump.plan_stroke(@plate, @glass, @outline, @syrup)
+  if not pushes.is_empty() {
+    @strokes += 1
+    @push_water(pushes, none)
+  }
 }
 
 // The plate may refuse some of a push, so this goes by how much water really arrived.
-fn Print.push_water(edit self, pushes: [Push]) {
+fn Print.push_water(edit self, pushes: [Push], drop: Ink?) {
   before = pushes.map(push => @plate.water[push.cell])
   @plate.inject(pushes)
   for k, push in pushes {
-    @outline.add(push.cell, F32(@plate.water[push.cell] - before[k]) / full)
+    units = @plate.water[push.cell] - before[k]
+    if units == 0 { continue }
+    @outline.add(push.cell, F32(units) / full)
+    @history.note_arrival(@plate, push.cell, units, drop, @seconds())
   }
+}
+
+fn Print.seconds(self) -> F32 { F32(@strokes) / steps_per_second }
+
+export fn Print.snapshot(self) -> Snapshot {
+  Snapshot {
+    layout: @layout,
+    syrup: @syrup,
+    seconds: @seconds(),
+    cells: List.filled_by(@layout.cell_count(), cell => @contents_of(cell).pack()),
+    reached: @history.reached,
+  }
+}
+
+inline fn Print.contents_of(self, cell: Size) -> Contents {
+  Contents { water: @plate.water[cell], ink: @history.inks[cell] }
 }

@@ -19,7 +19,7 @@ fn count_fingers(print: Print, radius: F32) -> Int {
 test "a round drop splits into fingers" {
   set_time_limit(120s)
   var print = Print(small, :honey, 1)
-  expect print.inject(middle)
+  expect print.inject(middle, :indigo)
   run_for(edit print, 200)
   expect is_wet(print, middle) and count_fingers(print, 25) >= 6
 }
@@ -33,10 +33,26 @@ test "nothing moves until there's a drop" {
 test "the water runs until all the syrup that's left is cut off, and then stops" {
   set_time_limit(120s)
   var print = Print(Layout { width: 40, height: 30 }, each(Syrup.nectar, :honey, :treacle), 2)
-  expect print.inject(vec2(12, 12))
+  expect print.inject(vec2(12, 12), :indigo)
   run_for(edit print, 400)
   cells = List.filled_by(40 * 30, cell => Size(cell))
   expect cells.all(cell => not print.plate.can_drain(cell))
   expect cells.any(cell => print.plate.is_island(cell))
-  expect cells.all(cell => not print.inject(print.layout.center_of(cell)))
+  expect cells.all(cell => not print.inject(print.layout.center_of(cell), :jade))
+}
+
+test "each drop keeps its own ink, and farther cells are reached later" {
+  var print = Print(small, :honey, 1)
+  expect print.inject(vec2(20, 45), :madder) and print.inject(vec2(70, 45), :jade)
+  run_for(edit print, 90)
+
+  shown = print.snapshot()
+  for cell, bits in shown.cells {
+    (contents, at) = (Contents.unpack(bits), small.center_of(cell))
+    if contents.water == 0 { continue }
+    expect contents.ink == if at.x < 45 { Ink.madder } else { Ink.jade }
+    distance = min((at - vec2(20, 45)).length(), (at - vec2(70, 45)).length())
+    if distance < 2 { expect shown.reached[cell] == 0 }
+    if distance > 12 { expect 1 < shown.reached[cell] <= 3 }
+  }
 }

@@ -1,0 +1,25 @@
+// What the print is shaded by: which ink reached each cell, and when.
+import ./inks { Ink }
+import ./layout { Layout }
+import ./rules/plate { Plate, full }
+
+// A cell fills over several strokes, so its time in `reached` is the average over its water.
+pub type History { pub readonly inks: List<Ink>, pub readonly reached: List<F32> }
+
+pub fn History.new(layout: Layout) -> History {
+  count = layout.cell_count()
+  History { inks: List.filled(count, :indigo), reached: List.filled(count, 0) }
+}
+
+// Notes that these `units` have just entered a cell. They come from a drop of some ink, or else
+// from the water beside the cell.
+pub fn History.note_arrival(edit self, plate: Plate, cell: Size, units: u16, drop: Ink?, now: F32) {
+  if units == plate.water[cell] { @inks[cell] = drop else @ink_beside(plate, cell) }
+  @reached[cell] += (now - @reached[cell]) * F32(units) / F32(plate.water[cell])
+}
+
+fn History.ink_beside(self, plate: Plate, cell: Size) -> Ink {
+  sides = [cell - 1, cell + 1, cell - plate.width, cell + plate.width]
+  source = sides.first_where(side => plate.water[side] == full)
+  @inks[source else panic("the pump only fills cells that touch the water")]
+}

@@ -1,0 +1,33 @@
+// All that the page needs to draw a print. It's copied out of Wasm at every step, so it's kept in
+// lists of plain numbers.
+import ./inks { Ink }
+import ./flow/syrups { Syrup }
+import ./layout { Layout }
+import ./rules/plate { full }
+
+// `cells` holds packed Contents, and `seconds` is how long the pump has run.
+pub data Snapshot {
+  layout: Layout,
+  syrup: Syrup,
+  seconds: F32,
+  cells: List<u32>,
+  reached: List<F32>,
+}
+
+pub data Contents { water: u16, ink: Ink }
+
+pub inline fn Contents.pack(self) -> u32 { u32(@water) | (u32.wrap(Int(@ink)) << 10) }
+
+pub inline fn Contents.unpack(bits: u32) -> Contents {
+  ink: Ink = match (bits >> 10) & 3 {
+    0 => :indigo
+    1 => :madder
+    2 => :jade
+    else => :violet
+  }
+
+  Contents { water: u16(bits & 1023), ink }
+}
+
+// How much of the cell is water, from 0.0 to 1.0.
+pub inline fn Contents.wetness(self) -> F32 { F32(@water) / full }
