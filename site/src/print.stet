@@ -6,6 +6,7 @@ import ./flow/pump { Pump }
 import ./flow/syrups { Syrup }
 import ./history { History }
 import ./inks { Ink }
+import ./islands { Islands }
 import ./layout { Layout }
 import ./rules/plate { Plate, Push, full }
 import ./snapshot { Contents, Snapshot }
@@ -21,6 +22,7 @@ pub unique type Print {
   outline: Outline,
   pump: Pump,
   history: History,
+  islands: Islands,
   strokes: Int = 0,
 }
 
@@ -33,6 +35,7 @@ export fn Print.new(layout: Layout, syrup: Syrup, seed: u32) -> Print {
     outline: Outline(layout),
     pump: Pump(layout),
     history: History(layout),
+    islands: Islands(layout),
   }
 }
 
@@ -58,6 +61,8 @@ export fn Print.step(edit self) {
     @strokes += 1
     @push_water(pushes, none)
   }
+
+  @islands.step(@plate)
 }
 
 // The plate may refuse some of a push, so this goes by how much water really arrived.
@@ -81,9 +86,15 @@ export fn Print.snapshot(self) -> Snapshot {
     seconds: @seconds(),
     cells: List.filled_by(@layout.cell_count(), cell => @contents_of(cell).pack()),
     reached: @history.reached,
+    pressures: @pump.pressures(@plate),
   }
 }
 
 inline fn Print.contents_of(self, cell: Size) -> Contents {
-  Contents { water: @plate.water[cell], ink: @history.inks[cell] }
+  Contents {
+    water: @plate.water[cell],
+    ink: @history.inks[cell],
+    firmness: @islands.firmness[cell],
+    shade: @islands.shades[cell],
+  }
 }

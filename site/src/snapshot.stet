@@ -2,21 +2,26 @@
 // lists of plain numbers.
 import ./inks { Ink }
 import ./flow/syrups { Syrup }
+import ./islands { Level }
 import ./layout { Layout }
 import ./rules/plate { full }
 
-// `cells` holds packed Contents, and `seconds` is how long the pump has run.
+// `cells` holds packed Contents, and `seconds` is how long the pump has run. Each of the
+// `pressures` is a share of the pump's.
 pub data Snapshot {
   layout: Layout,
   syrup: Syrup,
   seconds: F32,
   cells: List<u32>,
   reached: List<F32>,
+  pressures: List<F32>,
 }
 
-pub data Contents { water: u16, ink: Ink }
+pub data Contents { water: u16, ink: Ink, firmness: Level, shade: Level }
 
-pub inline fn Contents.pack(self) -> u32 { u32(@water) | (u32.wrap(Int(@ink)) << 10) }
+pub inline fn Contents.pack(self) -> u32 {
+  u32(@water) | (u32.wrap(Int(@ink)) << 10) | (u32(@firmness) << 12) | (u32(@shade) << 17)
+}
 
 pub inline fn Contents.unpack(bits: u32) -> Contents {
   ink: Ink = match (bits >> 10) & 3 {
@@ -26,7 +31,12 @@ pub inline fn Contents.unpack(bits: u32) -> Contents {
     else => :violet
   }
 
-  Contents { water: u16(bits & 1023), ink }
+  Contents {
+    water: u16(bits & 1023),
+    ink,
+    firmness: u8((bits >> 12) & 31),
+    shade: u8((bits >> 17) & 31),
+  }
 }
 
 // How much of the cell is water, from 0.0 to 1.0.

@@ -5,6 +5,7 @@ import graphics { Frame }
 import shading { Camera2d, Rgb, Vec2, srgb, vec2 }
 import ../layout { Layout }
 import ../snapshot { Snapshot }
+import ./syrup { Pool }
 import ./water { Water }
 
 const bench = srgb(0x14110f)
@@ -32,15 +33,20 @@ pub fn draw(canvas: HTMLCanvasElement, print: Snapshot) {
   var frame = Frame(canvas)
   camera = camera_for(print.layout, vec2(F32(frame.width), F32(frame.height)))
   (size, pixel_size) = (print.layout.size(), camera.size.y / F32(frame.height))
-  water = Water(edit frame, print, gpu.Buffer.of(print.cells))
-  syrup = srgb(0xf3cf7d)
+  cells = gpu.Buffer.of(print.cells)
+  water = Water(edit frame, print, cells)
+  pool = Pool(edit frame, print, cells)
 
   frame.render_to_screen(bench, (edit pass) => {
     pass.camera = camera
     pass.fill(pixel => {
       at = pixel.position_2d()
       outside = (at - size / 2).abs() - size / 2 + 1
-      if max(outside.x, outside.y) > 0 { bench } else { water.cover(syrup, at, pixel_size) }
+      if max(outside.x, outside.y) > 0 {
+        bench
+      } else {
+        water.cover(pool.color_at(at, pixel_size), at, pixel_size)
+      }
     })
   })
 }

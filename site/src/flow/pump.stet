@@ -24,6 +24,13 @@ data Inlet { cell: Size, ease: F32, pressure: F32, thickness: F32 }
 
 pub fn Pump.new(layout: Layout) -> Pump { Pump { solver: Solver(layout.width, layout.height) } }
 
+// Each cell's pressure, as a share of the pump's. Water and islands are at the full pressure.
+pub fn Pump.pressures(self, plate: Plate) -> List<F32> {
+  List.filled_by(plate.syrup.size, cell => {
+    if plate.exits[cell] is none { F32(1) } else { @solver.fine.pressure[cell] / @pressure }
+  })
+}
+
 pub fn Pump.plan_stroke(
   edit self,
   plate: Plate,
