@@ -4,8 +4,11 @@ import gpu
 import graphics
 import shading { vec2 }
 import site
+import widgets/toasts
 import ./drawing/scene
-import ./print { Print, steps_per_second }
+import ./panel { Panel }
+import ./print { steps_per_second }
+import ./studio
 
 const config = site.Config { wasm: ["site/src/print"] }
 const step_milliseconds = 1000.0 / steps_per_second
@@ -26,30 +29,37 @@ task find_gpu {
   }
 }
 
+// The print is kept on the CPU, so it outlasts a lost GPU. A slow computer takes fewer steps, and
+// never tries to catch up.
 task play {
-  run while @has_gpu == true and @screen is some(canvas)
+  run while @screen is some(canvas)
+  restart on studio.plate_number
 
-  layout = scene.layout_for(vec2(F32(canvas.client_width), F32(canvas.client_height)))
-  var print = Print(layout, :honey, 1)
-  _ = print.inject(layout.size() / 2, :indigo)
-  var due = 0.0
+  var due = await Window.next_frame()
+  var print = studio.begin_print(vec2(F32(canvas.client_width), F32(canvas.client_height)))
   loop {
     now = await Window.next_frame()
-    if now < due { continue }
-    due = max(due, now - step_milliseconds / 4) + step_milliseconds
-    print.step()
+    if now < due or @has_gpu != true { continue }
+    due = max(due, now - step_milliseconds / 2) + step_milliseconds
+    studio.step(edit print)
     graphics.resize_to_display(canvas)
     scene.draw(canvas, print.snapshot())
   }
 }
 
 view Page() {
-  <main>
+  <main class="dark">
     <canvas
       role="img"
-      aria-label="Colored water branching through syrup"
+      aria-label="Colored water branching through syrup between two glass plates"
       on.mount={@screen = element}
+      on.pointerdown={studio.touch(event)}
+      on.pointermove={studio.drag(event)}
+      on.pointerup={studio.lift(event)}
+      on.pointercancel={studio.lift(event)}
     ></canvas>
-    if @has_gpu == false { <p>"This page needs WebGPU."</p> }
+    if @has_gpu == false { <p class="no-gpu" role="alert">"This page needs WebGPU."</p> }
+    <Panel/>
+    <toasts.ToastList/>
   </main>
 }

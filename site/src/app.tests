@@ -1,39 +1,78 @@
-import test_tabs { BrowserTab, TestColor, css, open_blank_tab, wait }
+import test_tabs { css, open_tab, wait }
+import ./bench {
+  color, drag, figures, is_blue, is_dark, is_green, is_honey, is_red, open_fresh_plate, run_for,
+  status, touch,
+}
 
 with test_tabs
 
-fn open_studio() -> BrowserTab {
-  tab = open_blank_tab()
-  tab.add_gpu()
-  tab.resize(272, 232)
-  tab.visit("/")
-  wait(100ms)
-  tab
+test "a touch puts a drop of the chosen ink under the pointer" {
+  tab = open_fresh_plate()
+  expect status(tab) == "Waiting for a drop." and figures(tab) == ["0", "0", "0"]
+  expect is_honey(color(tab, 60, 70)) and is_dark(color(tab, 3, 70))
+
+  touch(tab, 60, 70)
+  tab.click("Jade")
+  drag(tab, [(150, 190), (210, 190)])
+  expect is_red(color(tab, 60, 70)) and is_honey(color(tab, 220, 70))
+  expect is_green(color(tab, 150, 190)) and is_green(color(tab, 202, 190))
+  expect status(tab) == "The pump is running."
+  expect figures(tab)[0] != "0" and figures(tab)[0] == figures(tab)[1]
 }
 
-// Drawing is slow without a real GPU, so only the last few frames are drawn.
-fn run_for(tab: BrowserTab, time: Duration) {
-  tab.set_gpu_drawing(false)
-  wait(time)
-  tab.set_gpu_drawing(true)
-  wait(100ms)
+test "two fingers can inject at once" {
+  tab = open_fresh_plate()
+  tab.finger_down(css("canvas"), 60, 60, finger: 1)
+  tab.finger_down(css("canvas"), 200, 60, finger: 2)
+  tab.finger_move(css("canvas"), 60, 120, finger: 1)
+  tab.finger_move(css("canvas"), 200, 120, finger: 2)
+  run_for(tab, 0s)
+  expect is_red(color(tab, 60, 112)) and is_red(color(tab, 200, 112))
+  expect is_honey(color(tab, 150, 80))
 }
 
-fn color(tab: BrowserTab, x: F64, y: F64) -> TestColor { tab.color_at(css("canvas"), x, y) }
+test "pausing holds the water still" {
+  tab = open_fresh_plate()
+  touch(tab, 140, 120)
+  tab.click("Pause")
+  before = figures(tab)
+  run_for(tab, 500ms)
+  expect figures(tab) == before and status(tab) == "The pump is paused."
 
-fn is_blue(seen: TestColor) -> Bool { seen.b > seen.r + 50 and seen.b > seen.g + 30 }
-fn is_honey(seen: TestColor) -> Bool { seen.r > 200 and seen.g > 170 and seen.b < seen.r - 45 }
-fn is_dark(seen: TestColor) -> Bool { seen.r + seen.g + seen.b < 150 }
-
-test "a drop of indigo lies in the middle of the honey" {
-  tab = open_studio()
-  expect is_blue(color(tab, 136, 116)) and is_honey(color(tab, 60, 116))
+  tab.click("Pump")
+  run_for(tab, 500ms)
+  expect figures(tab) != before
 }
 
-test "in the end, all the honey has set into dark islands" {
-  set_time_limit(120s)
-  tab = open_studio()
+test "a print lightens as it grows, and ends with all its honey set into dark islands" {
+  set_time_limit(180s)
+  tab = open_fresh_plate()
+  tab.click("Indigo")
+  touch(tab, 140, 120)
   run_for(tab, 20s)
-  row = List.filled_by(40, k => color(tab, 36.0 + F64(k) * 5, 70))
-  expect row.count(is_dark) > 3 and row.count(is_blue) > 10 and not row.any(is_honey)
+  expect status(tab) == "Nothing has a way out."
+
+  row = List.filled_by(24, k => color(tab, 36.0 + F64(k) * 9, 45))
+  expect row.count(is_dark) >= 2 and row.count(is_blue) >= 8 and not row.any(is_honey)
+  oldest = color(tab, 140, 120)
+  expect row.count(seen => seen.b > oldest.b + 20) >= 4
+
+  before = figures(tab)
+  touch(tab, 60, 60)
+  expect figures(tab) == before
+  expect tab.is_visible("No syrup there has a way out, so there's no room for water.")
+}
+
+test "a print outlasts a lost GPU" {
+  tab = open_fresh_plate()
+  touch(tab, 60, 70)
+  tab.lose_gpu(missing_for: 1s)
+  run_for(tab, 2500ms)
+  expect is_red(color(tab, 60, 70))
+}
+
+test "a browser with no GPU is told so" {
+  tab = open_tab("/")
+  wait(100ms)
+  expect tab.is_visible("This page needs WebGPU.")
 }

@@ -10,6 +10,8 @@ import ./islands { Islands }
 import ./layout { Layout }
 import ./rules/plate { Plate, Push, full }
 import ./snapshot { Contents, Snapshot }
+import ./tally { Tally }
+import ./tools { Dab }
 
 pub const steps_per_second = 30
 const drop_radius: F32 = 4.5
@@ -39,8 +41,15 @@ export fn Print.new(layout: Layout, syrup: Syrup, seed: u32) -> Print {
   }
 }
 
+// Returns false if the plate refused the dab.
+export fn Print.apply(edit self, dab: Dab) -> Bool {
+  match dab.tool {
+    :inject => @inject(dab.at, dab.ink)
+  }
+}
+
 // Injects a drop, which the pump feeds from then on. Returns false if no syrup could make room.
-export fn Print.inject(edit self, at: Vec2, ink: Ink) -> Bool {
+fn Print.inject(edit self, at: Vec2, ink: Ink) -> Bool {
   var pushes = List<Push>()
   @layout.each_within(drop_radius, @layout.center_of(@layout.cell_near(at)), (cell, distance) => {
     pushes.push(Push {
@@ -54,15 +63,17 @@ export fn Print.inject(edit self, at: Vec2, ink: Ink) -> Bool {
   @plate.injected > before
 }
 
-// One stroke of the pump. The print's clock stands still unless water moves.
-export fn Print.step(edit self) {
-  pushes = @pump.plan_stroke(@plate, @glass, @outline, @syrup)
-  if not pushes.is_empty() {
-    @strokes += 1
-    @push_water(pushes, none)
-  }
-
+export fn Print.step(edit self, is_pumping: Bool = true) {
+  if is_pumping { @pump_once() }
   @islands.step(@plate)
+}
+
+// The print's clock stands still unless water moves.
+fn Print.pump_once(edit self) {
+  pushes = @pump.plan_stroke(@plate, @glass, @outline, @syrup)
+  if pushes.is_empty() { return }
+  @strokes += 1
+  @push_water(pushes, none)
 }
 
 // The plate may refuse some of a push, so this goes by how much water really arrived.
@@ -78,6 +89,8 @@ fn Print.push_water(edit self, pushes: [Push], drop: Ink?) {
 }
 
 fn Print.seconds(self) -> F32 { F32(@strokes) / steps_per_second }
+
+export fn Print.tally(self) -> Tally { Tally.of(@plate) }
 
 export fn Print.snapshot(self) -> Snapshot {
   Snapshot {

@@ -1,0 +1,52 @@
+// Helpers for the page's tests. Their canvas is 280 by 240 pixels, so the plate has 122 by 102
+// cells of syrup, each two pixels wide, which reach from (18, 18) to (262, 222).
+import test_tabs { BrowserTab, TestColor, css, open_blank_tab, wait }
+
+pub fn open_studio() -> BrowserTab {
+  tab = open_blank_tab()
+  tab.add_gpu()
+  tab.resize(280, 400)
+  tab.visit("/")
+  run_for(tab, 0s)
+  tab
+}
+
+pub fn open_fresh_plate() -> BrowserTab {
+  tab = open_studio()
+  tab.click("Honey")
+  run_for(tab, 0s)
+  tab
+}
+
+// Drawing is slow without a real GPU, so only the last few frames are drawn.
+pub fn run_for(tab: BrowserTab, time: Duration) {
+  tab.set_gpu_drawing(false)
+  wait(time)
+  tab.set_gpu_drawing(true)
+  wait(100ms)
+}
+
+pub fn drag(tab: BrowserTab, points: [(F64, F64)]) {
+  for k, (x, y) in points {
+    tab.point_at(css("canvas"), x, y)
+    if k == 0 { tab.pointer_down() }
+  }
+
+  tab.pointer_up()
+  run_for(tab, 0s)
+}
+
+pub fn touch(tab: BrowserTab, x: F64, y: F64) { drag(tab, [(x, y)]) }
+
+pub fn status(tab: BrowserTab) -> Text { tab.texts(css("footer p")).join("") }
+
+// Water in, syrup out and syrup in islands.
+pub fn figures(tab: BrowserTab) -> List<Text> { tab.texts(css("footer dd")) }
+
+pub fn color(tab: BrowserTab, x: F64, y: F64) -> TestColor { tab.color_at(css("canvas"), x, y) }
+
+pub fn is_blue(seen: TestColor) -> Bool { seen.b > seen.r + 50 and seen.b > seen.g + 30 }
+pub fn is_red(seen: TestColor) -> Bool { seen.r > seen.g + 80 and seen.r > seen.b + 30 }
+pub fn is_green(seen: TestColor) -> Bool { seen.g > seen.r + 50 and seen.g > seen.b - 20 }
+pub fn is_honey(seen: TestColor) -> Bool { seen.r > 200 and seen.g > 170 and seen.b < seen.r - 45 }
+pub fn is_dark(seen: TestColor) -> Bool { seen.r + seen.g + seen.b < 150 }

@@ -1,0 +1,74 @@
+// The controls and figures beside the plate.
+import icons { Icon }
+import ./flow/syrups { Syrup }
+import ./inks { Ink }
+import ./studio
+import ./tally { Tally }
+
+pub view Panel() {
+  <aside>
+    <h1>"Fingers Between Glass Plates"</h1>
+    <p class="hint muted">{studio.tool.hint}</p>
+    <Inks/>
+    <Syrups/>
+    <Actions/>
+    if studio.figures is some(figures) { <Figures figures={figures}/> }
+  </aside>
+}
+
+view Inks() {
+  <fieldset>
+    <legend>"Ink"</legend>
+    for ink in Ink.all {
+      <button
+        class="swatch {ink.name}"
+        aria-label={ink.label}
+        aria-pressed={ink == studio.ink}
+        on.click={studio.choose_ink(ink)}
+      ></button>
+    }
+  </fieldset>
+}
+
+view Syrups() {
+  <fieldset>
+    <legend>"Fresh plate of"</legend>
+    for syrup in Syrup.all {
+      <button aria-pressed={syrup == studio.syrup} on.click={studio.choose_syrup(syrup)}>
+        {syrup.label}
+      </button>
+    }
+  </fieldset>
+}
+
+view Actions() {
+  <div class="actions">
+    <button on.click={studio.toggle_pump()}>
+      if studio.is_paused {
+        <Icon name={icons.play}/>"Pump"
+      } else {
+        <Icon name={icons.pause}/>"Pause"
+      }
+    </button>
+  </div>
+}
+
+view Figures(figures: Tally) {
+  <footer>
+    <p role="status">{describe(figures, studio.is_paused)}</p>
+    <dl>
+      <dt>"Water in"</dt>
+      <dd>{figures.injected.with_commas()}</dd>
+      <dt>"Syrup out"</dt>
+      <dd>{figures.drained.with_commas()}</dd>
+      <dt>"In islands"</dt>
+      <dd>{figures.stranded.with_commas()}</dd>
+    </dl>
+  </footer>
+}
+
+fn describe(figures: Tally, is_paused: Bool) -> Str {
+  if figures.is_stopped() { return "Nothing has a way out." }
+  if is_paused { return "The pump is paused." }
+  if figures.injected == 0 { "Waiting for a drop." } else { "The pump is running." }
+}

@@ -1,0 +1,90 @@
+// What the person has chosen, and what their hands are doing. app.stet owns the print, and lends it
+// to `step`.
+import shading { Vec2, vec2 }
+import widgets/toasts
+import ./drawing/scene
+import ./flow/syrups { Syrup }
+import ./inks { Ink }
+import ./layout { Layout }
+import ./print { Print }
+import ./tally { Tally }
+import ./tools { Dab, Tool }
+
+pub var tool = Tool.inject
+pub var ink = Ink.madder
+pub var syrup = Syrup.honey
+pub var is_paused = false
+pub var figures: Tally? = none
+
+// The print starts over whenever this changes.
+pub var plate_number = 0
+var plate_layout: Layout? = none
+
+// The latest dab of each pointer that's down, and the dabs that wait for the next step.
+var hands = Map<Int, Dab>()
+var waiting = List<Dab>()
+
+// ## Choices
+
+pub fn choose_ink(choice: Ink) { (@ink, @tool) = (choice, :inject) }
+
+pub fn choose_syrup(choice: Syrup) {
+  @syrup = choice
+  clear_plate()
+}
+
+pub fn clear_plate() { @plate_number += 1 }
+
+pub fn toggle_pump() { @is_paused = not @is_paused }
+
+// ## Hands
+
+pub fn touch(event: PointerEvent) {
+  if event.button != 0 { return }
+  dab = Dab { tool: @tool, at: place_of(event) else return, ink: @ink }
+  @hands[event.id] = dab
+  @waiting.push(dab)
+}
+
+pub fn drag(event: PointerEvent) {
+  last = @hands.get(event.id) else return
+  for dab in last.trail_to(place_of(event) else return) {
+    @hands[event.id] = dab
+    @waiting.push(dab)
+  }
+}
+
+pub fn lift(event: PointerEvent) { _ = @hands.swap_remove(event.id) }
+
+fn place_of(event: PointerEvent) -> Vec2? {
+  window = vec2(F32(event.width), F32(event.height)).max(vec2(1, 1))
+  camera = scene.camera_for(try @plate_layout, window)
+  camera.top_left + vec2(F32(event.x), F32(event.y)) / window * camera.size
+}
+
+// ## The print
+
+pub fn begin_print(window: Vec2) -> Print {
+  fitted = scene.layout_for(window)
+  @plate_layout = fitted
+  @hands.clear()
+  Print(fitted, @syrup, u32(Random.below(1_000_000)))
+}
+
+pub fn step(edit print: Print) {
+  for dab in replace(edit @waiting, []) { apply(edit print, dab) }
+  print.step(is_pumping: not @is_paused)
+  @figures = print.tally()
+}
+
+fn apply(edit print: Print, dab: Dab) {
+  if not print.apply(dab) { explain_refusal() }
+}
+
+// A drag may be refused many times, and one notice is enough.
+action explain_refusal() {
+  skip if running
+
+  toasts.show("No syrup there has a way out, so there's no room for water.", duration: 4s)
+  await sleep(4s)
+}

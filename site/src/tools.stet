@@ -1,0 +1,18 @@
+// What a hand can do to the plate.
+import shading { Vec2 }
+import ./inks { Ink }
+
+// A drag uses its tool once for each `spacing` cells that it travels.
+pub table Tool | label: Str | spacing: F32 | hint: Str {
+  inject       | "Inject"   | 26           | "Touch the syrup to start a bloom, or drag to sow a row."
+}
+
+// One use of a tool, at a place on the plate.
+pub data Dab { tool: Tool, at: Vec2, ink: Ink = :indigo }
+
+// The dabs that come after this one, on the way to `goal`.
+pub fn Dab.trail_to(self, goal: Vec2) -> List<Dab> {
+  stride = (goal - @at).normalize_or_zero() * @tool.spacing
+  count = ((goal - @at).length() / @tool.spacing).to_int_clamped(0, 10_000)
+  List.filled_by(count, k => Dab { ..self, at: @at + stride * F32(k + 1) })
+}
