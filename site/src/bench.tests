@@ -50,3 +50,7 @@ pub fn is_red(seen: TestColor) -> Bool { seen.r > seen.g + 80 and seen.r > seen.
 pub fn is_green(seen: TestColor) -> Bool { seen.g > seen.r + 50 and seen.g > seen.b - 20 }
 pub fn is_honey(seen: TestColor) -> Bool { seen.r > 200 and seen.g > 170 and seen.b < seen.r - 45 }
 pub fn is_dark(seen: TestColor) -> Bool { seen.r + seen.g + seen.b < 150 }
+
+pub fn difference(a: TestColor, b: TestColor) -> Int {
+  (a.r - b.r).abs() + (a.g - b.g).abs() + (a.b - b.b).abs()
+}

@@ -4,16 +4,33 @@ import ./flow/syrups { Syrup }
 import ./inks { Ink }
 import ./studio
 import ./tally { Tally }
+import ./tools { Tool }
 
 pub view Panel() {
   <aside>
     <h1>"Fingers Between Glass Plates"</h1>
+    <Tools/>
     <p class="hint muted">{studio.tool.hint}</p>
     <Inks/>
     <Syrups/>
     <Actions/>
     if studio.figures is some(figures) { <Figures figures={figures}/> }
   </aside>
+}
+
+table icon_for(tool: Tool) -> icons.Drawing {
+  :inject => icons.syringe
+  :press  => icons.pointer
+}
+
+view Tools() {
+  <fieldset aria-label="Tool">
+    for tool in Tool.all {
+      <button aria-pressed={tool == studio.tool} on.click={studio.choose_tool(tool)}>
+        <Icon name={icon_for(tool)}/>{tool.label}
+      </button>
+    }
+  </fieldset>
 }
 
 view Inks() {

@@ -44,8 +44,11 @@ export fn Print.new(layout: Layout, syrup: Syrup, seed: u32) -> Print {
 // Returns false if the plate refused the dab.
 export fn Print.apply(edit self, dab: Dab) -> Bool {
   match dab.tool {
-    :inject => @inject(dab.at, dab.ink)
+    :inject => return @inject(dab.at, dab.ink)
+    :press => @glass.press(dab.at)
   }
+
+  true
 }
 
 // Injects a drop, which the pump feeds from then on. Returns false if no syrup could make room.
@@ -68,12 +71,13 @@ export fn Print.step(edit self, is_pumping: Bool = true) {
   @islands.step(@plate)
 }
 
-// The print's clock stands still unless water moves.
+// The print's clock stands still unless water moves, so dents can be made ahead of time.
 fn Print.pump_once(edit self) {
   pushes = @pump.plan_stroke(@plate, @glass, @outline, @syrup)
   if pushes.is_empty() { return }
   @strokes += 1
   @push_water(pushes, none)
+  @glass.spring_back()
 }
 
 // The plate may refuse some of a push, so this goes by how much water really arrived.
@@ -100,6 +104,7 @@ export fn Print.snapshot(self) -> Snapshot {
     cells: List.filled_by(@layout.cell_count(), cell => @contents_of(cell).pack()),
     reached: @history.reached,
     pressures: @pump.pressures(@plate),
+    dents: @glass.dents,
   }
 }
 

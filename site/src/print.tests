@@ -56,3 +56,29 @@ test "each drop keeps its own ink, and farther cells are reached later" {
     if distance > 12 { expect 1 < shown.reached[cell] <= 3 }
   }
 }
+
+fn water_within(print: Print, radius: F32, at: Vec2) -> Int {
+  var units = 0
+  print.layout.each_within(radius, at, (cell, _) => { units += print.plate.water[cell] })
+  units
+}
+
+test "fingers turn away from where the glass is pressed" {
+  set_time_limit(120s)
+  side = each(vec2(22, 0), vec2(0, -22))
+  var print = Print(small, :honey, 1)
+  for _ in 0..10 { expect print.apply(Dab { tool: :press, at: middle + side }) }
+  expect print.plate.injected == 0 and print.inject(middle, :indigo)
+  run_for(edit print, 180)
+  expect water_within(print, 12, middle + side) * 10 < water_within(print, 12, middle - side)
+}
+
+test "a dent springs back slowly, and only while water moves" {
+  var print = Print(small, :honey, 1)
+  expect print.apply(Dab { tool: :press, at: middle })
+  (cell, depth) = (small.cell_near(middle), print.glass.dents[small.cell_near(middle)])
+  run_for(edit print, 5)
+  expect print.glass.dents[cell] == depth and print.inject(vec2(10, 10), :jade)
+  run_for(edit print, 30)
+  expect depth * 0.9 < print.glass.dents[cell] < depth * 0.99
+}

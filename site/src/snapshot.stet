@@ -15,6 +15,7 @@ pub data Snapshot {
   cells: List<u32>,
   reached: List<F32>,
   pressures: List<F32>,
+  dents: List<F32>,
 }
 
 pub data Contents { water: u16, ink: Ink, firmness: Level, shade: Level }

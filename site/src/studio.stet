@@ -26,6 +26,8 @@ var waiting = List<Dab>()
 
 // ## Choices
 
+pub fn choose_tool(choice: Tool) { @tool = choice }
+
 pub fn choose_ink(choice: Ink) { (@ink, @tool) = (choice, :inject) }
 
 pub fn choose_syrup(choice: Syrup) {
@@ -73,6 +75,12 @@ pub fn begin_print(window: Vec2) -> Print {
 
 pub fn step(edit print: Print) {
   for dab in replace(edit @waiting, []) { apply(edit print, dab) }
+
+  // A thumb goes on pressing for as long as it's down.
+  for _, dab in @hands {
+    if dab.tool == :press { _ = print.apply(dab) }
+  }
+
   print.step(is_pumping: not @is_paused)
   @figures = print.tally()
 }

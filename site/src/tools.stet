@@ -5,6 +5,7 @@ import ./inks { Ink }
 // A drag uses its tool once for each `spacing` cells that it travels.
 pub table Tool | label: Str | spacing: F32 | hint: Str {
   inject       | "Inject"   | 26           | "Touch the syrup to start a bloom, or drag to sow a row."
+  press        | "Press"    | 3            | "Hold or rub to narrow the gap. Fingers turn aside until the glass springs back."
 }
 
 // One use of a tool, at a place on the plate.

@@ -5,6 +5,7 @@ import graphics { Frame }
 import shading { Camera2d, Rgb, Vec2, srgb, vec2 }
 import ../layout { Layout }
 import ../snapshot { Snapshot }
+import ./pane { Pane }
 import ./syrup { Pool }
 import ./water { Water }
 
@@ -36,6 +37,7 @@ pub fn draw(canvas: HTMLCanvasElement, print: Snapshot) {
   cells = gpu.Buffer.of(print.cells)
   water = Water(edit frame, print, cells)
   pool = Pool(edit frame, print, cells)
+  pane = Pane(edit frame, print)
 
   frame.render_to_screen(bench, (edit pass) => {
     pass.camera = camera
@@ -45,7 +47,7 @@ pub fn draw(canvas: HTMLCanvasElement, print: Snapshot) {
       if max(outside.x, outside.y) > 0 {
         bench
       } else {
-        water.cover(pool.color_at(at, pixel_size), at, pixel_size)
+        pane.cover(water.cover(pool.color_at(at, pixel_size), at, pixel_size), at)
       }
     })
   })

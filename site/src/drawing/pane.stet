@@ -1,0 +1,24 @@
+// The upper pane of glass, which everything else is seen through.
+import gpu
+import graphics { Frame, Texture }
+import shading { Rgb, Vec2, cos, rgb, rgba, smoothstep, vec2 }
+import ../snapshot { Snapshot }
+import ./sampling { map_cells, sample_at }
+
+// The red channel of `relief` has each cell's dent.
+pub data Pane { relief: Texture }
+
+pub fn Pane.new(edit frame: Frame, print: Snapshot) -> Pane {
+  dents = gpu.Buffer.of(print.dents)
+  Pane { relief: map_cells(edit frame, print.layout, cell => rgba(dents.items()[cell], 0, 0, 0)) }
+}
+
+pub fn Pane.cover(self, below: Rgb, at: Vec2) -> Rgb {
+  relief = sample_at(@relief, at)
+  slope = relief - sample_at(@relief, at - vec2(0.4, 0.55))
+  lit = below * (1 - slope.r * 5)
+  lit.mix(lit * 0.4 + newtons_rings(relief.r) * 0.6, smoothstep(0.01, 0.45, relief.r) * 0.6)
+}
+
+// Light interferes in a thin gap, and each color has its own spacing of bright rings.
+fn newtons_rings(dent: F32) -> Rgb { (rgb(19, 23, 27.5) * dent).map(cos) * 0.45 + 0.55 }
