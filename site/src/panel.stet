@@ -1,5 +1,6 @@
 // The controls and figures beside the plate.
 import icons { Icon }
+import ./flow/etchings { Etching }
 import ./flow/syrups { Syrup }
 import ./inks { Ink }
 import ./studio
@@ -12,6 +13,7 @@ pub view Panel() {
     <Tools/>
     <p class="hint muted">{studio.tool.hint}</p>
     <Inks/>
+    <Etchings/>
     <Syrups/>
     <Actions/>
     if studio.figures is some(figures) { <Figures figures={figures}/> }
@@ -21,6 +23,7 @@ pub view Panel() {
 table icon_for(tool: Tool) -> icons.Drawing {
   :inject => icons.syringe
   :press  => icons.pointer
+  :etch   => icons.pen_tool
 }
 
 view Tools() {
@@ -43,6 +46,17 @@ view Inks() {
         aria-pressed={ink == studio.ink}
         on.click={studio.choose_ink(ink)}
       ></button>
+    }
+  </fieldset>
+}
+
+view Etchings() {
+  <fieldset>
+    <legend>"Grooves in the glass"</legend>
+    for etching in Etching.all {
+      <button aria-pressed={etching == studio.etching} on.click={studio.choose_etching(etching)}>
+        {etching.label}
+      </button>
     }
   </fieldset>
 }

@@ -1,5 +1,6 @@
 // One print in the making: the plate, and everything that moves the water across it.
 import shading { Vec2, saturate }
+import ./flow/etchings { Etching }
 import ./flow/glass { Glass }
 import ./flow/outline { Outline }
 import ./flow/pump { Pump }
@@ -41,11 +42,14 @@ export fn Print.new(layout: Layout, syrup: Syrup, seed: u32) -> Print {
   }
 }
 
+export fn Print.etch(edit self, etching: Etching) { @glass.etch(etching) }
+
 // Returns false if the plate refused the dab.
 export fn Print.apply(edit self, dab: Dab) -> Bool {
   match dab.tool {
     :inject => return @inject(dab.at, dab.ink)
     :press => @glass.press(dab.at)
+    :etch => @glass.scratch(dab.at)
   }
 
   true
@@ -114,5 +118,6 @@ inline fn Print.contents_of(self, cell: Size) -> Contents {
     ink: @history.inks[cell],
     firmness: @islands.firmness[cell],
     shade: @islands.shades[cell],
+    groove: @glass.grooves[cell],
   }
 }

@@ -82,3 +82,27 @@ test "a dent springs back slowly, and only while water moves" {
   run_for(edit print, 30)
   expect depth * 0.9 < print.glass.dents[cell] < depth * 0.99
 }
+
+test "a finger races along a scratched groove, whichever way it points" {
+  set_time_limit(120s)
+  heading = direction(F32(each(0.5, 2.0, 4.4)))
+  var print = Print(small, :honey, 1)
+  for dab in Dab { tool: :etch, at: middle }.trail_to(middle + heading * 42) {
+    expect print.apply(dab)
+  }
+
+  expect print.inject(middle, :indigo)
+  run_for(edit print, 110)
+  expect is_wet(print, middle + heading * 32)
+    and water_within(print, 10, middle - heading * 32) == 0
+}
+
+test "frost gives the water six favorite directions" {
+  var print = Print(small, :honey, 1)
+  print.etch(:frost)
+  expect print.inject(middle, :indigo)
+  run_for(edit print, 110)
+  for k in 0..12 {
+    expect is_wet(print, middle + direction(F32(k) * tau / 12) * 19) == (k % 2 == 1)
+  }
+}

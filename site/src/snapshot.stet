@@ -18,10 +18,14 @@ pub data Snapshot {
   dents: List<F32>,
 }
 
-pub data Contents { water: u16, ink: Ink, firmness: Level, shade: Level }
+pub data Contents { water: u16, ink: Ink, firmness: Level, shade: Level, groove: u8 }
 
 pub inline fn Contents.pack(self) -> u32 {
-  u32(@water) | (u32.wrap(Int(@ink)) << 10) | (u32(@firmness) << 12) | (u32(@shade) << 17)
+  u32(@water)
+    | (u32.wrap(Int(@ink)) << 10)
+    | (u32(@firmness) << 12)
+    | (u32(@shade) << 17)
+    | (u32(@groove) << 22)
 }
 
 pub inline fn Contents.unpack(bits: u32) -> Contents {
@@ -37,6 +41,7 @@ pub inline fn Contents.unpack(bits: u32) -> Contents {
     ink,
     firmness: u8((bits >> 12) & 31),
     shade: u8((bits >> 17) & 31),
+    groove: u8.wrap(bits >> 22),
   }
 }
 

@@ -1,6 +1,4 @@
-type Units = u16 where it <= full
-
-test "a cell's contents survive packing" (water: Units, ink: Ink, firmness: Level, shade: Level) {
-  contents = Contents { water, ink, firmness, shade }
+test "a cell's contents survive packing" (sample: Contents) {
+  contents = Contents { ..sample, water: min(sample.water, full) }
   expect Contents.unpack(contents.pack()) == contents
 }

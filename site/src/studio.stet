@@ -3,6 +3,7 @@
 import shading { Vec2, vec2 }
 import widgets/toasts
 import ./drawing/scene
+import ./flow/etchings { Etching }
 import ./flow/syrups { Syrup }
 import ./inks { Ink }
 import ./layout { Layout }
@@ -13,12 +14,14 @@ import ./tools { Dab, Tool }
 pub var tool = Tool.inject
 pub var ink = Ink.madder
 pub var syrup = Syrup.honey
+pub var etching = Etching.smooth
 pub var is_paused = false
 pub var figures: Tally? = none
 
 // The print starts over whenever this changes.
 pub var plate_number = 0
 var plate_layout: Layout? = none
+var needs_etching = false
 
 // The latest dab of each pointer that's down, and the dabs that wait for the next step.
 var hands = Map<Int, Dab>()
@@ -34,6 +37,8 @@ pub fn choose_syrup(choice: Syrup) {
   @syrup = choice
   clear_plate()
 }
+
+pub fn choose_etching(choice: Etching) { (@etching, @needs_etching) = (choice, true) }
 
 pub fn clear_plate() { @plate_number += 1 }
 
@@ -69,11 +74,13 @@ fn place_of(event: PointerEvent) -> Vec2? {
 pub fn begin_print(window: Vec2) -> Print {
   fitted = scene.layout_for(window)
   @plate_layout = fitted
+  @needs_etching = true
   @hands.clear()
   Print(fitted, @syrup, u32(Random.below(1_000_000)))
 }
 
 pub fn step(edit print: Print) {
+  if replace(edit @needs_etching, false) { print.etch(@etching) }
   for dab in replace(edit @waiting, []) { apply(edit print, dab) }
 
   // A thumb goes on pressing for as long as it's down.

@@ -6,6 +6,7 @@ import ./inks { Ink }
 pub table Tool | label: Str | spacing: F32 | hint: Str {
   inject       | "Inject"   | 26           | "Touch the syrup to start a bloom, or drag to sow a row."
   press        | "Press"    | 3            | "Hold or rub to narrow the gap. Fingers turn aside until the glass springs back."
+  etch         | "Etch"     | 0.4          | "Drag to scratch a groove. A finger that finds it will race along it."
 }
 
 // One use of a tool, at a place on the plate.

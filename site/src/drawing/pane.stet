@@ -2,21 +2,28 @@
 import gpu
 import graphics { Frame, Texture }
 import shading { Rgb, Vec2, cos, rgb, rgba, smoothstep, vec2 }
-import ../snapshot { Snapshot }
-import ./sampling { map_cells, sample_at }
+import ../snapshot { Contents, Snapshot }
+import ./sampling { map_cells, sample_rounded }
 
-// The red channel of `relief` has each cell's dent.
+// Scratched glass is gray, so it shows on both pale and dark syrup.
+const frosting = rgb(0.42, 0.38, 0.34)
+
+// The red channel of `relief` has each cell's dent, and the green has its groove.
 pub data Pane { relief: Texture }
 
-pub fn Pane.new(edit frame: Frame, print: Snapshot) -> Pane {
+pub fn Pane.new(edit frame: Frame, print: Snapshot, cells: gpu.Buffer<u32>) -> Pane {
   dents = gpu.Buffer.of(print.dents)
-  Pane { relief: map_cells(edit frame, print.layout, cell => rgba(dents.items()[cell], 0, 0, 0)) }
+  relief = map_cells(edit frame, print.layout, cell => {
+    rgba(dents.items()[cell], F32(Contents.unpack(cells.items()[cell]).groove) / 255, 0, 0)
+  })
+
+  Pane { relief }
 }
 
 pub fn Pane.cover(self, below: Rgb, at: Vec2) -> Rgb {
-  relief = sample_at(@relief, at)
-  slope = relief - sample_at(@relief, at - vec2(0.4, 0.55))
-  lit = below * (1 - slope.r * 5)
+  relief = sample_rounded(@relief, at)
+  slope = relief - sample_rounded(@relief, at - vec2(0.4, 0.55))
+  lit = below.mix(frosting, relief.g * 0.22) * (1 - slope.r * 5 - slope.g * 0.5)
   lit.mix(lit * 0.4 + newtons_rings(relief.r) * 0.6, smoothstep(0.01, 0.45, relief.r) * 0.6)
 }
 

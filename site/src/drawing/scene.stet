@@ -37,7 +37,7 @@ pub fn draw(canvas: HTMLCanvasElement, print: Snapshot) {
   cells = gpu.Buffer.of(print.cells)
   water = Water(edit frame, print, cells)
   pool = Pool(edit frame, print, cells)
-  pane = Pane(edit frame, print)
+  pane = Pane(edit frame, print, cells)
 
   frame.render_to_screen(bench, (edit pass) => {
     pass.camera = camera

@@ -1,7 +1,8 @@
 // The width of the gap between the plates, where 1.0 is usual. It sets how easily liquid flows
 // through a cell, and not how many units the cell holds.
-import shading { Vec2, noise, random, smoothstep, vec2 }
+import shading { Vec2, noise, random, saturate, smoothstep, vec2 }
 import ../layout { Layout }
+import ./etchings { Etching }
 
 const thumb_radius: F32 = 28
 
@@ -11,8 +12,18 @@ const deepest_squeeze: F32 = 0.85
 // What's left of a dent after each stroke of the pump. Half of it goes in about 25 seconds.
 const dent_kept: F32 = 0.9991
 
-// Each of the `dents` runs from 0.0 to 1.0.
-pub type Glass { layout: Layout, resting_gaps: List<F32>, pub readonly dents: List<F32> }
+const groove_radius: F32 = 1.4
+
+// What the deepest groove adds to the gap.
+const deepest_groove: F32 = 0.9
+
+// Each of the `dents` runs from 0.0 to 1.0, and each of the `grooves` from 0 to 255.
+pub type Glass {
+  layout: Layout,
+  resting_gaps: List<F32>,
+  pub readonly dents: List<F32>,
+  pub readonly grooves: List<u8>,
+}
 
 // No glass is quite flat, and its flaws start the bumps that grow into fingers.
 pub fn Glass.new(layout: Layout, seed: u32) -> Glass {
@@ -23,7 +34,28 @@ pub fn Glass.new(layout: Layout, seed: u32) -> Glass {
     0.86 + flaw * 0.28
   })
 
-  Glass { layout, resting_gaps, dents: List.filled(layout.cell_count(), 0) }
+  count = layout.cell_count()
+  Glass { layout, resting_gaps, dents: List.filled(count, 0), grooves: List.filled(count, 0) }
+}
+
+// Replaces all the grooves. A pattern's are half as deep as those that are scratched by hand.
+pub fn Glass.etch(edit self, etching: Etching) {
+  layout = @layout
+  for cell, edit groove in @grooves {
+    distance = etching.distance_from(layout.center_of(cell) - layout.size() / 2) else groove_radius
+    groove = groove_depth(distance) / 2
+  }
+}
+
+pub fn Glass.scratch(edit self, at: Vec2) {
+  layout = @layout
+  layout.each_within(groove_radius, at, (cell, distance) => {
+    @grooves[cell] = max(@grooves[cell], groove_depth(distance))
+  })
+}
+
+fn groove_depth(distance: F32) -> u8 {
+  u8(((1 - distance / groove_radius) * 255).to_int_clamped(0, 255))
 }
 
 // Each press takes the glass part of the way to the shape of a thumb.
@@ -40,6 +72,7 @@ pub fn Glass.spring_back(edit self) {
 
 // How easily liquid flows through a cell. Between plates, that goes as the cube of the gap.
 pub inline fn Glass.ease(self, cell: Size) -> F32 {
-  gap = @resting_gaps[cell] * (1 - @dents[cell] * deepest_squeeze)
+  groove = F32(@grooves[cell]) * (deepest_groove / 255)
+  gap = (@resting_gaps[cell] + groove) * (1 - @dents[cell] * deepest_squeeze)
   gap * gap * gap
 }
