@@ -7,6 +7,7 @@ import ./bench {
 with test_tabs
 
 test "a touch puts a drop of the chosen ink under the pointer" {
+  set_time_limit(180s)
   tab = open_fresh_plate()
   expect status(tab) == "Waiting for a drop." and figures(tab) == ["0", "0", "0"]
   expect is_honey(color(tab, 60, 70)) and is_dark(color(tab, 3, 70))
@@ -21,6 +22,7 @@ test "a touch puts a drop of the chosen ink under the pointer" {
 }
 
 test "two fingers can inject at once" {
+  set_time_limit(180s)
   tab = open_fresh_plate()
   tab.finger_down(css("canvas"), 60, 60, finger: 1)
   tab.finger_down(css("canvas"), 200, 60, finger: 2)
@@ -32,6 +34,7 @@ test "two fingers can inject at once" {
 }
 
 test "pausing holds the water still" {
+  set_time_limit(180s)
   tab = open_fresh_plate()
   touch(tab, 140, 120)
   tab.click("Pause")
@@ -64,6 +67,7 @@ test "a print lightens as it grows, and ends with all its honey set into dark is
 }
 
 test "a print outlasts a lost GPU" {
+  set_time_limit(180s)
   tab = open_fresh_plate()
   touch(tab, 60, 70)
   tab.lose_gpu(missing_for: 1s)

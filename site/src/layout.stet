@@ -17,6 +17,15 @@ pub fn Layout.cell_near(self, at: Vec2) -> Size {
   at.y.to_int_clamped(1, @height - 2) * @width + at.x.to_int_clamped(1, @width - 2)
 }
 
+// The nearest place on the plate's outline.
+pub fn Layout.edge_near(self, at: Vec2) -> Vec2 {
+  size = @size()
+  (x, y) = (at.x.clamp(0, size.x), at.y.clamp(0, size.y))
+  side = vec2(if x < size.x / 2 { 0 } else { size.x }, y)
+  end = vec2(x, if y < size.y / 2 { 0 } else { size.y })
+  if (side - at).length() < (end - at).length() { side } else { end }
+}
+
 // Calls `visit` with each cell whose center is in a circle, and its distance from the middle.
 pub inline fn Layout.each_within(self, radius: F32, at: Vec2, visit: fn(Size, F32)) {
   (first, last) = (at - radius, at + radius)

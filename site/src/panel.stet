@@ -24,6 +24,8 @@ table icon_for(tool: Tool) -> icons.Drawing {
   :inject => icons.syringe
   :press  => icons.pointer
   :etch   => icons.pen_tool
+  :seal   => icons.lock
+  :unseal => icons.lock_open
 }
 
 view Tools() {

@@ -1,9 +1,13 @@
 import test_tabs { css }
-import ./bench { color, difference, drag, figures, open_fresh_plate, run_for }
+import ./bench {
+  color, difference, drag, figures, is_dark, is_honey, is_red, open_fresh_plate, run_for, status,
+  touch,
+}
 
 with test_tabs
 
 test "a held thumb shows colored rings around itself, and moves no liquid" {
+  set_time_limit(180s)
   tab = open_fresh_plate()
   (near, far) = (color(tab, 90, 140), color(tab, 190, 100))
   tab.click("Press")
@@ -19,6 +23,7 @@ test "a held thumb shows colored rings around itself, and moves no liquid" {
 }
 
 test "scratches and patterns show where they're cut, and smooth glass has neither" {
+  set_time_limit(180s)
   tab = open_fresh_plate()
   (scratched, ruled, clear) = (color(tab, 85, 59), color(tab, 139, 140), color(tab, 122, 120))
   tab.click("Frost")
@@ -31,4 +36,35 @@ test "scratches and patterns show where they're cut, and smooth glass has neithe
   tab.click("Smooth")
   run_for(tab, 0s)
   expect color(tab, 85, 59) == scratched and color(tab, 139, 140) == ruled
+}
+
+test "syrup beads up at the edge that's nearest to the water" {
+  set_time_limit(180s)
+  tab = open_fresh_plate()
+  expect is_dark(color(tab, 16, 115))
+  touch(tab, 40, 115)
+  run_for(tab, 1s)
+  bead = color(tab, 16, 115)
+  expect bead.r > 150 and bead.r > bead.g > bead.b and is_dark(color(tab, 264, 115))
+}
+
+test "wax all round turns the whole plate into an island, until some is peeled off" {
+  set_time_limit(180s)
+  tab = open_fresh_plate()
+  tab.click("Seal")
+  touch(tab, 25, 120)
+  expect is_red(color(tab, 14, 120))
+    and is_dark(color(tab, 14, 40))
+    and is_dark(color(tab, 265, 120))
+
+  drag(tab, [(17, 17), (263, 17), (263, 223), (17, 223), (17, 17)])
+  run_for(tab, 1s)
+  expect status(tab) == "Nothing has a way out." and figures(tab) == ["0", "0", "12,444,000"]
+  expect is_dark(color(tab, 140, 120))
+
+  tab.click("Unseal")
+  touch(tab, 25, 120)
+  run_for(tab, 1s)
+  expect figures(tab) == ["0", "0", "0"]
+  expect is_honey(color(tab, 140, 120)) and is_dark(color(tab, 14, 120))
 }

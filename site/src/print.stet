@@ -1,5 +1,6 @@
 // One print in the making: the plate, and everything that moves the water across it.
 import shading { Vec2, saturate }
+import ./beads
 import ./flow/etchings { Etching }
 import ./flow/glass { Glass }
 import ./flow/outline { Outline }
@@ -16,6 +17,7 @@ import ./tools { Dab }
 
 pub const steps_per_second = 30
 const drop_radius: F32 = 4.5
+const wax_radius: F32 = 20
 
 pub unique type Print {
   layout: Layout,
@@ -50,6 +52,8 @@ export fn Print.apply(edit self, dab: Dab) -> Bool {
     :inject => return @inject(dab.at, dab.ink)
     :press => @glass.press(dab.at)
     :etch => @glass.scratch(dab.at)
+    :seal => @set_edge(dab.at, false)
+    :unseal => @set_edge(dab.at, true)
   }
 
   true
@@ -68,6 +72,12 @@ fn Print.inject(edit self, at: Vec2, ink: Ink) -> Bool {
   before = @plate.injected
   @push_water(pushes, ink)
   @plate.injected > before
+}
+
+fn Print.set_edge(edit self, at: Vec2, is_open: Bool) {
+  var cells = List<Size>()
+  @layout.each_within(wax_radius, @layout.edge_near(at), (cell, _) => cells.push(cell))
+  @plate.set_outlets(cells, is_open)
 }
 
 export fn Print.step(edit self, is_pumping: Bool = true) {
@@ -109,6 +119,7 @@ export fn Print.snapshot(self) -> Snapshot {
     reached: @history.reached,
     pressures: @pump.pressures(@plate),
     dents: @glass.dents,
+    beads: beads.gather(@plate),
   }
 }
 
@@ -119,5 +130,6 @@ inline fn Print.contents_of(self, cell: Size) -> Contents {
     firmness: @islands.firmness[cell],
     shade: @islands.shades[cell],
     groove: @glass.grooves[cell],
+    is_outlet: @plate.is_outlet[cell],
   }
 }

@@ -1,7 +1,8 @@
 // All that the page needs to draw a print. It's copied out of Wasm at every step, so it's kept in
 // lists of plain numbers.
-import ./inks { Ink }
+import ./beads { Bead }
 import ./flow/syrups { Syrup }
+import ./inks { Ink }
 import ./islands { Level }
 import ./layout { Layout }
 import ./rules/plate { full }
@@ -16,9 +17,17 @@ pub data Snapshot {
   reached: List<F32>,
   pressures: List<F32>,
   dents: List<F32>,
+  beads: List<Bead>,
 }
 
-pub data Contents { water: u16, ink: Ink, firmness: Level, shade: Level, groove: u8 }
+pub data Contents {
+  water: u16,
+  ink: Ink,
+  firmness: Level,
+  shade: Level,
+  groove: u8,
+  is_outlet: Bool,
+}
 
 pub inline fn Contents.pack(self) -> u32 {
   u32(@water)
@@ -26,6 +35,7 @@ pub inline fn Contents.pack(self) -> u32 {
     | (u32(@firmness) << 12)
     | (u32(@shade) << 17)
     | (u32(@groove) << 22)
+    | (u32(@is_outlet) << 30)
 }
 
 pub inline fn Contents.unpack(bits: u32) -> Contents {
@@ -42,6 +52,7 @@ pub inline fn Contents.unpack(bits: u32) -> Contents {
     firmness: u8((bits >> 12) & 31),
     shade: u8((bits >> 17) & 31),
     groove: u8.wrap(bits >> 22),
+    is_outlet: (bits >> 30) == 1,
   }
 }
 

@@ -7,6 +7,8 @@ pub table Tool | label: Str | spacing: F32 | hint: Str {
   inject       | "Inject"   | 26           | "Touch the syrup to start a bloom, or drag to sow a row."
   press        | "Press"    | 3            | "Hold or rub to narrow the gap. Fingers turn aside until the glass springs back."
   etch         | "Etch"     | 0.4          | "Drag to scratch a groove. A finger that finds it will race along it."
+  seal         | "Seal"     | 16           | "Wax the nearest edge shut. Syrup with no other way out sets where it is."
+  unseal       | "Unseal"   | 16           | "Peel the wax off the nearest edge, and free the syrup behind it."
 }
 
 // One use of a tool, at a place on the plate.

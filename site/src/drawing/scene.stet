@@ -2,9 +2,10 @@
 import browser
 import gpu
 import graphics { Frame }
-import shading { Camera2d, Rgb, Vec2, srgb, vec2 }
+import shading { Camera2d, Rgb, Vec2, srgb, transparent, vec2 }
 import ../layout { Layout }
 import ../snapshot { Snapshot }
+import ./edges
 import ./pane { Pane }
 import ./syrup { Pool }
 import ./water { Water }
@@ -33,7 +34,7 @@ pub fn camera_for(layout: Layout, window: Vec2) -> Camera2d {
 pub fn draw(canvas: HTMLCanvasElement, print: Snapshot) {
   var frame = Frame(canvas)
   camera = camera_for(print.layout, vec2(F32(frame.width), F32(frame.height)))
-  (size, pixel_size) = (print.layout.size(), camera.size.y / F32(frame.height))
+  (layout, pixel_size) = (print.layout, camera.size.y / F32(frame.height))
   cells = gpu.Buffer.of(print.cells)
   water = Water(edit frame, print, cells)
   pool = Pool(edit frame, print, cells)
@@ -41,14 +42,18 @@ pub fn draw(canvas: HTMLCanvasElement, print: Snapshot) {
 
   frame.render_to_screen(bench, (edit pass) => {
     pass.camera = camera
-    pass.fill(pixel => {
+    pass.draw_quads(
+      gpu.Buffer.of(print.beads),
+      :alpha,
+      bead => edges.bead_quad(bead),
+      (pixel, _) => edges.bead_color(pixel.uv),
+    )
+    pass.fill_with_alpha(:premultiplied, pixel => {
       at = pixel.position_2d()
-      outside = (at - size / 2).abs() - size / 2 + 1
-      if max(outside.x, outside.y) > 0 {
-        bench
-      } else {
-        pane.cover(water.cover(pool.color_at(at, pixel_size), at, pixel_size), at)
-      }
+      outside = edges.distance_outside(at, layout.size())
+      if outside > margin { return transparent }
+      picture = pane.cover(water.cover(pool.color_at(at, pixel_size), at, pixel_size), at)
+      edges.trim(picture, at, outside, pane.sealed_at(layout.edge_near(at)), pixel_size)
     })
   })
 }
