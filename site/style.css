@@ -27,7 +27,8 @@ aside .swatch { flex-basis: 20%; border: 0; }
 .violet { background-image: linear-gradient(100deg, #47209a, #a832c0, #ff7fb4); }
 
 aside footer { margin-top: auto; }
-footer p { margin: 0 0 0.4rem; font: italic 1.05rem var(--font-heading); color: #f6e3b8; }
+footer h2 { margin: 0; font: italic 1.3rem var(--font-heading); color: #f6e3b8; }
+footer p { margin: 0 0 0.5rem; }
 footer dl { display: grid; grid-template-columns: auto 1fr; gap: 0.1rem; margin: 0; }
 footer dt { color: var(--muted-foreground); }
 footer dd { margin: 0; text-align: end; font-variant-numeric: tabular-nums; }

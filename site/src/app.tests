@@ -1,10 +1,29 @@
 import test_tabs { css, open_tab, wait }
 import ./bench {
-  color, drag, figures, is_blue, is_dark, is_green, is_honey, is_red, open_fresh_plate, run_for,
-  status, touch,
+  color, drag, figures, is_blue, is_dark, is_green, is_honey, is_red, open_fresh_plate, open_studio,
+  run_for, status, touch,
 }
 
 with test_tabs
+
+test "left alone, the studio makes one design and goes on to the next" {
+  set_time_limit(180s)
+  tab = open_studio()
+  expect tab.is_visible("Fingers Between Glass Plates") and tab.is_visible("Three Corals")
+  expect is_blue(color(tab, 105, 128))
+    and is_red(color(tab, 199, 72))
+    and is_green(color(tab, 212, 180))
+
+  tab.set_gpu_drawing(false)
+  for _ in 0..30 {
+    if status(tab) == "The pump is running." { wait(1s) }
+  }
+
+  expect status(tab) == "Nothing has a way out." and tab.is_visible("Three Corals")
+  run_for(tab, 8s)
+  expect tab.is_visible("Hoarfrost") and tab.attribute("Frost", "aria-pressed") == "true"
+  expect is_blue(color(tab, 140, 120)) and is_dark(color(tab, 60, 60))
+}
 
 test "a touch puts a drop of the chosen ink under the pointer" {
   set_time_limit(180s)
@@ -64,6 +83,10 @@ test "a print lightens as it grows, and ends with all its honey set into dark is
   touch(tab, 60, 60)
   expect figures(tab) == before
   expect tab.is_visible("No syrup there has a way out, so there's no room for water.")
+
+  tab.set_frame_rate(4)
+  run_for(tab, 10s)
+  expect tab.is_visible("Your own print") and figures(tab) == before
 }
 
 test "a print outlasts a lost GPU" {

@@ -83,11 +83,15 @@ view Actions() {
         <Icon name={icons.pause}/>"Pause"
       }
     </button>
+    <button on.click={studio.show_next_design()}><Icon name={icons.skip_forward}/>"Next"</button>
   </div>
 }
 
 view Figures(figures: Tally) {
   <footer>
+    <h2>
+      if studio.is_taken_over { "Your own print" } else { {studio.design.title} }
+    </h2>
     <p role="status">{describe(figures, studio.is_paused)}</p>
     <dl>
       <dt>"Water in"</dt>

@@ -2,6 +2,7 @@
 // to `step`.
 import shading { Vec2, vec2 }
 import widgets/toasts
+import ./designs { Design }
 import ./drawing/scene
 import ./flow/etchings { Etching }
 import ./flow/syrups { Syrup }
@@ -17,6 +18,13 @@ pub var syrup = Syrup.honey
 pub var etching = Etching.smooth
 pub var is_paused = false
 pub var figures: Tally? = none
+
+// The studio is making its `design` unless the person has taken over.
+pub var design = Design.corals
+pub var is_taken_over = false
+
+// A design's first steps are hurried, so that there's soon something to see.
+var steps_to_hurry = 0
 
 // The print starts over whenever this changes.
 pub var plate_number = 0
@@ -34,13 +42,28 @@ pub fn choose_tool(choice: Tool) { @tool = choice }
 pub fn choose_ink(choice: Ink) { (@ink, @tool) = (choice, :inject) }
 
 pub fn choose_syrup(choice: Syrup) {
-  @syrup = choice
-  clear_plate()
+  (@syrup, @is_taken_over) = (choice, true)
+  @plate_number += 1
 }
 
-pub fn choose_etching(choice: Etching) { (@etching, @needs_etching) = (choice, true) }
+pub fn choose_etching(choice: Etching) {
+  @etching = choice
+  (@needs_etching, @is_taken_over) = (true, true)
+}
 
-pub fn clear_plate() { @plate_number += 1 }
+pub fn show_next_design() {
+  @design = @design.next()
+  (@is_taken_over, @is_paused) = (false, false)
+  @plate_number += 1
+}
+
+// A person's own print stays for as long as they like.
+task move_on {
+  run while not @is_taken_over and not @is_paused and @figures?.is_stopped() == true
+
+  await sleep(8s)
+  show_next_design()
+}
 
 pub fn toggle_pump() { @is_paused = not @is_paused }
 
@@ -49,6 +72,7 @@ pub fn toggle_pump() { @is_paused = not @is_paused }
 pub fn touch(event: PointerEvent) {
   if event.button != 0 { return }
   dab = Dab { tool: @tool, at: place_of(event) else return, ink: @ink }
+  @is_taken_over = true
   @hands[event.id] = dab
   @waiting.push(dab)
 }
@@ -76,6 +100,12 @@ pub fn begin_print(window: Vec2) -> Print {
   @plate_layout = fitted
   @needs_etching = true
   @hands.clear()
+  @steps_to_hurry = if @is_taken_over { 0 } else { 60 }
+  if not @is_taken_over {
+    (@syrup, @etching) = (@design.syrup, @design.etching)
+    @waiting = @design.dabs(fitted.size())
+  }
+
   Print(fitted, @syrup, u32(Random.below(1_000_000)))
 }
 
@@ -86,6 +116,11 @@ pub fn step(edit print: Print) {
   // A thumb goes on pressing for as long as it's down.
   for _, dab in @hands {
     if dab.tool == :press { _ = print.apply(dab) }
+  }
+
+  if @steps_to_hurry > 0 and not @is_paused {
+    @steps_to_hurry -= 1
+    print.step()
   }
 
   print.step(is_pumping: not @is_paused)
