@@ -71,7 +71,7 @@ test "a print lightens as it grows, and ends with all its honey set into dark is
   tab = open_fresh_plate()
   tab.click("Indigo")
   touch(tab, 140, 120)
-  run_for(tab, 20s)
+  run_for(tab, 25s)
   expect status(tab) == "Nothing has a way out."
 
   row = List.filled_by(24, k => color(tab, 36.0 + F64(k) * 9, 45))

@@ -13,8 +13,8 @@ pub table Design | title: Str               | syrup: Syrup | etching: Etching {
   peony          | "Peony with Thumbprints" | :nectar      | :smooth
   whirlpool      | "Whirlpool"              | :honey       | :whirl
   thicket        | "Moon in a Thicket"      | :treacle     | :smooth
-  tides          | "Two Tides"              | :nectar      | :waves
-  rose_window    | "Rose Window"            | :honey       | :web
+  tides          | "Two Tides"              | :honey       | :waves
+  rose_window    | "Rose Window"            | :nectar      | :web
   tapestry       | "Tapestry"               | :treacle     | :weave
 }
 
@@ -26,7 +26,7 @@ pub fn Design.dabs(self, size: Vec2) -> List<Dab> {
   match self {
     :corals => drops(size, [(0.36, 0.54, :indigo), (0.74, 0.27, :madder), (0.79, 0.79, :jade)])
     :hoarfrost => [drop(middle, :indigo)]
-    :peony => circle(middle, reach * 0.62, 5).flat_map(thumbprint) + [drop(middle, :madder)]
+    :peony => circle(middle, reach * 0.55, 5).flat_map(thumbprint) + [drop(middle, :violet)]
     :whirlpool => in_turn(circle(middle, reach * 0.12, 4), [:indigo, :jade, :madder, :violet])
     :thicket => thicket(size)
     :tides => drops(size, [(0.12, 0.35, :indigo), (0.88, 0.65, :jade)])
@@ -43,7 +43,7 @@ fn thicket(size: Vec2) -> List<Dab> {
     + stroke(:seal, bottom_left, size)
     + stroke(:seal, top_right, size)
     + stroke(:unseal, Vec2.zero(), top_right)
-  moon = circle(size * vec2(0.68, 0.3), 14, 6).flat_map(thumbprint)
+  moon = circle(size * vec2(0.68, 0.3), 12, 12).flat_map(thumbprint)
   wax + moon + drops(size, [(0.16, 1, :jade), (0.5, 1, :indigo), (0.84, 1, :jade)])
 }
 

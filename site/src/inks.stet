@@ -1,4 +1,4 @@
-import shading { Rgb, cos, smoothstep, srgb }
+import shading { Rgb, abs, modulo, noise, saturate, sqrt, srgb, vec2 }
 
 // Each ink drifts through three colors as the pump runs.
 pub table Ink | label: Str | first: Rgb     | middle: Rgb    | last: Rgb {
@@ -8,8 +8,15 @@ pub table Ink | label: Str | first: Rgb     | middle: Rgb    | last: Rgb {
   violet      | "Violet"   | srgb(0x47209a) | srgb(0xa832c0) | srgb(0xff7fb4)
 }
 
-// The color of the water that's injected this many seconds into a print.
+// The color of the water that's injected this many seconds into a print. It goes from first to last
+// and back, and wavers on the way, which leaves bands like an agate's.
 pub fn Ink.color_at(self, seconds: F32) -> Rgb {
-  drift = 1 - cos(seconds * 0.14)
-  @first.mix(@middle, min(drift, 1)).mix(@last, max(drift - 1, 0))
+  waver = (noise(vec2(seconds * 0.6, 0.5)) - 0.5) * 0.5
+  drift = 2 - abs(modulo(seconds / 17, 4) - 2) + waver
+
+  // Mixing the square roots makes the steps look even.
+  root = @first.map(sqrt)
+    .mix(@middle.map(sqrt), saturate(drift))
+    .mix(@last.map(sqrt), saturate(drift - 1))
+  root * root
 }

@@ -20,7 +20,7 @@ test "a round drop splits into fingers" {
   set_time_limit(120s)
   var print = Print(small, :honey, 1)
   expect print.inject(middle, :indigo)
-  run_for(edit print, 200)
+  run_for(edit print, 250)
   expect is_wet(print, middle) and count_fingers(print, 25) >= 6
 }
 
@@ -34,7 +34,7 @@ test "the water runs until all the syrup that's left is cut off, and then stops"
   set_time_limit(120s)
   var print = Print(Layout { width: 40, height: 30 }, each(Syrup.nectar, :honey, :treacle), 2)
   expect print.inject(vec2(12, 12), :indigo)
-  run_for(edit print, 400)
+  run_for(edit print, 500)
   cells = List.filled_by(40 * 30, cell => Size(cell))
   expect cells.all(cell => not print.plate.can_drain(cell))
   expect cells.any(cell => print.plate.is_island(cell))
@@ -69,7 +69,7 @@ test "fingers turn away from where the glass is pressed" {
   var print = Print(small, :honey, 1)
   for _ in 0..10 { expect print.apply(Dab { tool: :press, at: middle + side }) }
   expect print.plate.injected == 0 and print.inject(middle, :indigo)
-  run_for(edit print, 180)
+  run_for(edit print, 225)
   expect water_within(print, 12, middle + side) * 10 < water_within(print, 12, middle - side)
 }
 
@@ -92,7 +92,7 @@ test "a finger races along a scratched groove, whichever way it points" {
   }
 
   expect print.inject(middle, :indigo)
-  run_for(edit print, 110)
+  run_for(edit print, 138)
   expect is_wet(print, middle + heading * 32)
     and water_within(print, 10, middle - heading * 32) == 0
 }
@@ -101,8 +101,8 @@ test "frost gives the water six favorite directions" {
   var print = Print(small, :honey, 1)
   print.etch(:frost)
   expect print.inject(middle, :indigo)
-  run_for(edit print, 110)
+  run_for(edit print, 138)
   for k in 0..12 {
-    expect is_wet(print, middle + direction(F32(k) * tau / 12) * 19) == (k % 2 == 1)
+    expect is_wet(print, middle + direction((F32(k) + 0.5) * tau / 12) * 19) == (k % 2 == 0)
   }
 }

@@ -25,15 +25,17 @@ pub fn trim(picture: Rgb, at: Vec2, outside: F32, sealed: F32, pixel_size: F32) 
 }
 
 // A bead swells more and more slowly, so that it always fits beside the plate.
-fn radius_of(bead: Bead) -> F32 { 5.6 * tanh(bead.volume.pow(0.4) * 0.1) }
+fn radius_of(bead: Bead) -> F32 {
+  (4 + noise(bead.at * 0.11) * 4) * tanh(bead.volume.pow(0.4) * 0.09)
+}
 
 pub fn bead_quad(bead: Bead) -> Quad { Quad.square(bead.at, radius_of(bead)) }
 
 pub fn bead_color(uv: Vec2) -> Rgba {
   offset = uv * 2 - 1
-  highlight = smoothstep(0.22, 0.05, (offset.abs() - vec2(0.36, 0.46)).length())
-  glow = amber * (1 - offset.length_squared() * 0.75)
-  (glow + white * (highlight * 0.5 * smoothstep(0.5, 0.3, offset.x + offset.y))).with_alpha(
-    smoothstep(1, 0.9, offset.length())
-  )
+  from_center = offset.length()
+  highlight =
+    smoothstep(0.16, 0.02, (from_center - 0.68).abs()) * (0.5 - (offset.x + offset.y) * 0.4)
+  glow = amber * (0.85 - from_center.powi(2) * 0.6)
+  (glow + white * (highlight * 0.25)).with_alpha(smoothstep(1, 0.9, from_center))
 }

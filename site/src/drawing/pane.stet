@@ -6,7 +6,7 @@ import ../snapshot { Contents, Snapshot }
 import ./sampling { map_cells, sample_at, sample_rounded }
 
 // Scratched glass is gray, so it shows on both pale and dark syrup.
-const frosting = rgb(0.42, 0.38, 0.34)
+const frosting = rgb(0.16, 0.13, 0.11)
 
 // The red channel of `relief` has each cell's dent, the green has its groove, and the blue is 1.0
 // unless it's an outlet.
@@ -26,11 +26,14 @@ pub fn Pane.cover(self, below: Rgb, at: Vec2) -> Rgb {
   relief = sample_rounded(@relief, at)
   slope = relief - sample_rounded(@relief, at - vec2(0.4, 0.55))
   lit = below.mix(frosting, relief.g * 0.22) * (1 - slope.r * 5 - slope.g * 0.5)
-  lit.mix(lit * 0.4 + newtons_rings(relief.r) * 0.6, smoothstep(0.01, 0.45, relief.r) * 0.6)
+  lit.mix(lit * 0.4 + newtons_rings(relief.r) * 0.6, smoothstep(0.01, 0.35, relief.r) * 0.6)
 }
 
 // From 0.0 to 1.0, for a place on the plate's outline.
 pub fn Pane.sealed_at(self, edge: Vec2) -> F32 { sample_at(@relief, edge).b }
 
-// Light interferes in a thin gap, and each color has its own spacing of bright rings.
-fn newtons_rings(dent: F32) -> Rgb { (rgb(19, 23, 27.5) * dent).map(cos) * 0.45 + 0.55 }
+// Light interferes in a thin gap, and each color has its own spacing of bright rings. They all
+// agree where the plates nearly touch, which looks like pearl.
+fn newtons_rings(dent: F32) -> Rgb {
+  (rgb(30, 35, 41) * (1 - dent).powi(2)).map(cos) * 0.42 + 0.58
+}

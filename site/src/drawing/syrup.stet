@@ -21,8 +21,8 @@ fn Colors.new(resting: u32, squeezed: u32, island: u32, other: u32) -> Colors {
 
 pub table colors_of(syrup: Syrup) -> Colors {
   :nectar  => Colors(0xfbf5ea, 0xe6d3c0, 0xe59a1c, 0xffdc6e)
-  :honey   => Colors(0xfdeab8, 0xf0bd5e, 0x0d0a18, 0x47200f)
-  :treacle => Colors(0x1d100b, 0x4b2410, 0xf0c260, 0xfff6e0)
+  :honey   => Colors(0xfdeab8, 0xf0bd5e, 0x080b26, 0x47200f)
+  :treacle => Colors(0x100a0a, 0x2c150e, 0xf0c260, 0xfff6e0)
 }
 
 // Each pixel of `state` has a cell's pressure. Its other channels have the firmness and the shade,

@@ -8,7 +8,7 @@ import shading {
 import ../snapshot { Contents, Snapshot }
 import ./sampling { sample_at, sample_blurred, sample_rounded }
 
-const seconds_per_ring: F32 = 1.1
+const seconds_per_ring: F32 = 1.3
 
 // Each texture has a pixel for each cell, scaled by how wet the cell is. `dye` has the color, with
 // the wetness as its alpha, and `haze` is the same blurred. `age` has the angle that the rings had
@@ -49,7 +49,7 @@ fn Water.color_at(self, at: Vec2, dye: Rgba) -> Rgb {
   line =
     smoothstep(0.8, 1, age.rg().normalize_or_zero().x) * smoothstep(0.3, 0.7, age.rg().length())
   ringed = (ink * (1 - age.g * 0.25)).mix(pale, saturate(line * 0.55 + age.b * 0.8))
-  meniscus = 0.5 + 0.5 * smoothstep(0.5, 0.85, dye.a)
+  meniscus = 0.35 + 0.65 * smoothstep(0.55, 0.92, dye.a)
   ringed * meniscus + (pale + 0.3) * @gloss_at(at)
 }
 

@@ -15,7 +15,7 @@ pub table Etching | label: Str {
 pub fn Etching.distance_from(self, at: Vec2) -> F32? {
   match self {
     :smooth => none
-    :frost => min(to_ruling(at, 0, 18), min(to_ruling(at, tau / 6, 18), to_ruling(at, tau / 3, 18)))
+    :frost => to_triangles(at.rotate(direction(tau / 24)), 13)
     :weave => min(to_ruling(at, tau / 8, 16), to_ruling(at, -tau / 8, 16))
     :waves => to_multiple(at.y + sin(at.x * 0.04) * 16, 13)
     :whirl => to_spiral(at, 24, 1.2)
@@ -27,6 +27,11 @@ fn to_multiple(x: F32, spacing: F32) -> F32 { abs(x - round(x / spacing) * spaci
 
 fn to_ruling(at: Vec2, angle: F32, spacing: F32) -> F32 {
   to_multiple(at.dot(direction(angle)), spacing)
+}
+
+fn to_triangles(at: Vec2, spacing: F32) -> F32 {
+  slanting = min(to_ruling(at, tau / 6, spacing), to_ruling(at, -tau / 6, spacing))
+  min(to_ruling(at, 0, spacing), slanting)
 }
 
 // With no twist, the arms are straight spokes.

@@ -4,13 +4,13 @@ import shading { Vec2, noise, random, saturate, smoothstep, vec2 }
 import ../layout { Layout }
 import ./etchings { Etching }
 
-const thumb_radius: F32 = 28
+const thumb_radius: F32 = 34
 
 // The share of the gap that the deepest dent closes.
-const deepest_squeeze: F32 = 0.85
+const deepest_squeeze: F32 = 0.92
 
-// What's left of a dent after each stroke of the pump. Half of it goes in about 25 seconds.
-const dent_kept: F32 = 0.9991
+// What's left of a dent after each stroke of the pump. Half of it goes in about 40 seconds.
+const dent_kept: F32 = 0.9994
 
 const groove_radius: F32 = 1.4
 

@@ -12,7 +12,7 @@ const starting_pressure: F32 = 12
 const outlet_ease: F32 = 0.03
 
 // A drive of 1.0 moves the water's edge this many cells in a stroke.
-const stride: F32 = 0.2
+const stride: F32 = 0.16
 
 // A drive beyond this would make the edge outrun the pressure that's been worked out for it.
 const most_drive: F32 = 2.5
@@ -51,7 +51,7 @@ pub fn Pump.plan_stroke(
 
   var pushes = List<Push>()
   for k, inlet in inlets {
-    units = inlet.units_moved(drives[k] - syrup.grip)
+    units = inlet.units_moved(drives[k], syrup)
     if units > 0 { pushes.push(Push { cell: inlet.cell, units }) }
   }
 
@@ -106,11 +106,10 @@ fn Inlet.drive(self, syrup_pressure: F32) -> F32 {
   ((@pressure - syrup_pressure) * @ease * @thickness).clamp(0, most_drive)
 }
 
-// Square cells favor fingers that follow their rows and columns. A bonus for slanting edges, found
-// by trial, cancels that.
-fn Inlet.units_moved(self, drive: F32) -> u16 {
+// The edge only moves by what's left of its drive after the syrup's grip.
+fn Inlet.units_moved(self, drive: F32, syrup: Syrup) -> u16 {
   slant = 4 * @thickness.powi(2) * (1 - @thickness.powi(2))
-  share = drive * stride / @thickness * (1 + 0.42 * slant)
+  share = (drive - syrup.grip) * stride / @thickness * (1 + syrup.slant_bonus * slant)
   u16((share * full).to_int_clamped(0, full))
 }
 

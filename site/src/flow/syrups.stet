@@ -3,8 +3,10 @@
 // - `grip` is the drive that it takes to move that surface at all. More leaves wider channels.
 // - `give` is how much pressure fades in each cell, as if the glass flexed. More of it lets fingers
 //   crowd together, and with less, a few leaders starve the rest.
-pub table Syrup | label: Str | tension: F32 | grip: F32 | give: F32 {
-  nectar        | "Nectar"   | 7.0          | 0.14      | 0.002
-  honey         | "Honey"    | 4.5          | 0.25      | 0.0018
-  treacle       | "Treacle"  | 2.6          | 0.26      | 0.0005
+// - `slant_bonus` speeds up slanting edges. Square cells favor fingers that follow their rows and
+//   columns, and this much was found by trial to cancel that.
+pub table Syrup | label: Str | tension: F32 | grip: F32 | give: F32 | slant_bonus: F32 {
+  nectar        | "Nectar"   | 7.0          | 0.15      | 0.002     | 0.24
+  honey         | "Honey"    | 4.2          | 0.26      | 0.002     | 0.36
+  treacle       | "Treacle"  | 2.0          | 0.27      | 0.0014    | 0.42
 }
