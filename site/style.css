@@ -26,6 +26,9 @@ aside .swatch { flex-basis: 20%; border: 0; }
 .jade { background-image: linear-gradient(100deg, #07565e, #0b9c84, #8fdc6a); }
 .violet { background-image: linear-gradient(100deg, #47209a, #a832c0, #ff7fb4); }
 
+.shelf button { flex: 0 1 23%; height: auto; padding: 0; border: 0; overflow: hidden; }
+.shelf img { display: block; width: 100%; }
+
 aside footer { margin-top: auto; }
 footer h2 { margin: 0; font: italic 1.3rem var(--font-heading); color: #f6e3b8; }
 footer p { margin: 0 0 0.5rem; }

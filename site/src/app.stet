@@ -5,9 +5,12 @@ import graphics
 import shading { vec2 }
 import site
 import widgets/toasts
+import widgets/tooltips
 import ./drawing/scene
 import ./panel { Panel }
 import ./print { steps_per_second }
+import ./shelf
+import ./snapshot { Snapshot }
 import ./studio
 
 const config = site.Config { wasm: ["site/src/print"] }
@@ -42,8 +45,16 @@ task play {
     if now < due or @has_gpu != true { continue }
     due = max(due, now - step_milliseconds / 2) + step_milliseconds
     studio.step(edit print)
-    graphics.resize_to_display(canvas)
-    scene.draw(canvas, print.snapshot())
+    draw(canvas, print.snapshot())
+  }
+}
+
+fn draw(canvas: HTMLCanvasElement, print: Snapshot) {
+  graphics.resize_to_display(canvas)
+  if shelf.wants_sheet {
+    shelf.receive(scene.draw_with_sheet(canvas, print))
+  } else {
+    scene.draw(canvas, print)
   }
 }
 
@@ -61,5 +72,6 @@ view Page() {
     if @has_gpu == false { <p class="no-gpu" role="alert">"This page needs WebGPU."</p> }
     <Panel/>
     <toasts.ToastList/>
+    <tooltips.Tooltips/>
   </main>
 }

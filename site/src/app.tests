@@ -1,4 +1,4 @@
-import test_tabs { css, open_tab, wait }
+import test_tabs { becomes_true, css, open_tab, wait }
 import ./bench {
   color, drag, figures, is_blue, is_dark, is_green, is_honey, is_red, open_fresh_plate, open_studio,
   run_for, status, touch,
@@ -6,7 +6,7 @@ import ./bench {
 
 with test_tabs
 
-test "left alone, the studio makes one design and goes on to the next" {
+test "left alone, the studio finishes a design, shelves it and goes on to the next" {
   set_time_limit(180s)
   tab = open_studio()
   expect tab.is_visible("Fingers Between Glass Plates") and tab.is_visible("Three Corals")
@@ -20,9 +20,21 @@ test "left alone, the studio makes one design and goes on to the next" {
   }
 
   expect status(tab) == "Nothing has a way out." and tab.is_visible("Three Corals")
-  run_for(tab, 8s)
+
+  // The shelf needs frames that are really drawn, though not many.
+  tab.set_gpu_drawing(true)
+  tab.set_frame_rate(2)
+  wait(10s)
   expect tab.is_visible("Hoarfrost") and tab.attribute("Frost", "aria-pressed") == "true"
   expect is_blue(color(tab, 140, 120)) and is_dark(color(tab, 60, 60))
+
+  tab.click("Save Three Corals")
+  tab.click("Save")
+  expect becomes_true(2s, () => tab.downloads().size == 2)
+  expect tab.downloads().map(file => file.name) == ["Three Corals.png", "Hoarfrost.png"]
+
+  // A blank picture would compress to far less than this.
+  expect tab.downloads().all(file => file.body[1..].starts_with("PNG") and file.body.size > 20_000)
 }
 
 test "a touch puts a drop of the chosen ink under the pointer" {

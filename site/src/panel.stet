@@ -3,6 +3,7 @@ import icons { Icon }
 import ./flow/etchings { Etching }
 import ./flow/syrups { Syrup }
 import ./inks { Ink }
+import ./shelf { Shelf }
 import ./studio
 import ./tally { Tally }
 import ./tools { Tool }
@@ -16,6 +17,7 @@ pub view Panel() {
     <Etchings/>
     <Syrups/>
     <Actions/>
+    <Shelf/>
     if studio.figures is some(figures) { <Figures figures={figures}/> }
   </aside>
 }
@@ -84,14 +86,13 @@ view Actions() {
       }
     </button>
     <button on.click={studio.show_next_design()}><Icon name={icons.skip_forward}/>"Next"</button>
+    <button on.click={shelf.save_picture()}><Icon name={icons.download}/>"Save"</button>
   </div>
 }
 
 view Figures(figures: Tally) {
   <footer>
-    <h2>
-      if studio.is_taken_over { "Your own print" } else { {studio.design.title} }
-    </h2>
+    <h2>{studio.title}</h2>
     <p role="status">{describe(figures, studio.is_paused)}</p>
     <dl>
       <dt>"Water in"</dt>

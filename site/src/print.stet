@@ -83,6 +83,9 @@ fn Print.set_edge(edit self, at: Vec2, is_open: Bool) {
 export fn Print.step(edit self, is_pumping: Bool = true) {
   if is_pumping { @pump_once() }
   @islands.step(@plate)
+
+  // Thumbprints would spoil a finished print.
+  if @tally().is_stopped() { @glass.relax() }
 }
 
 // The print's clock stands still unless water moves, so dents can be made ahead of time.

@@ -34,7 +34,9 @@ test "the water runs until all the syrup that's left is cut off, and then stops"
   set_time_limit(120s)
   var print = Print(Layout { width: 40, height: 30 }, each(Syrup.nectar, :honey, :treacle), 2)
   expect print.inject(vec2(12, 12), :indigo)
+  expect print.apply(Dab { tool: :press, at: vec2(30, 20) })
   run_for(edit print, 500)
+  expect print.glass.dents.all(dent => dent == 0)
   cells = List.filled_by(40 * 30, cell => Size(cell))
   expect cells.all(cell => not print.plate.can_drain(cell))
   expect cells.any(cell => print.plate.is_island(cell))

@@ -23,6 +23,9 @@ pub var figures: Tally? = none
 pub var design = Design.corals
 pub var is_taken_over = false
 
+pub live title: Text = if @is_taken_over { "Your own print" } else { @design.title }
+pub live is_finished = @figures is some(now) and now.is_stopped() and now.injected > 0
+
 // A design's first steps are hurried, so that there's soon something to see.
 var steps_to_hurry = 0
 
@@ -59,7 +62,7 @@ pub fn show_next_design() {
 
 // A person's own print stays for as long as they like.
 task move_on {
-  run while not @is_taken_over and not @is_paused and @figures?.is_stopped() == true
+  run while not @is_taken_over and not @is_paused and @is_finished
 
   await sleep(8s)
   show_next_design()

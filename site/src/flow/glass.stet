@@ -66,8 +66,16 @@ pub fn Glass.press(edit self, at: Vec2) {
   })
 }
 
-pub fn Glass.spring_back(edit self) {
-  for edit dent in @dents { dent *= dent_kept }
+pub fn Glass.spring_back(edit self) { @shrink_dents(dent_kept) }
+
+// Lets the dents go within a second or two.
+pub fn Glass.relax(edit self) { @shrink_dents(0.93) }
+
+// A dent too slight to see is dropped, since arithmetic on ever tinier floats is slow.
+fn Glass.shrink_dents(edit self, kept: F32) {
+  for edit dent in @dents {
+    dent = if dent < 0.001 { 0 } else { dent * kept }
+  }
 }
 
 // How easily liquid flows through a cell. Between plates, that goes as the cube of the gap.
