@@ -30,11 +30,11 @@ aside .swatch { flex-basis: 20%; border: 0; }
 .shelf img { display: block; width: 100%; }
 
 aside footer { margin-top: auto; }
-footer h2 { margin: 0; font: italic 1.3rem var(--font-heading); color: #f6e3b8; }
-footer p { margin: 0 0 0.5rem; }
-footer dl { display: grid; grid-template-columns: auto 1fr; gap: 0.1rem; margin: 0; }
-footer dt { color: var(--muted-foreground); }
-footer dd { margin: 0; text-align: end; font-variant-numeric: tabular-nums; }
+aside footer h2 { margin: 0; font: italic 1.3rem var(--font-heading); color: #f6e3b8; }
+aside footer p { margin: 0 0 0.5rem; }
+aside footer dl { display: grid; grid-template-columns: auto 1fr; gap: 0.1rem; margin: 0; }
+aside footer dt { color: var(--muted-foreground); }
+aside footer dd { margin: 0; text-align: end; font-variant-numeric: tabular-nums; }
 
 /* On a phone the plate stays in view, and the controls scroll below it. */
 @media (orientation: portrait) and (max-width: 52rem) {

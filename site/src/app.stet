@@ -6,6 +6,7 @@ import shading { vec2 }
 import site
 import widgets/toasts
 import widgets/tooltips
+import ./commands { Help }
 import ./drawing/scene
 import ./panel { Panel }
 import ./print { steps_per_second }
@@ -59,7 +60,7 @@ fn draw(canvas: HTMLCanvasElement, print: Snapshot) {
 }
 
 view Page() {
-  <main class="dark">
+  <main class="dark" on.keydown={commands.press(event)}>
     <canvas
       role="img"
       aria-label="Colored water branching through syrup between two glass plates"
@@ -71,6 +72,7 @@ view Page() {
     ></canvas>
     if @has_gpu == false { <p class="no-gpu" role="alert">"This page needs WebGPU."</p> }
     <Panel/>
+    <Help/>
     <toasts.ToastList/>
     <tooltips.Tooltips/>
   </main>

@@ -1,5 +1,6 @@
 // The controls and figures beside the plate.
 import icons { Icon }
+import ./commands
 import ./flow/etchings { Etching }
 import ./flow/syrups { Syrup }
 import ./inks { Ink }
@@ -87,6 +88,7 @@ view Actions() {
     </button>
     <button on.click={studio.show_next_design()}><Icon name={icons.skip_forward}/>"Next"</button>
     <button on.click={shelf.save_picture()}><Icon name={icons.download}/>"Save"</button>
+    <button class="ghost" on.click={commands.show_help()}>"How it works"</button>
   </div>
 }
 

@@ -46,6 +46,7 @@ pub fn choose_ink(choice: Ink) { (@ink, @tool) = (choice, :inject) }
 
 pub fn choose_syrup(choice: Syrup) {
   (@syrup, @is_taken_over) = (choice, true)
+  @waiting.clear()
   @plate_number += 1
 }
 
@@ -89,6 +90,16 @@ pub fn drag(event: PointerEvent) {
 }
 
 pub fn lift(event: PointerEvent) { _ = @hands.swap_remove(event.id) }
+
+pub fn dab_somewhere() {
+  fitted = @plate_layout else return
+  @is_taken_over = true
+  @waiting.push(Dab {
+    tool: @tool,
+    at: fitted.center_of(Random.below(fitted.cell_count())),
+    ink: @ink,
+  })
+}
 
 fn place_of(event: PointerEvent) -> Vec2? {
   window = vec2(F32(event.width), F32(event.height)).max(vec2(1, 1))

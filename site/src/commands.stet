@@ -1,0 +1,55 @@
+// The keyboard's shortcuts, and the sheet that explains the plate.
+import widgets/dialog
+import widgets/shortcuts { Command }
+import ./shelf
+import ./studio
+import ./tools { Tool }
+
+type Action = pick(Tool) | dab | pause | next | save | help
+
+const commands: List<Command<Action>> = [
+  Command { id: :pick(:inject), label: "Inject", keys: "1" },
+  Command { id: :pick(:press), label: "Press", keys: "2" },
+  Command { id: :pick(:etch), label: "Etch", keys: "3" },
+  Command { id: :pick(:seal), label: "Seal", keys: "4" },
+  Command { id: :pick(:unseal), label: "Unseal", keys: "5" },
+  Command { id: :dab, label: "Use the tool somewhere", keys: "d" },
+  Command { id: :pause, label: "Pause or pump", keys: "p" },
+  Command { id: :next, label: "Next design", keys: "n" },
+  Command { id: :save, label: "Save the print", keys: "s" },
+  Command { id: :help, label: "Help", keys: "?" },
+]
+
+var listener = shortcuts.Listener()
+var is_helping = false
+
+pub fn show_help() { @is_helping = true }
+
+pub fn press(event: KeyEvent) {
+  chosen = @listener.press(event, commands) else return
+  match chosen {
+    :pick(tool) => studio.choose_tool(tool)
+    :dab => studio.dab_somewhere()
+    :pause => studio.toggle_pump()
+    :next => studio.show_next_design()
+    :save => shelf.save_picture()
+    :help => show_help()
+  }
+}
+
+pub view Help() {
+  if not @is_helping { return }
+  <dialog.Dialog aria-label="How it works" on.close={@is_helping = false}>
+    <h2>"How it works"</h2>
+    <p>
+      "Thin water advances most where the pressure drops fastest, so bumps race ahead and split. "
+      "Its colors and rings show when it reached each place."
+    </p>
+    <p>
+      "Each unit of water pushes one unit of syrup out at an open edge. Syrup that's cut off sets "
+      "into an island, and the print is finished when nothing has a way out."
+    </p>
+    <shortcuts.Sheet commands={commands}/>
+    <footer><button on.click={@is_helping = false}>"Close"</button></footer>
+  </dialog.Dialog>
+}

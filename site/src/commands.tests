@@ -1,0 +1,21 @@
+import test_tabs { role }
+import ./bench { figures, open_fresh_plate, run_for, status }
+
+with test_tabs
+
+test "the studio can be worked from the keyboard" {
+  set_time_limit(180s)
+  tab = open_fresh_plate()
+  for key in ["p", "d", "3"] { tab.press(key) }
+  run_for(tab, 0s)
+  expect status(tab) == "The pump is paused." and figures(tab)[0] != "0"
+  expect tab.attribute("Etch", "aria-pressed") == "true"
+
+  tab.press("n")
+  expect tab.is_visible("Hoarfrost")
+
+  tab.press("?")
+  expect tab.has_text(role(:dialog), "Each unit of water pushes one unit of syrup out")
+  tab.click("Close")
+  expect not tab.is_visible(role(:dialog))
+}
