@@ -48,13 +48,6 @@ pub fn find_exits(syrup: [u16], is_outlet: [Bool], width: Width) -> List<Size?> 
 
   var exits = List<Size?>.filled(syrup.size, none), queue = List<Size>()
   for cell in 0..syrup.size {
-    invariant are_sound(exits, syrup, is_outlet, width) and are_reached(queue, exits)
-    invariant every other in 0..cell {
-      if is_outlet[other] { exits[other] is not none }
-    }
-
-    invariant every other in 0..exits.size { exits[other] is none or queue.has(other) }
-
     if is_outlet[cell] {
       proof joins_itself(cell, syrup, width)
       exits[cell] = cell
@@ -64,11 +57,7 @@ pub fn find_exits(syrup: [u16], is_outlet: [Bool], width: Width) -> List<Size?> 
 
   var done = 0
   while done < queue.size {
-    invariant 0 <= done <= queue.size
     invariant are_sound(exits, syrup, is_outlet, width) and are_reached(queue, exits)
-    invariant every cell in 0..exits.size {
-      if is_outlet[cell] { exits[cell] is not none }
-    }
 
     invariant every cell in 0..exits.size {
       exits[cell] is none or has_spread(cell, exits, syrup, width) or queue[done..].has(cell)
