@@ -17,7 +17,7 @@ const sheet_pixels_per_cell = 4
 // How many cells of the bench show around the plate.
 const margin = 8
 
-// A step of a plate this large fits in one frame on an ordinary computer.
+// A step of a plate this large takes an ordinary computer about half of the time that it has.
 const most_cells = 150_000
 
 // A plate that suits a window of this size. Its cells are two pixels wide, or more in a large one.

@@ -39,6 +39,11 @@ pub fn Pump.plan_stroke(
   syrup: Syrup,
 ) -> List<Push> {
   inlets = @find_inlets(plate, glass, outline, syrup)
+  if inlets.is_empty() {
+    @pressure = starting_pressure
+    return []
+  }
+
   lay_pipes(edit @solver.fine, plate, glass, syrup)
   for inlet in inlets {
     @solver.fine.loss[inlet.cell] += inlet.ease
@@ -116,11 +121,6 @@ fn Inlet.units_moved(self, drive: F32, syrup: Syrup) -> u16 {
 // Eases the pressure toward whatever gives the leading fingers a drive of 1.0. They then keep the
 // same pace and width, however many there are and however little room is left.
 fn Pump.regulate(edit self, drives: [F32]) {
-  if drives.is_empty() {
-    @pressure = starting_pressure
-    return
-  }
-
   leading = drives.sum(drive => drive.powi(3)) / max(drives.sum(drive => drive.powi(2)), 1e-6)
   @pressure *= 1 + 0.04 * (1 - leading)
 }
