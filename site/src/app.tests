@@ -1,4 +1,4 @@
-import test_tabs { becomes_true, css, open_tab, wait }
+import test_tabs { TestColor, becomes_true, css, open_tab, wait }
 import ./bench {
   color, drag, figures, is_blue, is_dark, is_green, is_honey, is_red, open_fresh_plate, open_studio,
   run_for, status, touch,
@@ -99,6 +99,31 @@ test "a print lightens as it grows, and ends with all its honey set into dark is
   tab.set_frame_rate(4)
   run_for(tab, 10s)
   expect tab.is_visible("Your own print") and figures(tab) == before
+}
+
+// How many times the picture turns from getting lighter to getting darker, along a line of pixels.
+fn count_bands(line: [TestColor]) -> Int {
+  var bands = 0, is_rising = false
+  for k in 1..line.size {
+    change = line[k].b - line[k - 1].b
+    if is_rising and change < -2 { bands += 1 }
+    if change.abs() > 2 { is_rising = change > 0 }
+  }
+
+  bands
+}
+
+test "a bloom has growth rings inside it, and lines of pressure around it" {
+  set_time_limit(180s)
+  tab = open_fresh_plate()
+  touch(tab, 80, 120)
+  run_for(tab, 7s)
+
+  // This line follows a finger, since rings are too crowded to show in a bay.
+  inside = List.filled_by(32, k => color(tab, 90.0 + F64(k), 114.0 - F64(k) * 0.6))
+  outside = List.filled_by(40, k => color(tab, 165.0 + F64(k), 120))
+  expect inside.all(is_red) and count_bands(inside) >= 2
+  expect outside.all(is_honey) and count_bands(outside) >= 2
 }
 
 test "a print outlasts a lost GPU" {
