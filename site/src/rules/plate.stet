@@ -2,6 +2,8 @@
 // through these methods, so its rules hold wherever they choose to push the water.
 import ./ways_out { are_exits, are_joined, find_exits }
 
+part plate_proof
+
 // How many units fill a cell.
 pub const full = 1000
 
@@ -97,6 +99,19 @@ pub spec fn units_for(cell: Int, pushes: [Push]) -> Int {
   pushes.sum(push => if push.cell == cell { Int(push.units) } else { 0 })
 }
 
+// How much syrup lies in the cells that have this outlet as their exit.
+pub spec fn syrup_behind(outlet: Int, exits: [Size?], syrup: [u16]) -> Int {
+  range_list(0, syrup.size).sum(cell => bound_for(outlet, cell, exits, syrup))
+}
+
+spec fn bound_for(outlet: Int, cell: Int, exits: [Size?], syrup: [u16]) -> Int {
+  if 0 <= cell < min(exits.size, syrup.size) and exits[cell] is some(exit) and exit == outlet {
+    syrup[cell]
+  } else {
+    0
+  }
+}
+
 // One stroke of the pump. Its pushes all happen at once, by the ways out that were open as it
 // began.
 pub fn Plate.inject(edit self, pushes: [Push]) {
@@ -119,6 +134,19 @@ pub fn Plate.inject(edit self, pushes: [Push]) {
     if @is_outlet[cell] { @drained[cell] >= before } else { @drained[cell] == before }
   }
 
+  // Each outlet counts just what was pushed out of the cells that drain to it.
+  claim every outlet in 0..@drained.size {
+    @drained[outlet] - (old @drained)[outlet]
+      == syrup_behind(outlet, old @exits, old @syrup) - syrup_behind(outlet, old @exits, @syrup)
+  }
+
+  // No syrup jumps over the water to an outlet that it isn't joined to.
+  claim every outlet in 0..@drained.size {
+    @drained[outlet] == (old @drained)[outlet] or any cell in 0..@syrup.size {
+      @syrup[cell] < (old @syrup)[cell] and are_joined(outlet, cell, old @syrup, @width)
+    }
+  }
+
   // Injection stops when nothing has a way out.
   claim if every cell in 0..@syrup.size { not (old self).can_drain(cell) } {
     @injected == old @injected
@@ -132,12 +160,19 @@ pub fn Plate.inject(edit self, pushes: [Push]) {
       @syrup[cell] == max((old @syrup)[cell] - asked, 0)
     }
 
+    invariant every cell in 0..@drained.size {
+      @drained[cell] - (old @drained)[cell]
+        == syrup_behind(cell, @exits, old @syrup) - syrup_behind(cell, @exits, @syrup)
+    }
+
     outlet = @exits[push.cell] else continue
     units = min(push.units, @syrup[push.cell])
+    spec before = @syrup
     @injected += units
     @water[push.cell] += units
     @syrup[push.cell] -= units
     @drained[outlet] += units
+    proof drains_one_outlet(push.cell, outlet, @exits, before, @syrup)
   }
 
   @exits = find_exits(@syrup, @is_outlet, @width)

@@ -47,6 +47,17 @@ test "syrup can't leave by wrapping around to the other side" {
   expect plate.can_drain(cell_at(1, 2)) and plate.is_island(cell_at(5, 2))
 }
 
+test "syrup goes the long way out, if water lies between it and a nearer outlet" {
+  var plate = Plate(columns, rows)
+  plate.set_outlets(every_cell(), false)
+  plate.set_outlets([cell_at(0, 2)], true)
+  flood(edit plate, every_cell().filter(cell => cell % columns == 1))
+  plate.set_outlets([cell_at(6, 4)], true)
+
+  plate.inject([Push { cell: cell_at(2, 2), units: 300 }])
+  expect plate.drained[cell_at(0, 2)] == 4000 and plate.drained[cell_at(6, 4)] == 300
+}
+
 // ## A plain model
 
 type Column = Int where 0 <= it < columns
