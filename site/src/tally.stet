@@ -1,5 +1,5 @@
 // The figures that the page shows, all in units.
-import ./rules/plate { Plate }
+import ./rules/plate { Plate, full, is_filled }
 
 pub data Tally { injected: Int = 0, drained: Int = 0, loose: Int = 0, stranded: Int = 0 }
 
@@ -9,6 +9,17 @@ pub fn Tally.of(plate: Plate) -> Tally {
   // The page says that the pump has stopped just when nothing has a way out.
   claim result.is_stopped() == every cell in 0..plate.syrup.size { not plate.can_drain(cell) }
 
+  // "In islands" is all the syrup that's cut off, and none that has a way out.
+  spec cells = range_list(0, plate.syrup.size)
+  claim result.stranded
+    == cells.sum(cell => if plate.has_way_out(cell) { 0 } else { Int(plate.syrup[cell]) })
+  claim result.loose + result.stranded == plate.syrup.sum()
+
+  // Every unit that the plate began with is accounted for.
+  claim result.loose + result.stranded + result.drained
+    == (plate.width - 2) * (plate.height - 2) * full
+
+  proof is_filled(plate)
   var loose = 0, stranded = 0
   for cell, units in plate.syrup {
     if plate.can_drain(cell) { loose += units } else { stranded += units }

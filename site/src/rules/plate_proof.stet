@@ -24,3 +24,47 @@ proof fn drains_one_outlet(cell: Int, exit: Size, exits: [Size?], before: [u16],
     )
   }
 }
+
+// The syrup that's left and the water that has come in just fill the space inside the rim.
+pub proof fn is_filled(plate: Plate) {
+  claim plate.syrup.sum() + plate.injected == (plate.width - 2) * (plate.height - 2) * full
+
+  rows_are_filled(plate, plate.height)
+}
+
+spec fn liquid_before(cell: Int, plate: Plate) -> Int {
+  require 0 <= cell <= plate.syrup.size
+
+  plate.syrup[..cell].sum() + plate.water[..cell].sum()
+}
+
+proof fn rows_are_filled(plate: Plate, count: Int) {
+  require 0 <= count <= plate.height
+
+  claim liquid_before(count * plate.width, plate)
+    == min(max(count - 1, 0), plate.height - 2) * (plate.width - 2) * full
+
+  if count > 0 {
+    rows_are_filled(plate, count - 1)
+    row_is_filled(plate, count - 1, plate.width)
+  }
+}
+
+proof fn row_is_filled(plate: Plate, row: Int, count: Int) {
+  require 0 <= row < plate.height and 0 <= count <= plate.width
+
+  claim liquid_before(row * plate.width + count, plate) - liquid_before(row * plate.width, plate)
+    == if 0 < row < plate.height - 1 { min(max(count - 1, 0), plate.width - 2) * full } else { 0 }
+
+  if count > 0 {
+    row_is_filled(plate, row, count - 1)
+    rim_is_the_outer_ring(count - 1, row, plate.width, plate.height)
+  }
+}
+
+pub proof fn rim_is_the_outer_ring(column: Int, row: Int, width: Length, height: Length) {
+  require 0 <= column < width and 0 <= row < height
+
+  claim is_on_rim(row * width + column, width, height)
+    != (0 < column < width - 1 and 0 < row < height - 1)
+}
