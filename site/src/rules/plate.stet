@@ -57,6 +57,11 @@ pub spec fn Plate.has_way_out(self, cell: Int) -> Bool {
   }
 }
 
+// Whether each cell that was cut off before still is.
+pub spec fn Plate.has_no_new_way_out(self, before: Plate) -> Bool {
+  every cell in 0..@syrup.size { before.has_way_out(cell) or not @has_way_out(cell) }
+}
+
 // A plate that's full of syrup, and open all round.
 pub fn Plate.new(width: Length, height: Length) -> Plate {
   claim result.width == width and result.height == height and result.injected == 0
@@ -154,6 +159,9 @@ pub fn Plate.inject(edit self, pushes: [Push]) {
 
   claim @is_outlet == old @is_outlet and @width == old @width and @height == old @height
 
+  // Water never frees an island.
+  claim @has_no_new_way_out(old self)
+
   for done, push in pushes {
     invariant every cell in 0..@syrup.size {
       asked = if @exits[cell] is none { 0 } else { units_for(cell, pushes[..done]) }
@@ -176,6 +184,7 @@ pub fn Plate.inject(edit self, pushes: [Push]) {
   }
 
   @exits = find_exits(@syrup, @is_outlet, @width)
+  proof less_syrup_joins_less(old @syrup, @syrup, @width)
 }
 
 // Opens or seals those of these cells that are on the rim. No liquid moves.
@@ -188,6 +197,7 @@ pub fn Plate.set_outlets(edit self, cells: [Size], is_open: Bool) {
   }
 
   claim @syrup == old @syrup and @water == old @water and @drained == old @drained
+  claim is_open or @has_no_new_way_out(old self)
 
   for cell in cells {
     if is_on_rim(cell, @width, @height) { @is_outlet[cell] = is_open }

@@ -25,6 +25,17 @@ proof fn drains_one_outlet(cell: Int, exit: Size, exits: [Size?], before: [u16],
   }
 }
 
+// A channel through the syrup that's left was a channel before too.
+proof fn less_syrup_joins_less(before: [u16], after: [u16], width: Int) {
+  require after.size == before.size and every cell in 0..after.size { after[cell] <= before[cell] }
+
+  claim every outlet in 0..after.size {
+    every cell in 0..after.size {
+      if are_joined(outlet, cell, after, width) { are_joined(outlet, cell, before, width) }
+    }
+  }
+}
+
 // The syrup that's left and the water that has come in just fill the space inside the rim.
 pub proof fn is_filled(plate: Plate) {
   claim plate.syrup.sum() + plate.injected == (plate.width - 2) * (plate.height - 2) * full
