@@ -10,6 +10,7 @@ import ./history { History }
 import ./inks { Ink }
 import ./islands { Islands }
 import ./layout { Layout }
+import ./rules/changes { is_lawful_flow, moves_no_liquid, only_advances_front }
 import ./rules/plate { Plate, Push, full }
 import ./snapshot { Contents, Snapshot }
 import ./tally { Tally }
@@ -30,8 +31,11 @@ pub unique type Print {
   islands: Islands,
   strokes: Int = 0,
 }
+  claim @plate.width == @layout.width and @plate.height == @layout.height
 
 export fn Print.new(layout: Layout, syrup: Syrup, seed: u32) -> Print {
+  claim result.layout == layout and result.plate.injected == 0
+
   Print {
     layout,
     syrup,
@@ -44,10 +48,26 @@ export fn Print.new(layout: Layout, syrup: Syrup, seed: u32) -> Print {
   }
 }
 
-export fn Print.etch(edit self, etching: Etching) { @glass.etch(etching) }
+export fn Print.etch(edit self, etching: Etching) {
+  claim identical(@plate, old @plate) and identical(@history, old @history)
+
+  @glass.etch(etching)
+}
 
 // Returns false if the plate refused the dab.
 export fn Print.apply(edit self, dab: Dab) -> Bool {
+  // Only a drop moves liquid, and only unsealing can free an island.
+  claim match dab.tool {
+    :inject => is_lawful_flow(old @plate, @plate)
+    :press | :etch => identical(@plate, old @plate)
+    :seal => moves_no_liquid(old @plate, @plate) and @plate.has_no_new_way_out(old @plate)
+    :unseal => moves_no_liquid(old @plate, @plate) and (old @plate).has_no_new_way_out(@plate)
+  }
+
+  // Only a drop that finds no room is refused, and it leaves no trace.
+  claim result == (dab.tool != :inject or @plate.injected > old @plate.injected)
+  claim result or identical(self, old self)
+
   match dab.tool {
     :inject => return @inject(dab.at, dab.ink)
     :press => @glass.press(dab.at)
@@ -81,6 +101,14 @@ fn Print.set_edge(edit self, at: Vec2, is_open: Bool) {
 }
 
 export fn Print.step(edit self, is_pumping: Bool = true) {
+  claim is_lawful_flow(old @plate, @plate) and only_advances_front(old @plate, @plate)
+
+  // The clock ticks just when water moves, and none does in a print that's paused or finished.
+  claim @strokes == old @strokes + Int(@plate.injected > old @plate.injected)
+  claim if not is_pumping or (old @plate).is_stuck() {
+    identical(@plate, old @plate) and identical(@history, old @history)
+  }
+
   if is_pumping { @pump_once() }
   @islands.step(@plate)
 
@@ -90,8 +118,15 @@ export fn Print.step(edit self, is_pumping: Bool = true) {
 
 // The print's clock stands still unless water moves, so dents can be made ahead of time.
 fn Print.pump_once(edit self) {
+  claim is_lawful_flow(old @plate, @plate) and only_advances_front(old @plate, @plate)
+  claim @strokes == old @strokes + Int(@plate.injected > old @plate.injected)
+  claim if (old @plate).is_stuck() {
+    identical(@plate, old @plate) and identical(@history, old @history)
+  }
+
   pushes = @pump.plan_stroke(@plate, @glass, @outline, @syrup)
   if pushes.is_empty() { return }
+  prove @plate.is_at_front(pushes[0].cell)  // So at least this push finds room.
   @strokes += 1
   @push_water(pushes, none)
   @glass.spring_back()
@@ -99,6 +134,14 @@ fn Print.pump_once(edit self) {
 
 // The plate may refuse some of a push, so this goes by how much water really arrived.
 fn Print.push_water(edit self, pushes: [Push], drop: Ink?) {
+  claim is_lawful_flow(old @plate, @plate)
+  claim every cell, units in @plate.water {
+    units == (old @plate).water[cell] or any push in pushes { push.cell == cell }
+  }
+
+  claim (@plate.injected > old @plate.injected) == (old @plate).has_room_for(pushes)
+  claim if @plate.injected == old @plate.injected { identical(self, old self) }
+
   before = pushes.map(push => @plate.water[push.cell])
   @plate.inject(pushes)
   for k, push in pushes {
@@ -111,7 +154,12 @@ fn Print.push_water(edit self, pushes: [Push], drop: Ink?) {
 
 fn Print.seconds(self) -> F32 { F32(@strokes) / steps_per_second }
 
-export fn Print.tally(self) -> Tally { Tally.of(@plate) }
+export fn Print.tally(self) -> Tally {
+  claim result.injected == @plate.injected and result.drained == result.injected
+  claim result.stranded == @plate.cut_off_units() and result.is_stopped() == @plate.is_stuck()
+
+  Tally.of(@plate)
+}
 
 export fn Print.snapshot(self) -> Snapshot {
   Snapshot {

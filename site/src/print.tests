@@ -30,6 +30,20 @@ test "nothing moves until there's a drop" {
   expect print.plate.injected == 0
 }
 
+test "a drop lands where it's put, or at the nearest syrup if that's off the plate" {
+  (at, column, row) = each(
+    (vec2(20.9, 70.1), 20, 70),
+    (vec2(0, 0), 1, 1),
+    (vec2(-500, 30), 1, 30),
+    (vec2(89.5, 1e9), 88, 88),
+  )
+  var print = Print(small, :honey, 1)
+  expect print.apply(Dab { tool: :inject, at, ink: :violet })
+  cell = row * small.width + column
+  expect print.plate.water[cell] == full and print.history.inks[cell] == :violet
+  expect water_within(print, 5, small.center_of(cell)) == print.plate.injected
+}
+
 test "the water runs until all the syrup that's left is cut off, and then stops" {
   set_time_limit(120s)
   var print = Print(Layout { width: 40, height: 30 }, each(Syrup.nectar, :honey, :treacle), 2)

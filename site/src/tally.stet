@@ -10,9 +10,7 @@ pub fn Tally.of(plate: Plate) -> Tally {
   claim result.is_stopped() == every cell in 0..plate.syrup.size { not plate.can_drain(cell) }
 
   // "In islands" is all the syrup that's cut off, and none that has a way out.
-  spec cells = range_list(0, plate.syrup.size)
-  claim result.stranded
-    == cells.sum(cell => if plate.has_way_out(cell) { 0 } else { Int(plate.syrup[cell]) })
+  claim result.stranded == plate.cut_off_units()
   claim result.loose + result.stranded == plate.syrup.sum()
 
   // Every unit that the plate began with is accounted for.

@@ -38,6 +38,8 @@ pub fn Pump.plan_stroke(
   outline: Outline,
   syrup: Syrup,
 ) -> List<Push> {
+  claim every push in result { push.units > 0 and plate.is_at_front(push.cell) }
+
   inlets = @find_inlets(plate, glass, outline, syrup)
   if inlets.is_empty() {
     @pressure = starting_pressure
@@ -70,6 +72,8 @@ fn Pump.find_inlets(
   outline: Outline,
   syrup: Syrup,
 ) -> List<Inlet> {
+  claim every inlet in result { plate.is_at_front(inlet.cell) }
+
   var inlets = List<Inlet>()
   for cell in 0..plate.syrup.size {
     if not plate.can_drain(cell) { continue }

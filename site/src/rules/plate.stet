@@ -38,8 +38,10 @@ pub type Plate {
   }
   // Each unit that was injected is still there, and has pushed exactly one unit out.
   claim @water.sum() == @injected and @drained.sum() == @injected
-  // The map of the ways out is never stale.
+  // The map of the ways out is never stale, and doesn't depend on how the plate came to be this
+  // way.
   claim are_exits(@exits, @syrup, @is_outlet, @width)
+  claim @exits == find_exits(@syrup, @is_outlet, @width)
 
 pub fn is_on_rim(cell: Int, width: Length, height: Length) -> Bool {
   (column, row) = (cell % width, cell / width)
@@ -55,6 +57,32 @@ pub spec fn Plate.has_way_out(self, cell: Int) -> Bool {
   any outlet in 0..@is_outlet.size {
     @is_outlet[outlet] and are_joined(outlet, cell, @syrup, @width)
   }
+}
+
+pub spec fn Plate.is_loose(self, cell: Int) -> Bool {
+  0 <= cell < @syrup.size and @syrup[cell] > 0 and @has_way_out(cell)
+}
+
+// The front is the loose syrup that's beside a cell full of water.
+pub spec fn Plate.is_at_front(self, cell: Int) -> Bool {
+  @is_loose(cell)
+    and (@is_full(cell - 1)
+      or @is_full(cell + 1)
+      or @is_full(cell - @width)
+      or @is_full(cell + @width))
+}
+
+pub spec fn Plate.is_full(self, cell: Int) -> Bool {
+  0 <= cell < @water.size and @water[cell] == full
+}
+
+pub spec fn Plate.cut_off_units(self) -> Int {
+  range_list(0, @syrup.size).sum(cell => if @has_way_out(cell) { 0 } else { Int(@syrup[cell]) })
+}
+
+// Whether nothing has a way out.
+pub spec fn Plate.is_stuck(self) -> Bool {
+  every cell in 0..@syrup.size { not @is_loose(cell) }
 }
 
 // Whether each cell that was cut off before still is.
@@ -98,6 +126,10 @@ pub inline fn Plate.is_island(self, cell: Size) -> Bool {
   claim result == (@syrup[cell] > 0 and not @has_way_out(cell))
 
   @syrup[cell] > 0 and @exits[cell] is none
+}
+
+pub spec fn Plate.has_room_for(self, pushes: [Push]) -> Bool {
+  any push in pushes { push.units > 0 and @is_loose(push.cell) }
 }
 
 pub spec fn units_for(cell: Int, pushes: [Push]) -> Int {
@@ -156,6 +188,10 @@ pub fn Plate.inject(edit self, pushes: [Push]) {
   claim if every cell in 0..@syrup.size { not (old self).can_drain(cell) } {
     @injected == old @injected
   }
+
+  // A stroke is only refused if all of its pushes are, and then it changes nothing.
+  claim (@injected > old @injected) == (old self).has_room_for(pushes)
+  claim if @injected == old @injected { identical(self, old self) }
 
   claim @is_outlet == old @is_outlet and @width == old @width and @height == old @height
 
