@@ -11,6 +11,15 @@ pub fn History.new(layout: Layout) -> History {
   History { inks: List.filled(count, :indigo), reached: List.filled(count, 0) }
 }
 
+// Whether each cell that was wet on `plate` has the ink that it had `earlier`, and each that was
+// full has its time.
+pub spec fn History.keeps(self, earlier: History, plate: Plate) -> Bool {
+  every cell, units in plate.water {
+    (units == 0 or @inks.get(cell) == earlier.inks.get(cell))
+      and (units < full or identical(@reached.get(cell), earlier.reached.get(cell)))
+  }
+}
+
 // Notes that these `units` have just entered a cell. They come from a drop of some ink, or else
 // from the water beside the cell.
 pub fn History.note_arrival(edit self, plate: Plate, cell: Size, units: u16, drop: Ink?, now: F32) {

@@ -10,7 +10,7 @@ import ./history { History }
 import ./inks { Ink }
 import ./islands { Islands }
 import ./layout { Layout }
-import ./rules/changes { is_lawful_flow, moves_no_liquid, only_advances_front }
+import ./rules/changes { is_lawful_flow, is_newly_wet, moves_no_liquid, only_advances_front }
 import ./rules/plate { Plate, Push, full }
 import ./snapshot { Contents, Snapshot }
 import ./tally { Tally }
@@ -32,6 +32,7 @@ pub unique type Print {
   strokes: Int = 0,
 }
   claim @plate.width == @layout.width and @plate.height == @layout.height
+  claim @history.inks.size == @plate.water.size and @history.reached.size == @plate.water.size
 
 export fn Print.new(layout: Layout, syrup: Syrup, seed: u32) -> Print {
   claim result.layout == layout and result.plate.injected == 0
@@ -68,6 +69,15 @@ export fn Print.apply(edit self, dab: Dab) -> Bool {
   claim result == (dab.tool != :inject or @plate.injected > old @plate.injected)
   claim result or identical(self, old self)
 
+  // A drop colors the cells that it's the first to reach, and nothing else changes the shading.
+  claim @history.keeps(old @history, old @plate)
+  claim every cell, ink in @history.inks {
+    if is_newly_wet(cell, old @plate, @plate) { ink == dab.ink }
+  }
+
+  claim dab.tool == :inject or identical(@history, old @history)
+  claim @strokes == old @strokes
+
   match dab.tool {
     :inject => return @inject(dab.at, dab.ink)
     :press => @glass.press(dab.at)
@@ -102,6 +112,7 @@ fn Print.set_edge(edit self, at: Vec2, is_open: Bool) {
 
 export fn Print.step(edit self, is_pumping: Bool = true) {
   claim is_lawful_flow(old @plate, @plate) and only_advances_front(old @plate, @plate)
+  claim @history.keeps(old @history, old @plate)
 
   // The clock ticks just when water moves, and none does in a print that's paused or finished.
   claim @strokes == old @strokes + Int(@plate.injected > old @plate.injected)
@@ -119,6 +130,7 @@ export fn Print.step(edit self, is_pumping: Bool = true) {
 // The print's clock stands still unless water moves, so dents can be made ahead of time.
 fn Print.pump_once(edit self) {
   claim is_lawful_flow(old @plate, @plate) and only_advances_front(old @plate, @plate)
+  claim @history.keeps(old @history, old @plate)
   claim @strokes == old @strokes + Int(@plate.injected > old @plate.injected)
   claim if (old @plate).is_stuck() {
     identical(@plate, old @plate) and identical(@history, old @history)
@@ -141,10 +153,21 @@ fn Print.push_water(edit self, pushes: [Push], drop: Ink?) {
 
   claim (@plate.injected > old @plate.injected) == (old @plate).has_room_for(pushes)
   claim if @plate.injected == old @plate.injected { identical(self, old self) }
+  claim @history.keeps(old @history, old @plate)
+  claim every cell in 0..@history.inks.size {
+    if drop is some(ink) and is_newly_wet(cell, old @plate, @plate) { @history.inks[cell] == ink }
+  }
 
   before = pushes.map(push => @plate.water[push.cell])
   @plate.inject(pushes)
   for k, push in pushes {
+    invariant @history.keeps(old @history, old @plate)
+    invariant every done in pushes[..k] {
+      if drop is some(ink) and is_newly_wet(done.cell, old @plate, @plate) {
+        @history.inks[done.cell] == ink
+      }
+    }
+
     units = @plate.water[push.cell] - before[k]
     if units == 0 { continue }
     @outline.add(push.cell, F32(units) / full)

@@ -25,3 +25,7 @@ pub spec fn is_lawful_flow(before: Plate, after: Plate) -> Bool {
 pub spec fn only_advances_front(before: Plate, after: Plate) -> Bool {
   every cell, units in after.water { units == before.water[cell] or before.is_at_front(cell) }
 }
+
+pub spec fn is_newly_wet(cell: Int, before: Plate, after: Plate) -> Bool {
+  before.water[cell] == 0 and after.water[cell] > 0
+}
