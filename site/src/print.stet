@@ -185,6 +185,16 @@ export fn Print.tally(self) -> Tally {
 }
 
 export fn Print.snapshot(self) -> Snapshot {
+  // The shaders are given each cell's real water, ink and time, and the real outlets.
+  claim result.layout == @layout and result.cells.size == @plate.water.size
+  claim identical(result.reached, @history.reached)
+  claim every cell, bits in result.cells {
+    shown = Contents.unpack(bits)
+    shown.water == @plate.water[cell]
+      and shown.ink == @history.inks[cell]
+      and shown.is_outlet == @plate.is_outlet[cell]
+  }
+
   Snapshot {
     layout: @layout,
     syrup: @syrup,

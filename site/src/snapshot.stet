@@ -30,6 +30,8 @@ pub data Contents {
 }
 
 pub inline fn Contents.pack(self) -> u32 {
+  claim if @water <= full { Contents.unpack(result) == self }
+
   u32(@water)
     | (u32.wrap(Int(@ink)) << 10)
     | (u32(@firmness) << 12)
