@@ -1,0 +1,122 @@
+import test_tabs { BrowserTab, TestColor, becomes_true, css, wait }
+import ./bench {
+  color, difference, drag, figures, is_blue, is_green, is_honey, is_red, open_fresh_plate, run_for,
+  status, touch,
+}
+import ./png_reader { Image, read_png }
+
+with test_tabs
+
+const paper = TestColor { r: 0xfd, g: 0xfb, b: 0xf6, a: 255 }
+
+fn save_by(tab: BrowserTab, button: Str) -> Image {
+  count = tab.downloads().size
+  tab.click(button)
+  expect becomes_true(2s, () => tab.downloads().size == count + 1)
+  read_png(tab.downloads()[count].body)
+}
+
+// What a picture has for this pixel of the canvas. It's twice as large, and has a wider border.
+fn saved_color(picture: Image, x: Int, y: Int) -> TestColor {
+  four = [(32, 32), (33, 32), (32, 33), (33, 33)].map(
+    ((left, top)) => picture.color_at(left + x * 2, top + y * 2)
+  )
+  TestColor {
+    r: four.sum(seen => seen.r) / 4,
+    g: four.sum(seen => seen.g) / 4,
+    b: four.sum(seen => seen.b) / 4,
+  }
+}
+
+// How a picture differs from the canvas at 99 places, which keep clear of the glass's bright edge.
+fn differences(picture: Image, tab: BrowserTab) -> List<Int> {
+  List.filled_by(99, k => {
+    (x, y) = (25 + k % 11 * 23, 24 + k / 11 * 24)
+    difference(saved_color(picture, x, y), color(tab, F64(x), F64(y)))
+  })
+}
+
+test "a saved picture is the whole print, the right way round and in its own colors, on paper" {
+  set_time_limit(180s)
+  tab = open_fresh_plate()
+  touch(tab, 60, 60)
+  tab.click("Jade")
+  touch(tab, 220, 60)
+  tab.click("Indigo")
+  touch(tab, 60, 180)
+  tab.click("Press")
+  drag(tab, [(140, 120), (160, 120)])
+  run_for(tab, 3s)
+  tab.click("Pause")
+  run_for(tab, 0s)
+
+  picture = save_by(tab, "Save")
+  expect (picture.width, picture.height) == (624, 544)
+  expect is_red(saved_color(picture, 60, 60)) and is_green(saved_color(picture, 220, 60))
+  expect is_blue(saved_color(picture, 60, 180)) and is_honey(saved_color(picture, 220, 180))
+
+  // The 122 by 102 cells are four pixels each, with 68 pixels of paper on every side.
+  for y in 0..picture.height {
+    for x in 0..picture.width {
+      seen = picture.color_at(x, y)
+      expect seen.a == 255 and (seen != paper) == (68 <= x < 556 and 68 <= y < 476)
+    }
+  }
+
+  // Pressure lines and outlines are a pixel wide in both, so they're finer in the picture.
+  // Everywhere else, the two differ only by rounding.
+  gaps = differences(picture, tab)
+  expect gaps.count(gap => gap <= 3) >= 66 and gaps.all(gap => gap <= 60)
+}
+
+// A drop that's sealed in is the quickest way to finish a print.
+fn finish_with_drop(tab: BrowserTab, x: F64) {
+  tab.click("Madder")
+  touch(tab, x, 120)
+  tab.click("Seal")
+  drag(tab, [(17, 17), (263, 17), (263, 223), (17, 223), (17, 17)])
+  run_for(tab, 2500ms)
+
+  // The shelf needs frames that are really drawn, though not many.
+  tab.set_frame_rate(4)
+  wait(1s)
+  tab.set_frame_rate(60)
+}
+
+const places = [40, 90, 140, 190, 240]
+
+// Where each of the shelf's pictures has a drop.
+fn drops_on_shelf(tab: BrowserTab) -> List<List<Int>> {
+  List.filled_by(tab.count(css(".shelf button")), k => {
+    picture = save_by(tab, css(".shelf button:nth-of-type({k + 1})"))
+    places.filter(x => is_red(saved_color(picture, x, 120)))
+  })
+}
+
+test "the shelf keeps the last four prints, with the newest first" {
+  set_time_limit(360s)
+  tab = open_fresh_plate()
+  for x in places {
+    finish_with_drop(tab, F64(x))
+    tab.click("Honey")
+    run_for(tab, 300ms)
+  }
+
+  expect drops_on_shelf(tab) == [[240], [190], [140], [90]]
+}
+
+test "a print that's unsealed and finished again replaces its picture on the shelf" {
+  set_time_limit(180s)
+  tab = open_fresh_plate()
+  finish_with_drop(tab, 40)
+  expect status(tab) == "Nothing has a way out." and drops_on_shelf(tab) == [[40]]
+
+  before = figures(tab)
+  tab.click("Unseal")
+  touch(tab, 255, 120)
+  run_for(tab, 500ms)
+  expect status(tab) == "The pump is running." and figures(tab)[0] != before[0]
+
+  finish_with_drop(tab, 190)
+  expect drops_on_shelf(tab) == [[40, 190]]
+}
