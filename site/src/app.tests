@@ -1,4 +1,4 @@
-import test_tabs { TestColor, becomes_true, css, open_tab, wait }
+import test_tabs { BrowserTab, TestColor, becomes_true, css, open_tab, wait }
 import ./bench {
   color, drag, figures, is_blue, is_dark, is_green, is_honey, is_red, open_fresh_plate, open_studio,
   run_for, status, touch,
@@ -52,6 +52,41 @@ test "a touch puts a drop of the chosen ink under the pointer" {
   expect figures(tab)[0] != "0" and figures(tab)[0] == figures(tab)[1]
 }
 
+// Where the plate's 122 by 102 cells of syrup should be, once the window has this size.
+data Fit { window: (Int, Int), pixel_ratio: F64, left: F64, top: F64, cell_size: F64 }
+
+const wide = Fit { window: (900, 300), pixel_ratio: 1, left: 149.5, top: 22.5, cell_size: 2.5 }
+const tall = Fit { window: (210, 700), pixel_ratio: 2, left: 13.5, top: 133.5, cell_size: 1.5 }
+
+fn Fit.color(self, tab: BrowserTab, column: F64, row: F64) -> TestColor {
+  color(tab, @left + column * @cell_size, @top + row * @cell_size)
+}
+
+test "when the window changes shape, the print is refitted and a touch still lands under the pointer" {
+  set_time_limit(180s)
+  fit = each(wide, tall)
+  tab = open_fresh_plate()
+  tab.click("Pause")
+  touch(tab, 60, 70)
+  before = figures(tab)
+
+  tab.resize(fit.window.0, fit.window.1, pixel_ratio: fit.pixel_ratio)
+  run_for(tab, 0s)
+  expect figures(tab) == before and is_red(fit.color(tab, 21, 26))
+  expect is_honey(fit.color(tab, 2, 2)) and is_honey(fit.color(tab, 120, 100))
+  for (column, row) in [(-2.0, 90.0), (124.0, 90.0), (100.0, -2.0), (100.0, 104.0)] {
+    expect is_dark(fit.color(tab, column, row))
+  }
+
+  // A drop reaches four cells from its middle.
+  tab.click("Jade")
+  touch(tab, fit.left + 100.5 * fit.cell_size, fit.top + 85.5 * fit.cell_size)
+  for (across, down) in [(1.0, 0.0), (-1.0, 0.0), (0.0, 1.0), (0.0, -1.0)] {
+    expect is_green(fit.color(tab, 100.5 + across * 2.5, 85.5 + down * 2.5))
+    expect is_honey(fit.color(tab, 100.5 + across * 6, 85.5 + down * 6))
+  }
+}
+
 test "two fingers can inject at once" {
   set_time_limit(180s)
   tab = open_fresh_plate()
@@ -76,6 +111,15 @@ test "pausing holds the water still" {
   tab.click("Pump")
   run_for(tab, 500ms)
   expect figures(tab) != before
+}
+
+test "pausing also holds a design whose first steps are being hurried" {
+  set_time_limit(180s)
+  tab = open_studio()
+  tab.click("Pause")
+  before = figures(tab)
+  run_for(tab, 500ms)
+  expect figures(tab) == before and before[0] != "0"
 }
 
 test "a print lightens as it grows, and ends with all its honey set into dark islands" {
