@@ -24,6 +24,18 @@ test "a round drop splits into fingers" {
   expect is_wet(print, middle) and count_fingers(print, 25) >= 6
 }
 
+test "the thicker the syrup, the more fingers it grows" {
+  set_time_limit(120s)
+  counts = [Syrup.nectar, :honey, :treacle].map(syrup => {
+    var print = Print(small, syrup, 1)
+    expect print.inject(middle, :indigo)
+    run_for(edit print, 250)
+    count_fingers(print, 25)
+  })
+
+  expect counts[0] < counts[1] < counts[2]
+}
+
 test "nothing moves until there's a drop" {
   var print = Print(small, :honey, 1)
   run_for(edit print, 5)
@@ -121,4 +133,16 @@ test "frost gives the water six favorite directions" {
   for k in 0..12 {
     expect is_wet(print, middle + direction((F32(k) + 0.5) * tau / 12) * 19) == (k % 2 == 0)
   }
+}
+
+test "each pattern cuts grooves of its own, and leaves most of the glass smooth" {
+  var print = Print(small, :honey, 1), seen = Set<List<u8>>()
+  for etching in reverse Etching.all {
+    print.etch(etching)
+    seen.add(print.glass.grooves)
+    percent = print.glass.grooves.count(depth => depth > 60) * 100 / small.cell_count()
+    expect if etching == :smooth { print.glass.grooves.max() == 0 } else { 5 < percent < 40 }
+  }
+
+  expect seen.size == 6
 }
