@@ -204,6 +204,7 @@ pub fn Plate.inject(edit self, pushes: [Push]) {
       @syrup[cell] == max((old @syrup)[cell] - asked, 0)
     }
 
+    // Each outlet has gained what the syrup behind it has lost so far.
     invariant every cell in 0..@drained.size {
       @drained[cell] - (old @drained)[cell]
         == syrup_behind(cell, @exits, old @syrup) - syrup_behind(cell, @exits, @syrup)
@@ -220,6 +221,8 @@ pub fn Plate.inject(edit self, pushes: [Push]) {
   }
 
   @exits = find_exits(@syrup, @is_outlet, @width)
+
+  // There's no new way out, since no cell has gained syrup.
   proof less_syrup_joins_less(old @syrup, @syrup, @width)
 }
 
