@@ -18,18 +18,32 @@ Left alone, the studio makes eight designs in turn. Touch one and it's yours, or
 
 Liquid is counted in whole units, a thousand to a cell. Syrup has a *way out* if a chain of cells with syrup in them, side by side, joins it to an open part of the rim. These hold for every plate, wherever the water is pushed:
 
-- **Each unit injected pushes exactly one unit out,** and only at an open part of the rim. Every cell stays exactly full, and no water ever leaves.
-- **Syrup that's cut off stays where it is.** Syrup that has a way out gives way to all the water that's pushed at it, until its cell has none left. A stroke of the pump goes by the ways out that were open as it began.
+- **Each unit injected pushes exactly one unit out,** at an open outlet that the cell it entered is joined to. Every cell stays exactly full, and no water ever leaves.
+- **Syrup that's cut off stays where it is,** and only unsealing can free it. Syrup that has a way out gives way to all the water that's pushed at it, until its cell has none left. A stroke of the pump goes by the ways out that were open as it began.
 - **Injection stops when nothing has a way out,** and the tally reports a stop just then.
+- The tally's "In islands" is exactly the syrup that's cut off. With the syrup that's loose or has left, it adds up to what the plate began with.
 - The search for ways out is exact, and its answer is never stale.
-- Sealing or unsealing changes only the chosen cells of the rim, and moves no liquid.
+- The rim is the outermost ring of cells. Sealing or unsealing changes only the chosen cells of it, and moves no liquid.
+
+The page changes a print only by `Print.apply`, `Print.etch` and `Print.step`. Those are proved to push syrup out by its own outlet, to leave cut-off syrup alone and to stop when nothing has a way out, and also:
+
+- Pressing, etching, waxing and a paused step move no liquid, and change no cell's ink or time.
+- A drop is reported as refused just when no water went in, and then nothing at all has changed.
+- The pump only adds water beside a cell that's already full. The print's clock ticks just when the pump has moved some.
+- **A wet cell keeps its ink, and a full cell keeps its time,** through every later drop and stroke. A drop gives its ink to each cell that it's the first to wet.
+- The snapshot that the shaders draw from has each cell's real water, ink and time, and the real outlets.
+
+The proofs are about calls that return, and take it for granted that the search for ways out does. Indexes and sums are checked at run time wherever the compiler can't prove them, and so is that a finger has a full cell to take its ink from.
 
 ## What's only tested
 
-- Which cells are the rim, and that syrup leaves by its nearest outlet. The plate is also compared with a plain model.
-- Where the water goes: that a drop splits into fingers, avoids a dent, follows a groove and keeps its ink.
-- That a print does come to an end, which is tested on small plates.
-- The page. Tests open it with a GPU, read its figures, and look in the picture for the inks, growth rings, pressure lines, islands, thumbprints, grooves, wax and beads. Of a saved picture, they only check that it's a PNG and isn't blank.
+- That syrup leaves by the *nearest* outlet that it's joined to. The plate is also compared with a plain model.
+- Which cells a tool touches, and that a drop on loose syrup is accepted.
+- Where the water goes. Two straight fronts advance in proportion to their drops in pressure, to within a tenth once the syrup's grip is allowed for. A bloom's pressure, and where it advances most, are compared with a plain model. A bump races ahead, and a drop splits into fingers, avoids a dent and follows a groove.
+- Which ink a finger carries, and what time a cell gets as it fills. These are compared with a plain model, over generated sessions.
+- That a print does come to an end. That's tested on small plates: open all round, with one outlet, under thumbs that never lift, unsealed after finishing, for every design, and after generated sessions.
+- The page, and what it passes to the print. Tests open it with a GPU, read its figures, and look in the picture for the inks, growth rings, pressure lines, islands, thumbprints, grooves, wax and beads. They also touch the plate after the window has been made wide or tall.
+- Saved pictures. Tests decode the PNG, check its size and its border, and compare its colors with the screen's. They also check which prints are on the shelf.
 
 It has only been run on a software GPU.
 
@@ -44,7 +58,7 @@ It has only been run on a software GPU.
 
 It's in site/src. Start with print.stet, which joins the parts, and runs as Wasm.
 
-- rules/ has the plate and its proofs. Nothing else can move liquid.
+- rules/ has the plate and its proofs. Nothing else can move liquid. Its changes.stet has the terms that print.stet's claims use.
 - flow/ works out the pressure, and proposes where to push.
 - drawing/ has the shaders, which see only a snapshot of the print.
 - app.stet, studio.stet and panel.stet are the page, its state and its controls.
