@@ -51,6 +51,7 @@ export fn Print.new(layout: Layout, syrup: Syrup, seed: u32) -> Print {
 
 export fn Print.etch(edit self, etching: Etching) {
   claim identical(@plate, old @plate) and identical(@history, old @history)
+  claim @strokes == old @strokes
 
   @glass.etch(etching)
 }
