@@ -1,7 +1,7 @@
 import test_tabs { BrowserTab, TestColor, becomes_true, css, wait }
 import ./bench {
-  color, difference, drag, figures, is_blue, is_green, is_honey, is_red, open_fresh_plate, run_for,
-  status, touch,
+  color, difference, drag, figures, is_blue, is_green, is_honey, is_red, open_fresh_plate,
+  open_studio, run_for, status, touch,
 }
 import ./png_reader { Image, read_png }
 
@@ -70,17 +70,34 @@ test "a saved picture is the whole print, the right way round and in its own col
 }
 
 // A drop that's sealed in is the quickest way to finish a print.
-fn finish_with_drop(tab: BrowserTab, x: F64) {
+fn seal_in_drop(tab: BrowserTab, x: F64) {
   tab.click("Madder")
   touch(tab, x, 120)
   tab.click("Seal")
   drag(tab, [(17, 17), (263, 17), (263, 223), (17, 223), (17, 17)])
-  run_for(tab, 2500ms)
+}
 
-  // The shelf needs frames that are really drawn, though not many.
+// The shelf needs frames that are really drawn, though not many.
+fn draw_for(tab: BrowserTab, time: Duration) {
   tab.set_frame_rate(4)
-  wait(1s)
+  wait(time)
   tab.set_frame_rate(60)
+}
+
+fn finish_with_drop(tab: BrowserTab, x: F64) {
+  seal_in_drop(tab, x)
+  run_for(tab, 2500ms)
+  draw_for(tab, 1s)
+}
+
+fn finish_design(tab: BrowserTab) {
+  tab.set_gpu_drawing(false)
+  for _ in 0..30 {
+    if status(tab) == "The pump is running." { wait(1s) }
+  }
+
+  tab.set_gpu_drawing(true)
+  expect status(tab) == "Nothing has a way out."
 }
 
 const places = [40, 90, 140, 190, 240]
@@ -119,4 +136,25 @@ test "a print that's unsealed and finished again replaces its picture on the she
 
   finish_with_drop(tab, 190)
   expect drops_on_shelf(tab) == [[40, 190]]
+}
+
+test "a finished print is shelved even if a fresh plate follows at once" {
+  set_time_limit(180s)
+  tab = open_fresh_plate()
+  seal_in_drop(tab, 40)
+  tab.click("Honey")
+  draw_for(tab, 1s)
+  expect drops_on_shelf(tab) == [[40]]
+}
+
+test "a design that finishes as its tab is hidden is shelved, and the next one isn't" {
+  set_time_limit(180s)
+  tab = open_studio()
+  finish_design(tab)
+  tab.hide()
+  wait(1m)
+  tab.show()
+  draw_for(tab, 1s)
+  expect tab.is_visible("Hoarfrost")
+  expect tab.attribute(css(".shelf button"), "aria-label") == "Save Three Corals"
 }
