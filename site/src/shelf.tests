@@ -158,3 +158,26 @@ test "a design that finishes as its tab is hidden is shelved, and the next one i
   expect tab.is_visible("Hoarfrost")
   expect tab.attribute(css(".shelf button"), "aria-label") == "Save Three Corals"
 }
+
+// What keeps the page from drawing.
+type Delay = next_frame | lost_gpu | hidden_tab
+
+test "a picture is of the print that it was meant for, however late it's drawn" {
+  set_time_limit(360s)
+  (delay, way_on) = (each(Delay.next_frame, :lost_gpu, :hidden_tab), each("Honey", "Next"))
+  tab = open_fresh_plate()
+  seal_in_drop(tab, 40)
+  if delay == :lost_gpu { tab.lose_gpu(missing_for: 1s) }
+  tab.click("Save")
+  tab.click(way_on)
+  if delay == :hidden_tab {
+    tab.hide()
+    wait(1m)
+    tab.show()
+  }
+
+  draw_for(tab, if delay == :lost_gpu { 3s } else { 1s })
+  expect tab.downloads().map(file => file.name) == ["Your own print.png"]
+  expect is_red(saved_color(read_png(tab.downloads()[0].body), 40, 120))
+  expect drops_on_shelf(tab) == [[40]]
+}
