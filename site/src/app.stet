@@ -50,13 +50,13 @@ task play {
   }
 }
 
-fn draw(canvas: HTMLCanvasElement, print: Snapshot) {
+fn draw(canvas: HTMLCanvasElement, take print: Snapshot) {
   graphics.resize_to_display(canvas)
-  if shelf.wants_sheet {
-    shelf.receive(scene.draw_with_sheet(canvas, print))
-  } else {
-    scene.draw(canvas, print)
-  }
+
+  // These come first, since each also draws its own print on the canvas.
+  shelf.fill_orders(canvas)
+  scene.draw(canvas, print)
+  shelf.watch(studio.label, print)
 }
 
 view Page() {

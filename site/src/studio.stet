@@ -7,6 +7,7 @@ import ./drawing/scene
 import ./flow/etchings { Etching }
 import ./flow/syrups { Syrup }
 import ./inks { Ink }
+import ./labels { Label }
 import ./layout { Layout }
 import ./print { Print }
 import ./tally { Tally }
@@ -24,7 +25,14 @@ pub var design = Design.corals
 pub var is_taken_over = false
 
 pub live title: Text = if @is_taken_over { "Your own print" } else { @design.title }
-pub live is_finished = @figures is some(now) and now.is_stopped() and now.injected > 0
+live is_finished = @figures is some(now) and now.is_stopped() and now.injected > 0
+
+pub live label = Label {
+  plate_number: @plate_number,
+  injected: @figures?.injected else 0,
+  title: @title,
+  is_finished: @is_finished,
+}
 
 // A design's first steps are hurried, so that there's soon something to see.
 var steps_to_hurry = 0
