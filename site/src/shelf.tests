@@ -181,3 +181,32 @@ test "a picture is of the print that it was meant for, however late it's drawn" 
   expect is_red(saved_color(read_png(tab.downloads()[0].body), 40, 120))
   expect drops_on_shelf(tab) == [[40]]
 }
+
+test "the studio's designs don't push a person's print off the shelf" {
+  set_time_limit(360s)
+  tab = open_fresh_plate()
+  finish_with_drop(tab, 40)
+  for _ in 0..4 {
+    tab.click("Next")
+    draw_for(tab, 500ms)
+    finish_design(tab)
+  }
+
+  tab.click("Next")
+  draw_for(tab, 1s)
+  expect tab.count(css(".shelf button")) == 4 and tab.is_visible("Save Moon in a Thicket")
+  expect tab.is_visible("Save Your own print")
+}
+
+test "a stray key doesn't destroy a person's unfinished print" {
+  set_time_limit(180s)
+  tab = open_fresh_plate()
+  touch(tab, 90, 120)
+
+  // The design that the second press cuts short isn't worth keeping.
+  for _ in 0..2 {
+    tab.press("n")
+    draw_for(tab, 1s)
+    expect drops_on_shelf(tab) == [[90]]
+  }
+}
