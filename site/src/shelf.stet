@@ -2,10 +2,8 @@
 import browser
 import graphics { Texture }
 import ./drawing/scene
-import ./labels { Label }
+import ./labels { Label, Labeled }
 import ./snapshot { Snapshot }
-
-const shelf_size = 4
 
 // A print as it was on the screen.
 data Sight { label: Label, print: Snapshot }
@@ -15,11 +13,9 @@ data Sight { label: Label, print: Snapshot }
 data Order { sight: Sight, purpose: Purpose }
 type Purpose = download | shelve
 
-data Picture { label: Label, file: File }
-
 var latest: Sight? = none
 var orders = List<Order>()
-var pictures = List<Picture>()
+var pictures = List<Labeled<File>>()
 
 // Hears of each frame's print. One that has just been replaced gets a last chance to be shelved.
 pub fn watch(take label: Label, take print: Snapshot) {
@@ -41,9 +37,7 @@ task shelve_when_finished {
 
 fn shelve_latest() {
   sight = @latest else return
-  if not sight.label.is_finished or @pictures.any(picture => picture.label == sight.label) {
-    return
-  }
+  if not sight.label.is_finished or @pictures.any(kept => kept.label == sight.label) { return }
 
   @orders.push(Order { sight, purpose: :shelve })
 }
@@ -68,10 +62,8 @@ action download(sheet: Texture, label: Label) {
 action shelve(sheet: Texture, label: Label) {
   queue if running
 
-  file = await to_png(sheet, label.title)
-  @pictures.retain(picture => picture.label.plate_number != label.plate_number)
-  @pictures.insert(0, Picture { label, file })
-  if @pictures.size > shelf_size { @pictures.truncate(shelf_size) }
+  picture = await to_png(sheet, label.title)
+  labels.put_on(edit @pictures, Labeled { label, picture })
 }
 
 fn to_png(sheet: Texture, title: Text) -> File {
@@ -89,13 +81,13 @@ pub view Shelf() {
   if @pictures.is_empty() { return }
   <fieldset class="shelf">
     <legend>"Finished prints"</legend>
-    for picture in @pictures key picture.label.plate_number {
+    for kept in @pictures key kept.label.plate_number {
       <button
-        aria-label="Save {picture.label.title}"
-        data-tip="Save {picture.label.title}"
-        on.click={Files.download(picture.file)}
+        aria-label="Save {kept.label.title}"
+        data-tip="Save {kept.label.title}"
+        on.click={Files.download(kept.picture)}
       >
-        <img file={picture.file} alt=""/>
+        <img file={kept.picture} alt=""/>
       </button>
     }
   </fieldset>

@@ -31,6 +31,7 @@ pub live label = Label {
   plate_number: @plate_number,
   injected: @figures?.injected else 0,
   title: @title,
+  is_own: @is_taken_over,
   is_finished: @is_finished,
 }
 
