@@ -24,7 +24,28 @@ pub fn put_on<T: Copy>(edit shelf: List<Labeled<T>>, take new: Labeled<T>) {
     earlier.label.worth() <= new.label.worth() or any kept in shelf { kept.label == earlier.label }
   }
 
-  shelf.retain(earlier => earlier.label.plate_number != new.label.plate_number)
+  // The new one is kept, unless the shelf is full of pictures that are worth more.
+  claim shelf[0].label == new.label
+    or ((old shelf).size >= shelf_size
+      and every kept in shelf { kept.label.worth() > new.label.worth() })
+
+  // A plate that's unsealed may finish a second time, and then replaces its earlier picture.
+  shelf.retain(earlier => {
+    earlier.label.plate_number != new.label.plate_number
+      or earlier.label.worth() > new.label.worth()
+  })
+
   shelf.insert(0, new)
-  if shelf.size > shelf_size { shelf.truncate(shelf_size) }
+  if shelf.size <= shelf_size { return }
+
+  // Of those that are worth least, the oldest goes.
+  var least = 0
+  for k, kept in shelf {
+    invariant 0 <= least < shelf.size and shelf[least].label.worth() <= shelf[0].label.worth()
+    invariant least > 0 or every j in 1..k { shelf[j].label.worth() > shelf[0].label.worth() }
+
+    if kept.label.worth() <= shelf[least].label.worth() { least = k }
+  }
+
+  _ = shelf.remove(least)
 }

@@ -37,7 +37,7 @@ task shelve_when_finished {
 
 fn shelve_latest() {
   sight = @latest else return
-  if not sight.label.is_finished or @pictures.any(kept => kept.label == sight.label) { return }
+  if sight.label.worth() == 0 or @pictures.any(kept => kept.label == sight.label) { return }
 
   @orders.push(Order { sight, purpose: :shelve })
 }
@@ -58,7 +58,6 @@ action download(sheet: Texture, label: Label) {
   Files.download(await to_png(sheet, label.title))
 }
 
-// A plate that's unsealed may finish a second time, and then replaces its earlier picture.
 action shelve(sheet: Texture, label: Label) {
   queue if running
 
@@ -80,8 +79,8 @@ fn to_png(sheet: Texture, title: Text) -> File {
 pub view Shelf() {
   if @pictures.is_empty() { return }
   <fieldset class="shelf">
-    <legend>"Finished prints"</legend>
-    for kept in @pictures key kept.label.plate_number {
+    <legend>"Recent prints"</legend>
+    for kept in @pictures key (kept.label.plate_number, kept.label.worth()) {
       <button
         aria-label="Save {kept.label.title}"
         data-tip="Save {kept.label.title}"

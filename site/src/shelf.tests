@@ -136,6 +136,15 @@ test "a print that's unsealed and finished again replaces its picture on the she
 
   finish_with_drop(tab, 190)
   expect drops_on_shelf(tab) == [[40, 190]]
+
+  // Left unfinished, it goes beside the finished picture.
+  tab.click("Unseal")
+  touch(tab, 255, 120)
+  tab.click("Inject")
+  touch(tab, 90, 120)
+  tab.click("Honey")
+  draw_for(tab, 1s)
+  expect drops_on_shelf(tab) == [[40, 90, 190], [40, 190]]
 }
 
 test "a finished print is shelved even if a fresh plate follows at once" {

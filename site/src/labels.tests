@@ -1,0 +1,28 @@
+const own = Label { plate_number: 0, injected: 1, title: "", is_own: true, is_finished: true }
+const unfinished = Label { ..own, is_finished: false }
+const design = Label { ..own, is_own: false }
+
+// Which of these prints are left, by their positions, once each has been shelved in turn.
+fn kept_of(prints: [Label]) -> List<Int> {
+  var shelf = List<Labeled<Int>>()
+  for k, label in prints {
+    put_on(edit shelf, Labeled { label: Label { ..label, plate_number: k }, picture: Int(k) })
+  }
+
+  shelf.map(kept => kept.picture)
+}
+
+test kept_of {
+  [design, design, design, design, design]   => [4, 3, 2, 1]
+  [own, design, design, design, design]      => [4, 3, 2, 0]
+  [own, unfinished, design, own, unfinished] => [4, 3, 1, 0]
+  [own, unfinished, own, own, unfinished]    => [4, 3, 2, 0]
+  [own, own, own, own, design]               => [3, 2, 1, 0]
+  [own, own, own, own, own]                  => [4, 3, 2, 1]
+}
+
+test "a print that's unsealed and left unfinished keeps its finished picture too" {
+  var shelf = List<Labeled<Int>>()
+  for label in [own, unfinished] { put_on(edit shelf, Labeled { label, picture: 0 }) }
+  expect shelf.map(kept => kept.label) == [unfinished, own]
+}
