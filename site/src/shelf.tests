@@ -219,3 +219,11 @@ test "a stray key doesn't destroy a person's unfinished print" {
     expect drops_on_shelf(tab) == [[90]]
   }
 }
+
+test "a reload asks before it loses a print" {
+  set_time_limit(180s)
+  tab = open_fresh_plate()
+  touch(tab, 90, 120)
+  tab.reload()
+  expect tab.browser_messages() == ["Leave site?"]
+}
