@@ -220,10 +220,25 @@ test "a stray key doesn't destroy a person's unfinished print" {
   }
 }
 
-test "a reload asks before it loses a print" {
-  set_time_limit(180s)
+test "a reload asks just when it would lose a person's print that they haven't saved" {
+  set_time_limit(360s)
+  (steps, asks) = each(
+    ("Next", false),
+    ("Honey", false),
+    ("drop", true),
+    ("drop,Next", true),
+    ("drop,Save", false),
+    ("drop,Save,Next", false),
+    ("drop,Save,Pump", true),
+    ("drop,Next,Save Your own print", false),
+  )
   tab = open_fresh_plate()
-  touch(tab, 90, 120)
+  tab.click("Pause")
+  for step in steps.split(',') {
+    if step == "drop" { tab.press("d") } else { tab.click(step) }
+    draw_for(tab, 750ms)
+  }
+
   tab.reload()
-  expect tab.browser_messages() == ["Leave site?"]
+  expect tab.browser_messages().has("Leave site?") == asks
 }
