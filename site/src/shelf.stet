@@ -1,6 +1,7 @@
-// Pictures of prints: the one that's asked for now, and a shelf of the last few that were finished.
+// Pictures of prints: the one that's asked for now, and a shelf of the last few.
 import browser
 import graphics { Texture }
+import router
 import ./drawing/scene
 import ./labels { Label, Labeled }
 import ./snapshot { Snapshot }
@@ -16,6 +17,7 @@ type Purpose = download | shelve
 var latest: Sight? = none
 var orders = List<Order>()
 var pictures = List<Labeled<File>>()
+var saved = List<Label>()
 
 // Hears of each frame's print. One that has just been replaced gets a last chance to be shelved.
 pub fn watch(take label: Label, take print: Snapshot) {
@@ -55,7 +57,12 @@ pub fn fill_orders(canvas: HTMLCanvasElement) {
 action download(sheet: Texture, label: Label) {
   overlap if running
 
-  Files.download(await to_png(sheet, label.title))
+  save(Labeled { label, picture: await to_png(sheet, label.title) })
+}
+
+fn save(file: Labeled<File>) {
+  Files.download(file.picture)
+  @saved.push(file.label)
 }
 
 action shelve(sheet: Texture, label: Label) {
@@ -76,6 +83,18 @@ fn to_png(sheet: Texture, title: Text) -> File {
   File([await canvas.convert_to_blob(type: "image/png")], "{title}.png", type: "image/png")
 }
 
+fn is_unsaved_work(label: Label) -> Bool {
+  label.is_own and label.injected > 0 and not @saved.has(label)
+}
+
+// Neither the plate nor the shelf outlasts the page.
+task ask_before_leaving {
+  run while @pictures.any(kept => is_unsaved_work(kept.label))
+    or (@latest is some(sight) and is_unsaved_work(sight.label))
+
+  await router.ask_before_leaving("Leave without saving your prints?")
+}
+
 pub view Shelf() {
   if @pictures.is_empty() { return }
   <fieldset class="shelf">
@@ -84,7 +103,7 @@ pub view Shelf() {
       <button
         aria-label="Save {kept.label.title}"
         data-tip="Save {kept.label.title}"
-        on.click={Files.download(kept.picture)}
+        on.click={save(kept)}
       >
         <img file={kept.picture} alt=""/>
       </button>
