@@ -146,3 +146,15 @@ test "each pattern cuts grooves of its own, and leaves most of the glass smooth"
 
   expect seen.size == 6
 }
+
+test "dents that are made ahead of time outlast a moment with every edge sealed" {
+  var print = Print(small, :honey, 1)
+  expect print.apply(Dab { tool: :press, at: middle })
+  dents = copy print.glass.dents
+  for cell in 0..small.cell_count() by 67 { print.set_edge(small.center_of(cell), false) }
+  expect print.tally().is_stopped()
+
+  is_pumping = each(false, true)
+  for _ in 0..60 { print.step(is_pumping: is_pumping) }
+  expect print.glass.dents == dents
+}
