@@ -121,6 +121,9 @@ export fn Print.step(edit self, is_pumping: Bool = true) {
     identical(@plate, old @plate) and identical(@history, old @history)
   }
 
+  // What's been set up on the glass stays for as long as the print is paused, or has no water.
+  claim if not is_pumping or @plate.injected == 0 { identical(@glass, old @glass) }
+
   if is_pumping { @pump_once() }
   @islands.step(@plate)
 
