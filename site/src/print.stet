@@ -128,7 +128,7 @@ export fn Print.step(edit self, is_pumping: Bool = true) {
   @islands.step(@plate)
 
   // Thumbprints would spoil a finished print.
-  if @tally().is_stopped() { @glass.relax() }
+  if is_pumping and @plate.injected > 0 and @tally().is_stopped() { @glass.relax() }
 }
 
 // The print's clock stands still unless water moves, so dents can be made ahead of time.
