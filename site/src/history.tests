@@ -54,7 +54,7 @@ fn Onlooker.check(edit self, sheet: Print, drop: Ink?) {
       expect now.ink == ink
     } else {
       sides = [cell - 1, cell + 1, cell - columns, cell + columns].map(side => before[side])
-      expect sides.any(side => side.water > 0 and side.ink == now.ink)
+      expect sides.any(side => side.water == full and side.ink == now.ink)
     }
 
     added = Int(now.water) - before[cell].water
@@ -64,8 +64,7 @@ fn Onlooker.check(edit self, sheet: Print, drop: Ink?) {
   }
 }
 
-test "a print shows which ink reached each cell, and when" (syrup: Syrup, seed: u32, moves: Moves) {
-  set_time_limit(120s)
+fn watch_session(syrup: Syrup, seed: u32, moves: [Move]) {
   var sheet = Print(Layout { width: columns, height: rows }, syrup, seed)
   var onlooker = Onlooker(sheet)
   for move in moves {
@@ -85,4 +84,15 @@ test "a print shows which ink reached each cell, and when" (syrup: Syrup, seed: 
       }
     }
   }
+}
+
+test "a print shows which ink reached each cell, and when" (syrup: Syrup, seed: u32, moves: Moves) {
+  set_time_limit(120s)
+  watch_session(syrup, seed, moves)
+}
+
+test "where two blooms meet, a cell gets the ink of the one that pushed into it" {
+  watch_session(:honey, 1, [
+    :drop(:madder, 7, 7), :drop(:jade, 11, 3), :pump, :pump, :pump, :pump, :pump, :pump,
+  ])
 }
