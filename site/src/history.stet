@@ -2,6 +2,7 @@
 import ./inks { Ink }
 import ./layout { Layout }
 import ./rules/plate { Plate, full }
+import ./rules/ways_out { are_beside }
 
 // A cell fills over several strokes, so its time in `reached` is the average over its water.
 pub type History { pub readonly inks: List<Ink>, pub readonly reached: List<F32> }
@@ -17,6 +18,13 @@ pub spec fn History.keeps(self, earlier: History, plate: Plate) -> Bool {
   every cell, units in plate.water {
     (units == 0 or @inks.get(cell) == earlier.inks.get(cell))
       and (units < full or identical(@reached.get(cell), earlier.reached.get(cell)))
+  }
+}
+
+// Whether a full cell beside this one has this ink.
+pub spec fn History.can_feed(self, plate: Plate, cell: Int, ink: Ink) -> Bool {
+  any side in 0..@inks.size {
+    are_beside(cell, side, plate.width) and plate.is_full(side) and @inks[side] == ink
   }
 }
 

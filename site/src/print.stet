@@ -115,6 +115,11 @@ export fn Print.step(edit self, is_pumping: Bool = true) {
   claim is_lawful_flow(old @plate, @plate) and only_advances_front(old @plate, @plate)
   claim @history.keeps(old @history, old @plate)
 
+  // A finger carries the ink of the water that pushed it.
+  claim every cell, ink in @history.inks {
+    if is_newly_wet(cell, old @plate, @plate) { (old @history).can_feed(old @plate, cell, ink) }
+  }
+
   // The clock ticks just when water moves, and none does in a print that's paused or finished.
   claim @strokes == old @strokes + Int(@plate.injected > old @plate.injected)
   claim if not is_pumping or (old @plate).is_stuck() {
