@@ -28,14 +28,15 @@ pub spec fn History.can_feed(self, plate: Plate, cell: Int, ink: Ink) -> Bool {
   }
 }
 
-// Notes that these `units` have just entered a cell. They come from a drop of some ink, or else
-// from the water beside the cell.
-pub fn History.note_arrival(edit self, plate: Plate, cell: Size, units: u16, drop: Ink?, now: F32) {
-  if units == plate.water[cell] { @inks[cell] = drop else @ink_beside(plate, cell) }
+// Notes that these `units` of an ink have just entered a cell.
+pub fn History.note_arrival(edit self, plate: Plate, cell: Size, units: u16, ink: Ink, now: F32) {
+  if units == plate.water[cell] { @inks[cell] = ink }
   @reached[cell] += (now - @reached[cell]) * F32(units) / F32(plate.water[cell])
 }
 
-fn History.ink_beside(self, plate: Plate, cell: Size) -> Ink {
+pub fn History.ink_beside(self, plate: Plate, cell: Size) -> Ink {
+  claim @can_feed(plate, cell, result)
+
   sides = [cell - 1, cell + 1, cell - plate.width, cell + plate.width]
   source = sides.first_where(side => plate.water[side] == full)
   @inks[source else panic("the pump only fills cells that touch the water")]

@@ -140,6 +140,10 @@ export fn Print.step(edit self, is_pumping: Bool = true) {
 fn Print.pump_once(edit self) {
   claim is_lawful_flow(old @plate, @plate) and only_advances_front(old @plate, @plate)
   claim @history.keeps(old @history, old @plate)
+  claim every cell, ink in @history.inks {
+    if is_newly_wet(cell, old @plate, @plate) { (old @history).can_feed(old @plate, cell, ink) }
+  }
+
   claim @strokes == old @strokes + Int(@plate.injected > old @plate.injected)
   claim if (old @plate).is_stuck() {
     identical(@plate, old @plate) and identical(@history, old @history)
@@ -163,24 +167,28 @@ fn Print.push_water(edit self, pushes: [Push], drop: Ink?) {
   claim (@plate.injected > old @plate.injected) == (old @plate).has_room_for(pushes)
   claim if @plate.injected == old @plate.injected { identical(self, old self) }
   claim @history.keeps(old @history, old @plate)
-  claim every cell in 0..@history.inks.size {
-    if drop is some(ink) and is_newly_wet(cell, old @plate, @plate) { @history.inks[cell] == ink }
+  claim every cell, ink in @history.inks {
+    if is_newly_wet(cell, old @plate, @plate) {
+      if drop is none { (old @history).can_feed(old @plate, cell, ink) } else { drop == ink }
+    }
   }
 
   before = pushes.map(push => @plate.water[push.cell])
+  carried = pushes.map(push => drop else @history.ink_beside(@plate, push.cell))
   @plate.inject(pushes)
   for k, push in pushes {
     invariant @history.keeps(old @history, old @plate)
     invariant every done in pushes[..k] {
-      if drop is some(ink) and is_newly_wet(done.cell, old @plate, @plate) {
-        @history.inks[done.cell] == ink
+      ink = @history.inks[done.cell]
+      if is_newly_wet(done.cell, old @plate, @plate) {
+        if drop is none { (old @history).can_feed(old @plate, done.cell, ink) } else { drop == ink }
       }
     }
 
     units = @plate.water[push.cell] - before[k]
     if units == 0 { continue }
     @outline.add(push.cell, F32(units) / full)
-    @history.note_arrival(@plate, push.cell, units, drop, @seconds())
+    @history.note_arrival(@plate, push.cell, units, carried[k], @seconds())
   }
 }
 
