@@ -19,3 +19,12 @@ test "the studio can be worked from the keyboard" {
   tab.click("Close")
   expect not tab.is_visible(role(:dialog))
 }
+
+test "holding S saves one picture" {
+  set_time_limit(180s)
+  tab = open_fresh_plate()
+  tab.key_down("s")
+  for _ in 0..3 { tab.key_repeat("s") }
+  run_for(tab, 0s)
+  expect tab.downloads().size == 1
+}
