@@ -20,11 +20,20 @@ test "the studio can be worked from the keyboard" {
   expect not tab.is_visible(role(:dialog))
 }
 
-test "holding S saves one picture" {
+test "holding a shortcut's key does no more than pressing it" {
   set_time_limit(180s)
   tab = open_fresh_plate()
-  tab.key_down("s")
-  for _ in 0..3 { tab.key_repeat("s") }
-  run_for(tab, 0s)
+  for command in commands {
+    tab.key_down(command.keys)
+    run_for(tab, 0s)
+    if tab.is_visible("Pause") { tab.click("Pause") }
+    before = (tab.screen(), tab.downloads().size)
+
+    tab.key_repeat(command.keys)
+    tab.key_up(command.keys)
+    run_for(tab, 0s)
+    expect (tab.screen(), tab.downloads().size) == before
+  }
+
   expect tab.downloads().size == 1
 }
