@@ -27,6 +27,7 @@ pub fn show_help() { @is_helping = true }
 
 pub fn press(event: KeyEvent) {
   chosen = @listener.press(event, commands) else return
+  if event.repeat { return }
   match chosen {
     :pick(tool) => studio.choose_tool(tool)
     :dab => studio.dab_somewhere()

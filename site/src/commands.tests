@@ -26,7 +26,7 @@ test "holding a shortcut's key does no more than pressing it" {
   for command in commands {
     tab.key_down(command.keys)
     run_for(tab, 0s)
-    if tab.is_visible("Pause") { tab.click("Pause") }
+    if status(tab) != "The pump is paused." { tab.click("Pause") }
     before = (tab.screen(), tab.downloads().size)
 
     tab.key_repeat(command.keys)
