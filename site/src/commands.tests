@@ -1,5 +1,5 @@
 import test_tabs { role }
-import ./bench { figures, open_fresh_plate, run_for, status }
+import ./bench { color, figures, is_red, open_fresh_plate, run_for, status }
 
 with test_tabs
 
@@ -36,4 +36,13 @@ test "holding a shortcut's key does no more than pressing it" {
   }
 
   expect tab.downloads().size == 1
+}
+
+test "the keyboard can choose where a drop goes" {
+  set_time_limit(180s)
+  tab = open_fresh_plate()
+  tab.press_in("Inject", "shift+tab")
+  for key in ["left", "left", "left", "up", "up", "space"] { tab.press(key) }
+  run_for(tab, 0s)
+  expect is_red(color(tab, 110, 100))
 }
