@@ -1,5 +1,5 @@
-import test_tabs { role }
-import ./bench { color, figures, is_red, open_fresh_plate, run_for, status }
+import test_tabs { BrowserTab, TestColor, css, role }
+import ./bench { color, drag, figures, is_red, open_fresh_plate, run_for, status }
 
 with test_tabs
 
@@ -45,4 +45,47 @@ test "the keyboard can choose where a drop goes" {
   for key in ["left", "left", "left", "up", "up", "space"] { tab.press(key) }
   run_for(tab, 0s)
   expect is_red(color(tab, 110, 100))
+}
+
+// The figures, and the colors down the left edge's wax and down a line near it.
+fn look(tab: BrowserTab) -> (List<Text>, List<TestColor>) {
+  (
+    figures(tab),
+    List.filled_by(20, k => color(tab, if k < 10 { 14 } else { 58 }, F64(k % 10 * 20 + 25))),
+  )
+}
+
+test "each tool does the same from the keyboard as from the mouse" {
+  set_time_limit(360s)
+  tool = Tool.all[each(0..Tool.all.size)]
+  tab = open_fresh_plate()
+  tab.click("Pause")
+  [by_mouse, by_keys] = [true, false].map(has_mouse => {
+    tab.click("Honey")
+    run_for(tab, 0s)
+    if tool == :unseal {
+      tab.click("Seal")
+      drag(tab, [(17, 17), (17, 223)])
+    }
+
+    before = look(tab)
+    tab.click(tool.label)
+    if has_mouse {
+      drag(tab, List.filled_by(7, k => (58.0, 120.0 - F64(k) * 10)))
+    } else {
+      tab.focus(css("canvas"))
+      for _ in 0..8 { tab.press("left") }
+      tab.press("shift+left")
+      tab.key_down("space")
+      for _ in 0..6 { tab.press("up") }
+      tab.key_up("space")
+      for _ in 0..6 { tab.press("up") }
+      run_for(tab, 0s)
+    }
+
+    expect look(tab) != before
+    look(tab)
+  }) else panic("there are two ways")
+
+  expect by_keys == by_mouse
 }
