@@ -9,6 +9,12 @@ main { display: grid; grid-template: 100dvh / 18.5rem minmax(0, 1fr); }
 canvas { grid-area: 1 / 2; width: 100%; height: 100%; cursor: crosshair; touch-action: none; }
 .no-gpu { grid-area: 1 / 2; place-self: center; }
 
+.aim { grid-area: 1 / 2; display: none; position: relative; overflow: hidden; pointer-events: none; }
+canvas:focus-visible { outline-offset: -3px; }
+canvas:focus-visible + .aim, canvas:focus + .aim.in-use { display: block; }
+.aim span { position: absolute; width: 22px; height: 22px; translate: -50% -50%; border: 2px solid #fff3d6; border-radius: 50%; box-shadow: 0 0 0 2px #14110f, inset 0 0 0 1px #14110f; }
+.aim p { position: absolute; inset: auto 0 1.5rem; width: fit-content; margin: 0 auto; padding: 0.3rem 0.7rem; border-radius: var(--radius); background: #14110fd9; }
+
 aside { grid-area: 1 / 1; display: flex; flex-direction: column; gap: 1rem; padding: 1.25rem; overflow-y: auto; }
 aside > * { flex: none; margin: 0; }
 h1 { font-size: 1.7rem; font-weight: 400; line-height: 1.1; color: #f6e3b8; }
@@ -39,7 +45,7 @@ aside footer dd { margin: 0; text-align: end; font-variant-numeric: tabular-nums
 /* On a phone the plate stays in view, and the controls scroll below it. */
 @media (orientation: portrait) and (max-width: 52rem) {
   main { grid-template: 60dvh 40dvh / minmax(0, 1fr); }
-  canvas, .no-gpu { grid-area: 1 / 1; }
+  canvas, .no-gpu, .aim { grid-area: 1 / 1; }
   aside { grid-area: 2 / 1; gap: 0.7rem; padding: 0.4rem 1rem 1rem; }
   h1 { font-size: 1.2rem; }
   .hint { min-height: 0; }

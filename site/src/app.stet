@@ -6,6 +6,7 @@ import shading { vec2 }
 import site
 import widgets/toasts
 import widgets/tooltips
+import ./aim
 import ./commands { Help }
 import ./drawing/scene
 import ./panel { Panel }
@@ -62,14 +63,22 @@ fn draw(canvas: HTMLCanvasElement, take print: Snapshot) {
 view Page() {
   <main class="dark" on.keydown={commands.press(event)}>
     <canvas
-      role="img"
+      role="application"
+      tabindex="0"
       aria-label="Colored water branching through syrup between two glass plates"
       on.mount={@screen = element}
-      on.pointerdown={studio.touch(event)}
+      on.pointerdown={
+        aim.put_away()
+        studio.touch(event)
+      }
       on.pointermove={studio.drag(event)}
       on.pointerup={studio.lift(event)}
       on.pointercancel={studio.lift(event)}
+      on.keydown={aim.press(event)}
+      on.keyup={aim.release(event)}
+      on.blur={aim.lift()}
     ></canvas>
+    <aim.Ring/>
     if @has_gpu == false { <p class="no-gpu" role="alert">"This page needs WebGPU."</p> }
     <Panel/>
     <Help/>

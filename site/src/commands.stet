@@ -50,6 +50,7 @@ pub view Help() {
       "Each unit of water pushes one unit of syrup out at an open edge. Syrup that's cut off sets "
       "into an island, and the print is finished when nothing has a way out."
     </p>
+    <p>"Without a mouse, Tab to the plate, aim with the arrows, and press or hold Space."</p>
     <shortcuts.Sheet commands={commands}/>
     <footer><button on.click={@is_helping = false}>"Close"</button></footer>
   </dialog.Dialog>

@@ -89,3 +89,21 @@ test "each tool does the same from the keyboard as from the mouse" {
 
   expect by_keys == by_mouse
 }
+
+test "the keyboard's tool is lifted if the focus leaves the plate" {
+  set_time_limit(180s)
+  tab = open_fresh_plate()
+  tab.click("Pause")
+  tab.press_in("Inject", "shift+tab")
+  tab.key_down("space")
+  run_for(tab, 0s)
+  before = figures(tab)
+  expect tab.is_visible(css(".aim")) and before[0] != "0"
+
+  tab.press("tab")
+  expect not tab.is_visible(css(".aim"))
+  tab.press("shift+tab")
+  for _ in 0..8 { tab.press("left") }
+  run_for(tab, 0s)
+  expect figures(tab) == before
+}
