@@ -1,5 +1,6 @@
 import math { tau }
 import shading { direction, vec2 }
+import ./tools { Tool }
 
 const small = Layout { width: 90, height: 90 }
 const middle = vec2(45, 45)
@@ -157,4 +158,22 @@ test "dents that are made ahead of time outlast a moment with every edge sealed"
   is_pumping = each(false, true)
   for _ in 0..60 { print.step(is_pumping: is_pumping) }
   expect print.glass.dents == dents
+}
+
+type Place = Int where 0 <= it < 30
+
+// A tool is used, and then the pump runs for some steps.
+data Move { tool: Tool, x: Place, y: Place, steps: Place }
+type Moves = List<Move> where it.size <= 12
+
+test "a drop on loose syrup always fills the cell that it lands on" (moves: Moves) {
+  set_time_limit(120s)
+  var print = Print(Layout { width: 30, height: 30 }, :honey, 1)
+  for move in moves {
+    cell = move.y * 30 + move.x
+    was_loose = print.plate.can_drain(cell)
+    is_accepted = print.apply(Dab { tool: move.tool, at: vec2(F32(move.x), F32(move.y)) })
+    if move.tool == :inject and was_loose { expect is_accepted and print.plate.water[cell] == full }
+    run_for(edit print, move.steps)
+  }
 }

@@ -45,6 +45,8 @@ pub fn find_exits(syrup: [u16], is_outlet: [Bool], width: Width) -> List<Size?> 
   require is_outlet.size == syrup.size
 
   claim are_exits(result, syrup, is_outlet, width)
+  claim terminates
+  claim never panics
 
   var exits = List<Size?>.filled(syrup.size, none), queue = List<Size>()
   for cell in 0..syrup.size {
@@ -57,6 +59,7 @@ pub fn find_exits(syrup: [u16], is_outlet: [Bool], width: Width) -> List<Size?> 
 
   var done = 0
   while done < queue.size {
+    decreases queued_or_unreached(queue, exits) - done
     invariant are_sound(exits, syrup, is_outlet, width) and are_reached(queue, exits)
 
     invariant every cell in 0..exits.size {
@@ -96,6 +99,9 @@ inline fn reach(
   edit queue: List<Size>,
   syrup: [u16],
 ) {
+  claim queued_or_unreached(queue, exits) == queued_or_unreached(old queue, old exits)
+    or exit is none
+
   if 0 <= cell < syrup.size and syrup[cell] > 0 and exits[cell] is none {
     exits[cell] = exit
     queue.push(cell)

@@ -31,3 +31,38 @@ test "syrup leaves by the nearest outlet" {
   exits = find_exits([0, 1, 1, 1, 1, 0], [true, false, false, false, false, true], 6)
   expect exits == [0, 0, 0, 5, 5, 5]
 }
+
+// ## A plain model
+
+const columns = 6
+const far = 99
+
+// How many steps through the syrup each cell is from these starts.
+fn model_distances(starts: [Bool], syrup: [u16]) -> List<Int> {
+  var steps = starts.map(is_start => if is_start { 0 } else { far })
+  for _ in syrup {
+    for cell, units in syrup {
+      if units == 0 { continue }
+      for side in [cell - 1, cell + 1, cell - columns, cell + columns] {
+        steps[cell] = min(steps[cell], (steps.get(side) else far) + 1)
+      }
+    }
+  }
+
+  steps
+}
+
+type Cell = Int where 0 <= it < columns * columns
+
+test "no outlet is nearer through the syrup than the one that's found" (
+  outlets: List<Cell>,
+  water: List<Cell>,
+) {
+  is_outlet = List.filled_by(columns * columns, cell => outlets.has(cell))
+  syrup = List.filled_by(is_outlet.size, cell => u16(not is_outlet[cell] and not water.has(cell)))
+  nearest = model_distances(is_outlet, syrup)
+  for cell, exit in find_exits(syrup, is_outlet, columns) {
+    is_exit = List.filled_by(syrup.size, other => exit == other)
+    expect model_distances(is_exit, syrup)[cell] == nearest[cell]
+  }
+}

@@ -14,6 +14,11 @@ spec fn are_reached(cells: [Size], exits: [Size?]) -> Bool {
   every cell in cells { cell < exits.size and exits[cell] is not none }
 }
 
+// A cell is only queued as it's first reached, so this stays the same, and the search ends.
+spec fn queued_or_unreached(queue: [Size], exits: [Size?]) -> Int {
+  queue.size + exits.count(exit => exit is none)
+}
+
 spec fn is_unreached_syrup(cell: Int, exits: [Size?], syrup: [u16]) -> Bool {
   0 <= cell < syrup.size and cell < exits.size and syrup[cell] > 0 and exits[cell] is none
 }
