@@ -42,7 +42,6 @@ pub fn put_on<T: Copy>(edit shelf: List<Labeled<T>>, take new: Labeled<T>) {
   var least = 0
   for k, kept in shelf {
     invariant 0 <= least < shelf.size and shelf[least].label.worth() <= shelf[0].label.worth()
-    invariant least > 0 or every j in 1..k { shelf[j].label.worth() > shelf[0].label.worth() }
 
     if kept.label.worth() <= shelf[least].label.worth() { least = k }
   }

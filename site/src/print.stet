@@ -177,6 +177,7 @@ fn Print.push_water(edit self, pushes: [Push], drop: Ink?) {
   carried = pushes.map(push => drop else @history.ink_beside(@plate, push.cell))
   @plate.inject(pushes)
   for k, push in pushes {
+    // Only a cell that was dry gets an ink, and only one that had room gets a new time.
     invariant @history.keeps(old @history, old @plate)
     invariant every done in pushes[..k] {
       ink = @history.inks[done.cell]
