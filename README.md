@@ -10,40 +10,54 @@ Left alone, the studio makes eight designs in turn. Touch one and it's yours, or
 
 - **Inject** drops of four inks.
 - **Press** the glass to narrow the gap, and fingers turn aside.
-- **Etch** grooves for them to follow, by hand or in five patterns.
+- **Etch** grooves for them to follow, by hand or in five patterns. Choosing a pattern replaces all the grooves.
 - **Seal** edges with wax to trap the syrup, or **unseal** them to free it.
-- **Pause** the pump while you set things up, and **save** the print as a PNG. The last four finished prints stay on a shelf until the page is closed. `?` lists the keys.
+- **Pause** the pump while you set things up, and **save** the print as a PNG.
+
+Without a mouse, Tab to the plate, aim with the arrows, and press or hold Space. `?` lists the other keys.
+
+A shelf holds pictures of four prints: those that were finished, and your own that you moved on from. When it's full, the studio's designs go first, then your unfinished prints, and then your finished ones, each from the oldest. Nothing outlasts the page, so the browser asks before you leave with a print of yours unsaved. A plate counts as a print once it has water in it.
+
+## Questions for the owner
+
+- **Should a thin film count as a way out?** One unit of syrup keeps a cell open, though a cell is drawn as water once it's half full. So a pool that looks surrounded can go on shrinking before it sets. On full-size designs, up to 0.5% of the water went into such pools, and 3% in Tapestry. The alternative is to close a channel at half full, which changes what "cut off" means in the proofs.
+- **Should wax steer fingers from afar?** Pressure fades with distance, so wax only matters to fingers near it, or once syrup is cut off. A bloom in the middle grows evenly, to within 1%, whichever side has the only opening. Without the fading it would head for the opening, but in just a few fingers.
+- **Should water leave by an open edge?** It never does, so a print runs until water covers every outlet. Real plates would drain through the first finger to arrive.
+- **Should hand scratches outlast a choice of pattern?** They're erased with no way back. They could be kept until Smooth is chosen.
+- **Should each moment have its own color?** An ink turns back after 34 seconds of pumping, and full-size designs take 28 to 48. So the last water may match some that came earlier. The alternative is a slower drift that never turns back.
 
 ## What's proved
 
-Liquid is counted in whole units, a thousand to a cell. Syrup has a *way out* if a chain of cells with syrup in them, side by side, joins it to an open part of the rim. These hold for every plate, wherever the water is pushed:
+Liquid is counted in whole units, a thousand to a cell. Syrup has a *way out* if a chain of cells with any syrup in them, side by side, joins it to an open part of the rim. These hold for every plate, wherever the water is pushed:
 
 - **Each unit injected pushes exactly one unit out,** at an open outlet that the cell it entered is joined to. Every cell stays exactly full, and no water ever leaves.
 - **Syrup that's cut off stays where it is,** and only unsealing can free it. Syrup that has a way out gives way to all the water that's pushed at it, until its cell has none left. A stroke of the pump goes by the ways out that were open as it began.
 - **Injection stops when nothing has a way out,** and the tally reports a stop just then.
 - The tally's "In islands" is exactly the syrup that's cut off. With the syrup that's loose or has left, it adds up to what the plate began with.
-- The search for ways out is exact, and its answer is never stale.
+- The search for ways out always returns, it's exact, and its answer is never stale.
 - The rim is the outermost ring of cells. Sealing or unsealing changes only the chosen cells of it, and moves no liquid.
 
 The page changes a print only by `Print.apply`, `Print.etch` and `Print.step`. Those are proved to push syrup out by its own outlet, to leave cut-off syrup alone and to stop when nothing has a way out, and also:
 
-- Pressing, etching, waxing and a paused step move no liquid, and change no cell's ink or time.
+- Pressing, etching, waxing and a paused step move no liquid, and change no cell's ink or time. No step changes the dents or grooves of a print that's paused, or has no water.
 - A drop is reported as refused just when no water went in, and then nothing at all has changed.
 - The pump only adds water beside a cell that's already full. The print's clock ticks just when the pump has moved some.
-- **A wet cell keeps its ink, and a full cell keeps its time,** through every later drop and stroke. A drop gives its ink to each cell that it's the first to wet.
+- **A wet cell keeps its ink, and a full cell keeps its time,** through every later drop and stroke. A drop gives its ink to each cell that it's the first to wet, and the pump gives one the ink of a neighbor that was already full.
 - The snapshot that the shaders draw from has each cell's real water, ink and time, and the real outlets.
 
-The proofs are about calls that return, and take it for granted that the search for ways out does. Indexes and sums are checked at run time wherever the compiler can't prove them, and so is that a finger has a full cell to take its ink from.
+Of the shelf, it's proved that adding a picture never removes one that ranks higher, and that the new one is kept unless the shelf is full of those. The ranking itself is only tested.
+
+The proofs are about calls that return. Indexes and sums are checked at run time wherever the compiler can't prove them, and so is that a finger has a full cell to take its ink from.
 
 ## What's only tested
 
 - That syrup leaves by the *nearest* outlet that it's joined to. The plate is also compared with a plain model.
-- Which cells a tool touches, and that a drop on loose syrup is accepted.
+- Which cells a tool touches, and that a drop on loose syrup is accepted. The proofs would allow a tool or a pump that did nothing.
 - Where the water goes. Two straight fronts advance in proportion to their drops in pressure, to within a tenth once the syrup's grip is allowed for. A bloom's pressure, and where it advances most, are compared with a plain model. A bump races ahead, and a drop splits into fingers, avoids a dent and follows a groove.
-- Which ink a finger carries, and what time a cell gets as it fills. These are compared with a plain model, over generated sessions.
+- What time a cell gets as it fills. That's compared with a plain model, over generated sessions.
 - That a print does come to an end. That's tested on small plates: open all round, with one outlet, under thumbs that never lift, unsealed after finishing, for every design, and after generated sessions.
-- The page, and what it passes to the print. Tests open it with a GPU, read its figures, and look in the picture for the inks, growth rings, pressure lines, islands, thumbprints, grooves, wax and beads. They also touch the plate after the window has been made wide or tall.
-- Saved pictures. Tests decode the PNG, check its size and its border, and compare its colors with the screen's. They also check which prints are on the shelf.
+- The page, and what it passes to the print. Tests open it with a GPU, read its figures, and look in the picture for the inks, growth rings, pressure lines, islands, thumbprints, grooves, wax and beads. They also touch the plate after the window has been made wide or tall, and use each tool by both keyboard and mouse.
+- Saved pictures. Tests decode the PNG, check its size and its border, and compare its colors with the screen's. They also check which prints reach the shelf and stay there, even if the tab is hidden or the GPU is lost, and when leaving the page asks first.
 
 It has only been run on a software GPU.
 
@@ -61,6 +75,7 @@ It's in site/src. Start with print.stet, which joins the parts, and runs as Wasm
 - rules/ has the plate and its proofs. Nothing else can move liquid. Its changes.stet has the terms that print.stet's claims use.
 - flow/ works out the pressure, and proposes where to push.
 - drawing/ has the shaders, which see only a snapshot of the print.
-- app.stet, studio.stet and panel.stet are the page, its state and its controls.
+- app.stet, studio.stet and panel.stet are the page, its state and its controls, and aim.stet makes the keyboard a pointer.
+- shelf.stet takes the pictures, and labels.stet decides which are kept.
 
 The page uses Stet's look, icons, dialog, toasts, tooltips and shortcuts. It leaves out tabs and menus, since every choice fits in view as a button, and extra/zoomable, since a drag on the plate already belongs to the tool.

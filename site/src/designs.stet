@@ -36,7 +36,7 @@ pub fn Design.dabs(self, size: Vec2) -> List<Dab> {
   }
 }
 
-// Only the top edge is left open, so everything grows toward it.
+// Only the top edge is left open, so the syrup sets wherever the fingers cut it off from there.
 fn thicket(size: Vec2) -> List<Dab> {
   (bottom_left, top_right) = (vec2(0, size.y), vec2(size.x, 0))
   wax = stroke(:seal, Vec2.zero(), bottom_left)
