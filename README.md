@@ -14,6 +14,8 @@ Left alone, the studio makes eight designs in turn. Touch one and it's yours, or
 - **Seal** edges with wax to trap the syrup, or **unseal** them to free it.
 - **Pause** the pump while you set things up, and **save** the print as a PNG.
 
+Each ink goes from a dark first color toward a light last one, and never comes back. It reaches its middle color after about 17 seconds of pumping, and settles just short of its last at 100. On the way it wavers in bands like an agate's, which are softer after the middle color. Apart from the growth rings and the glow of fresh water, water from the first 90 seconds is darker than all that comes 10 or more seconds after it. Past 100 seconds, only the bands and rings vary. A cell is shaded by the average time of its water, so its shade is fixed once it's full.
+
 Without a mouse, Tab to the plate, aim with the arrows, and press or hold Space. `?` lists the other keys.
 
 A shelf holds pictures of four prints: those that were finished, and your own that you moved on from. When it's full, the studio's designs go first, then your unfinished prints, and then your finished ones, each from the oldest. Nothing outlasts the page, so the browser asks before you leave with a print of yours unsaved. A plate counts as a print once it has water in it.
@@ -24,7 +26,6 @@ A shelf holds pictures of four prints: those that were finished, and your own th
 - **Should wax steer fingers from afar?** Pressure fades with distance, so wax only matters to fingers near it, or once syrup is cut off. A bloom in the middle grows evenly, to within 1%, whichever side has the only opening. Without the fading it would head for the opening, but in just a few fingers.
 - **Should water leave by an open edge?** It never does, so a print runs until water covers every outlet. Real plates would drain through the first finger to arrive.
 - **Should hand scratches outlast a choice of pattern?** They're erased with no way back. They could be kept until Smooth is chosen.
-- **Should each moment have its own color?** An ink turns back after 34 seconds of pumping, and full-size designs take 28 to 48. So the last water may match some that came earlier. The alternative is a slower drift that never turns back.
 
 ## What's proved
 
@@ -55,6 +56,7 @@ The proofs are about calls that return. Indexes and sums are checked at run time
 - Which cells a tool touches, and that a drop on loose syrup is accepted. The proofs would allow a tool or a pump that did nothing.
 - Where the water goes. Two straight fronts advance in proportion to their drops in pressure, to within a tenth once the syrup's grip is allowed for. A bloom's pressure, and where it advances most, are compared with a plain model. A bump races ahead, and a drop splits into fingers, avoids a dent and follows a groove.
 - What time a cell gets as it fills. That's compared with a plain model, over generated sessions.
+- The shades. Each ink's lightness is checked at every stroke of the first ten minutes, and at generated times up to four years. A full-size print of Indigo is checked on the screen and in its saved picture.
 - That a print does come to an end. That's tested on small plates: open all round, with one outlet, under thumbs that never lift, unsealed after finishing, for every design, and after generated sessions.
 - The page, and what it passes to the print. Tests open it with a GPU, read its figures, and look in the picture for the inks, growth rings, pressure lines, islands, thumbprints, grooves, wax and beads. They also touch the plate after the window has been made wide or tall, and use each tool by both keyboard and mouse.
 - Saved pictures. Tests decode the PNG, check its size and its border, and compare its colors with the screen's. They also check which prints reach the shelf and stay there, even if the tab is hidden or the GPU is lost, and when leaving the page asks first.
