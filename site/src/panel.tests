@@ -22,7 +22,7 @@ test "a held thumb shows colored rings around itself, and moves no liquid" {
   expect figures(tab) == ["0", "0", "0"]
 }
 
-test "scratches and patterns show where they're cut, and smooth glass has neither" {
+test "scratches and patterns show where they're cut, and a scratch shows under every pattern" {
   set_time_limit(180s)
   tab = open_fresh_plate()
   (scratched, ruled, clear) = (color(tab, 85, 59), color(tab, 144, 137), color(tab, 152, 132))
@@ -33,9 +33,13 @@ test "scratches and patterns show where they're cut, and smooth glass has neithe
     and difference(color(tab, 144, 137), ruled) > 10
   expect color(tab, 152, 132) == clear
 
-  tab.click("Smooth")
-  run_for(tab, 0s)
-  expect color(tab, 85, 59) == scratched and color(tab, 144, 137) == ruled
+  for pattern in ["Web", "Smooth"] {
+    tab.click(pattern)
+    run_for(tab, 0s)
+    expect difference(color(tab, 85, 59), scratched) > 20
+  }
+
+  expect color(tab, 144, 137) == ruled
 }
 
 test "syrup beads up at the edge that's nearest to the water" {

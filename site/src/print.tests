@@ -177,3 +177,26 @@ test "a drop on loose syrup always fills the cell that it lands on" (moves: Move
     run_for(edit print, move.steps)
   }
 }
+
+// ## Scratches and patterns
+
+fn scratch_line(edit print: Print, to: Vec2) {
+  for dab in Dab { tool: :etch, at: middle }.trail_to(to) { expect print.apply(dab) }
+}
+
+test "a scratch outlasts the patterns that are tried over it, and a finger still races along it" {
+  set_time_limit(120s)
+  heading = direction(0.5)
+  var print = Print(small, :honey, 1)
+  scratch_line(edit print, middle + heading * 42)
+  scratched = copy print.glass.grooves
+  for etching in [Etching.frost, :web, :smooth] {
+    print.etch(etching)
+    for cell, depth in scratched { expect print.glass.grooves[cell] >= depth }
+  }
+
+  expect print.glass.grooves == scratched and print.inject(middle, :indigo)
+  run_for(edit print, 138)
+  expect is_wet(print, middle + heading * 32)
+    and water_within(print, 10, middle - heading * 32) == 0
+}
