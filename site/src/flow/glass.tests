@@ -1,0 +1,56 @@
+import shading { vec2 }
+import ../print { Print }
+import ../snapshot { Contents }
+import ../tools { Dab, Tool }
+
+const small = Layout { width: 30, height: 24 }
+
+type Column = Int where 0 <= it <= 30
+type Row = Int where 0 <= it <= 24
+type Move = scratch(Column, Row) | dab(Tool, Column, Row) | etch(Etching) | pump
+type Moves = List<Move> where it.size <= 16
+
+fn grooves_of(sheet: Print) -> List<u8> {
+  sheet.snapshot().cells.map(bits => Contents.unpack(bits).groove)
+}
+
+// Each is cut by itself in a plate of its own, and the deepest counts.
+fn model_grooves(etching: Etching, scratches: [Dab]) -> List<u8> {
+  var patterned = Print(small, :honey, 1)
+  patterned.etch(etching)
+  var deepest = grooves_of(patterned)
+  for scratch in scratches {
+    var scratched = Print(small, :honey, 1)
+    expect scratched.apply(scratch)
+    for cell, depth in grooves_of(scratched) { deepest[cell] = max(deepest[cell], depth) }
+  }
+
+  deepest
+}
+
+test "the grooves are the last pattern and all the scratches, whatever else was done" (
+  moves: Moves,
+) {
+  set_time_limit(120s)
+  var sheet = Print(small, :honey, 1), pattern = Etching.smooth, dabs = List<Dab>()
+  for move in moves {
+    match move {
+      :scratch(x, y) => {
+        dab = Dab { tool: :etch, at: vec2(F32(x), F32(y)) }
+        expect sheet.apply(dab)
+        dabs.push(dab)
+      }
+      :dab(tool, x, y) => {
+        dab = Dab { tool, at: vec2(F32(x), F32(y)) }
+        if sheet.apply(dab) { dabs.push(dab) }
+      }
+      :etch(etching) => {
+        sheet.etch(etching)
+        pattern = etching
+      }
+      :pump => for _ in 0..15 { sheet.step() }
+    }
+
+    expect grooves_of(sheet) == model_grooves(pattern, dabs.filter(dab => dab.tool == :etch))
+  }
+}
