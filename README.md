@@ -10,7 +10,7 @@ Left alone, the studio makes eight designs in turn. Touch one and it's yours, or
 
 - **Inject** drops of four inks.
 - **Press** the glass to narrow the gap, and fingers turn aside.
-- **Etch** grooves for them to follow, by hand or in five patterns. Choosing a pattern replaces all the grooves.
+- **Etch** grooves for them to follow, by hand or in five patterns. Choosing a pattern, even Smooth, replaces only the pattern, and hand scratches stay. Where the two cross, the deeper one counts.
 - **Seal** edges with wax to trap the syrup, or **unseal** them to free it.
 - **Pause** the pump while you set things up, and **save** the print as a PNG.
 
@@ -25,7 +25,6 @@ A shelf holds pictures of four prints: those that were finished, and your own th
 - **Should a thin film count as a way out?** One unit of syrup keeps a cell open, though a cell is drawn as water once it's half full. So a pool that looks surrounded can go on shrinking before it sets. On full-size designs, up to 0.5% of the water went into such pools, and 3% in Tapestry. The alternative is to close a channel at half full, which changes what "cut off" means in the proofs.
 - **Should wax steer fingers from afar?** Pressure fades with distance, so wax only matters to fingers near it, or once syrup is cut off. A bloom in the middle grows evenly, to within 1%, whichever side has the only opening. Without the fading it would head for the opening, but in just a few fingers.
 - **Should water leave by an open edge?** It never does, so a print runs until water covers every outlet. Real plates would drain through the first finger to arrive.
-- **Should hand scratches outlast a choice of pattern?** They're erased with no way back. They could be kept until Smooth is chosen.
 
 ## What's proved
 

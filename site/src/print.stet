@@ -36,6 +36,7 @@ pub unique type Print {
 
 export fn Print.new(layout: Layout, syrup: Syrup, seed: u32) -> Print {
   claim result.layout == layout and result.plate.injected == 0
+  claim every depth in result.glass.scratches { depth == 0 }
 
   Print {
     layout,
@@ -52,6 +53,7 @@ export fn Print.new(layout: Layout, syrup: Syrup, seed: u32) -> Print {
 export fn Print.etch(edit self, etching: Etching) {
   claim identical(@plate, old @plate) and identical(@history, old @history)
   claim @strokes == old @strokes
+  claim @glass.scratches == old @glass.scratches and identical(@glass.dents, old @glass.dents)
 
   @glass.etch(etching)
 }
@@ -78,6 +80,9 @@ export fn Print.apply(edit self, dab: Dab) -> Bool {
 
   claim dab.tool == :inject or identical(@history, old @history)
   claim @strokes == old @strokes
+
+  // No tool removes a scratch, or changes the pattern.
+  claim @glass.keeps_scratches(old @glass) and @glass.pattern == old @glass.pattern
 
   match dab.tool {
     :inject => return @inject(dab.at, dab.ink)
@@ -128,6 +133,7 @@ export fn Print.step(edit self, is_pumping: Bool = true) {
 
   // What's been set up on the glass stays for as long as the print is paused, or has no water.
   claim if not is_pumping or @plate.injected == 0 { identical(@glass, old @glass) }
+  claim @glass.scratches == old @glass.scratches and @glass.pattern == old @glass.pattern
 
   if is_pumping { @pump_once() }
   @islands.step(@plate)

@@ -17,12 +17,26 @@ const groove_radius: F32 = 1.4
 // What the deepest groove adds to the gap.
 const deepest_groove: F32 = 0.9
 
-// Each of the `dents` runs from 0.0 to 1.0, and each of the `grooves` from 0 to 255.
+// Each of the `dents` runs from 0.0 to 1.0, and the depths of the `pattern`, the hand's `scratches`
+// and the `grooves` that they make together from 0 to 255.
 pub type Glass {
   layout: Layout,
   resting_gaps: List<F32>,
   pub readonly dents: List<F32>,
+  pub readonly pattern: List<u8>,
+  pub readonly scratches: List<u8>,
   pub readonly grooves: List<u8>,
+}
+  where grooves.size == layout.cell_count()
+    and pattern.size == grooves.size
+    and scratches.size == grooves.size
+  // Where a scratch crosses the pattern, the deeper one counts.
+  claim every cell, depth in @grooves { depth == max(@pattern[cell], @scratches[cell]) }
+
+// Whether each scratch that was there `earlier` is still at least as deep.
+pub spec fn Glass.keeps_scratches(self, earlier: Glass) -> Bool {
+  @scratches.size == earlier.scratches.size
+    and every cell, depth in earlier.scratches { @scratches[cell] >= depth }
 }
 
 // No glass is quite flat, and its flaws start the bumps that grow into fingers.
@@ -35,22 +49,27 @@ pub fn Glass.new(layout: Layout, seed: u32) -> Glass {
   })
 
   count = layout.cell_count()
-  Glass { layout, resting_gaps, dents: List.filled(count, 0), grooves: List.filled(count, 0) }
+  (dents, uncut) = (List.filled(count, F32(0)), List.filled(count, u8(0)))
+  Glass { layout, resting_gaps, dents, pattern: uncut, scratches: uncut, grooves: uncut }
 }
 
-// Replaces all the grooves. A pattern's are half as deep as those that are scratched by hand.
+// Replaces the pattern. Its grooves are half as deep as those that are scratched by hand.
 pub fn Glass.etch(edit self, etching: Etching) {
   layout = @layout
-  for cell, edit groove in @grooves {
+  for cell in 0..@pattern.size {
     distance = etching.distance_from(layout.center_of(cell) - layout.size() / 2) else groove_radius
-    groove = groove_depth(distance) / 2
+    @pattern[cell] = groove_depth(distance) / 2
+    @grooves[cell] = max(@pattern[cell], @scratches[cell])
   }
 }
 
 pub fn Glass.scratch(edit self, at: Vec2) {
+  claim @keeps_scratches(old self)
+
   layout = @layout
   layout.each_within(groove_radius, at, (cell, distance) => {
-    @grooves[cell] = max(@grooves[cell], groove_depth(distance))
+    @scratches[cell] = max(@scratches[cell], groove_depth(distance))
+    @grooves[cell] = max(@pattern[cell], @scratches[cell])
   })
 }
 
