@@ -10,7 +10,7 @@ Left alone, the studio makes eight designs in turn. Touch one and it's yours, or
 
 - **Inject** drops of four inks.
 - **Press** the glass to narrow the gap, and fingers turn aside.
-- **Etch** grooves for them to follow, by hand or in five patterns. Choosing a pattern, even Smooth, replaces only the pattern, and hand scratches stay. Where the two cross, the deeper one counts.
+- **Etch** grooves for them to follow, by hand or in five patterns. Choosing a pattern, even Smooth, replaces only the pattern, and hand scratches stay. Where the two cross, the deeper one counts. **Polish** removes all the hand scratches and changes nothing else, so it doesn't make a design yours. A fresh plate keeps the chosen pattern, and like a new design, has no scratches.
 - **Seal** edges with wax to trap the syrup, or **unseal** them to free it.
 - **Pause** the pump while you set things up, and **save** the print as a PNG.
 

@@ -25,6 +25,9 @@ legend { margin-bottom: 0.35rem; padding: 0; font-size: 0.7rem; letter-spacing: 
 aside button { flex: 1 1 30%; padding-inline: 0.3rem; }
 aside button[aria-pressed="true"] { border-color: #e8b04c; color: #ffe2a6; background-color: #3a2c16; }
 
+.grooves button { flex-basis: 22%; }
+.grooves .polish { flex-basis: 47%; }
+
 aside .swatch { flex-basis: 20%; border: 0; }
 .swatch[aria-pressed="true"] { box-shadow: inset 0 0 0 2px #fff3d6, inset 0 0 0 4px #14110f; }
 .indigo { background-image: linear-gradient(100deg, #1b2a8a, #1668d0, #3fd0e8); }

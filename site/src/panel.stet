@@ -56,13 +56,16 @@ view Inks() {
 }
 
 view Etchings() {
-  <fieldset>
+  <fieldset class="grooves">
     <legend>"Grooves in the glass"</legend>
     for etching in Etching.all {
       <button aria-pressed={etching == studio.etching} on.click={studio.choose_etching(etching)}>
         {etching.label}
       </button>
     }
+    <button class="polish" data-tip="Remove the hand scratches" on.click={studio.polish()}>
+      <Icon name={icons.eraser}/>"Polish"
+    </button>
   </fieldset>
 }
 

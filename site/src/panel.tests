@@ -1,7 +1,7 @@
-import test_tabs { css }
+import test_tabs { BrowserTab, TestColor, css }
 import ./bench {
-  color, difference, drag, figures, is_dark, is_honey, is_red, open_fresh_plate, run_for, status,
-  touch,
+  color, difference, drag, figures, is_dark, is_honey, is_red, open_fresh_plate, open_studio,
+  run_for, status, touch,
 }
 
 with test_tabs
@@ -71,4 +71,81 @@ test "wax all round turns the whole plate into an island, until some is peeled o
   run_for(tab, 1s)
   expect figures(tab) == ["0", "0", "0"]
   expect is_honey(color(tab, 140, 120)) and is_dark(color(tab, 14, 120))
+}
+
+// ## Polishing
+
+fn scratch(tab: BrowserTab, y: F64) {
+  tab.click("Etch")
+  drag(tab, [(50, y), (120, y)])
+}
+
+fn colors_along(tab: BrowserTab, y: F64) -> List<TestColor> {
+  List.filled_by(14, k => color(tab, 52.0 + F64(k) * 5, y - 1))
+}
+
+test "Polish removes a scratch, and leaves the pattern, the water, the dent and the wax" {
+  set_time_limit(180s)
+  tab = open_fresh_plate()
+  tab.click("Weave")
+  touch(tab, 200, 70)
+  run_for(tab, 1s)
+  tab.click("Pause")
+  tab.click("Press")
+  touch(tab, 180, 180)
+  tab.click("Seal")
+  touch(tab, 25, 120)
+
+  others = [(200.0, 70.0), (212.0, 70.0), (180.0, 180.0), (200.0, 180.0), (14.0, 120.0)]
+  before = (figures(tab), others.map(((x, y)) => color(tab, x, y)), colors_along(tab, 60))
+  expect is_red(color(tab, 200, 70)) and is_red(color(tab, 14, 120))
+  scratch(tab, 60)
+  expect colors_along(tab, 60) != before.2
+
+  tab.click("Polish")
+  run_for(tab, 0s)
+  expect (figures(tab), others.map(((x, y)) => color(tab, x, y)), colors_along(tab, 60)) == before
+  expect tab.attribute("Weave", "aria-pressed") == "true" and status(tab) == "The pump is paused."
+}
+
+test "Polish removes the scratches from before it and no others, however late they're cut" {
+  set_time_limit(180s)
+  tab = open_fresh_plate()
+  (upper, lower) = (colors_along(tab, 60), colors_along(tab, 160))
+
+  // The print takes no steps while there's no GPU.
+  tab.lose_gpu(missing_for: 1s)
+  scratch(tab, 60)
+  tab.click("Polish")
+  scratch(tab, 160)
+  run_for(tab, 2500ms)
+  expect colors_along(tab, 60) == upper and colors_along(tab, 160) != lower
+}
+
+test "Polish leaves a design to the studio" {
+  set_time_limit(180s)
+  tab = open_studio()
+  tab.click("Polish")
+  run_for(tab, 0s)
+  expect tab.is_visible("Three Corals") and status(tab) == "The pump is running."
+}
+
+test "a fresh plate has the chosen pattern, and no scratch" {
+  set_time_limit(180s)
+  tab = open_fresh_plate()
+  tab.click("Frost")
+  tab.click("Treacle")
+  run_for(tab, 0s)
+  frost = colors_along(tab, 60)
+
+  tab.click("Honey")
+  run_for(tab, 0s)
+  scratch(tab, 60)
+  tab.click("Treacle")
+  run_for(tab, 0s)
+  expect colors_along(tab, 60) == frost and tab.attribute("Frost", "aria-pressed") == "true"
+
+  tab.click("Smooth")
+  run_for(tab, 0s)
+  expect colors_along(tab, 60) != frost
 }

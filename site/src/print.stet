@@ -58,6 +58,18 @@ export fn Print.etch(edit self, etching: Etching) {
   @glass.etch(etching)
 }
 
+// Removes all the hand scratches.
+export fn Print.polish(edit self) {
+  claim every depth in @glass.scratches { depth == 0 }
+  claim @glass.grooves == old @glass.pattern and @glass.pattern == old @glass.pattern
+
+  // Only the glass changes, and with no scratches, nothing does.
+  claim identical(self, Print { ..old self, glass: @glass })
+  claim if every depth in old @glass.scratches { depth == 0 } { identical(self, old self) }
+
+  @glass.polish()
+}
+
 // Returns false if the plate refused the dab.
 export fn Print.apply(edit self, dab: Dab) -> Bool {
   // Only a drop moves liquid, and only unsealing can free an island.

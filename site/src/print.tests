@@ -200,3 +200,17 @@ test "a scratch outlasts the patterns that are tried over it, and a finger still
   expect is_wet(print, middle + heading * 32)
     and water_within(print, 10, middle - heading * 32) == 0
 }
+
+test "a scratch and a pattern cut the same grooves in either order, and polishing leaves the pattern" {
+  var first = Print(small, :honey, 1), second = Print(small, :honey, 1)
+  scratch_line(edit first, vec2(80, 55))
+  first.etch(:weave)
+  second.etch(:weave)
+  weave = copy second.glass.grooves
+  scratch_line(edit second, vec2(80, 55))
+  expect first.glass.grooves == second.glass.grooves and first.glass.grooves != weave
+
+  first.polish()
+  second.polish()
+  expect first.glass.grooves == weave and second.glass.grooves == weave
+}

@@ -42,6 +42,7 @@ var steps_to_hurry = 0
 pub var plate_number = 0
 var plate_layout: Layout? = none
 var needs_etching = false
+var needs_polishing = false
 
 // The latest dab of each pointer that's down, and the dabs that wait for the next step.
 var hands = Map<Int, Dab>()
@@ -62,6 +63,12 @@ pub fn choose_syrup(choice: Syrup) {
 pub fn choose_etching(choice: Etching) {
   @etching = choice
   (@needs_etching, @is_taken_over) = (true, true)
+}
+
+// A design has no scratches, so this doesn't take one over.
+pub fn polish() {
+  @waiting.retain(dab => dab.tool != :etch)
+  @needs_polishing = true
 }
 
 pub fn show_next_design() {
@@ -134,6 +141,7 @@ pub fn begin_print(window: Vec2) -> Print {
 
 pub fn step(edit print: Print) {
   if replace(edit @needs_etching, false) { print.etch(@etching) }
+  if replace(edit @needs_polishing, false) { print.polish() }
   for dab in replace(edit @waiting, []) { apply(edit print, dab) }
 
   // A thumb goes on pressing for as long as it's down.

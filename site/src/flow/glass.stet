@@ -73,6 +73,13 @@ pub fn Glass.scratch(edit self, at: Vec2) {
   })
 }
 
+pub fn Glass.polish(edit self) {
+  claim identical(self, Glass { ..old self, scratches: @scratches, grooves: @grooves })
+
+  @scratches.fill(0)
+  @grooves = @pattern
+}
+
 fn groove_depth(distance: F32) -> u8 {
   u8(((1 - distance / groove_radius) * 255).to_int_clamped(0, 255))
 }

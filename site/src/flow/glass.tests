@@ -7,7 +7,7 @@ const small = Layout { width: 30, height: 24 }
 
 type Column = Int where 0 <= it <= 30
 type Row = Int where 0 <= it <= 24
-type Move = scratch(Column, Row) | dab(Tool, Column, Row) | etch(Etching) | pump
+type Move = scratch(Column, Row) | dab(Tool, Column, Row) | etch(Etching) | polish | pump
 type Moves = List<Move> where it.size <= 16
 
 fn grooves_of(sheet: Print) -> List<u8> {
@@ -28,9 +28,7 @@ fn model_grooves(etching: Etching, scratches: [Dab]) -> List<u8> {
   deepest
 }
 
-test "the grooves are the last pattern and all the scratches, whatever else was done" (
-  moves: Moves,
-) {
+test "the grooves are the last pattern, and the scratches since the last polish" (moves: Moves) {
   set_time_limit(120s)
   var sheet = Print(small, :honey, 1), pattern = Etching.smooth, dabs = List<Dab>()
   for move in moves {
@@ -47,6 +45,10 @@ test "the grooves are the last pattern and all the scratches, whatever else was 
       :etch(etching) => {
         sheet.etch(etching)
         pattern = etching
+      }
+      :polish => {
+        sheet.polish()
+        dabs.clear()
       }
       :pump => for _ in 0..15 { sheet.step() }
     }
