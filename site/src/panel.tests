@@ -149,3 +149,19 @@ test "a fresh plate has the chosen pattern, and no scratch" {
   run_for(tab, 0s)
   expect colors_along(tab, 60) != frost
 }
+
+test "a scratch that's under way as the plate is changed doesn't go on across the new one" {
+  set_time_limit(180s)
+  way_on = each("Treacle", "Next")
+  tab = open_fresh_plate()
+  tab.click("Etch")
+  tab.finger_down(css("canvas"), 50, 60)
+  tab.click(way_on)
+  tab.click("Pause")
+  tab.finger_move(css("canvas"), 120, 60)
+  run_for(tab, 0s)
+  before = colors_along(tab, 60)
+  tab.click("Polish")
+  run_for(tab, 0s)
+  expect colors_along(tab, 60) == before
+}

@@ -56,8 +56,7 @@ pub fn choose_ink(choice: Ink) { (@ink, @tool) = (choice, :inject) }
 
 pub fn choose_syrup(choice: Syrup) {
   (@syrup, @is_taken_over) = (choice, true)
-  @waiting.clear()
-  @plate_number += 1
+  change_plate()
 }
 
 pub fn choose_etching(choice: Etching) {
@@ -74,6 +73,13 @@ pub fn polish() {
 pub fn show_next_design() {
   @design = @design.next()
   (@is_taken_over, @is_paused) = (false, false)
+  change_plate()
+}
+
+// The new print begins a frame later, and nothing that was under way on the old one may reach it.
+fn change_plate() {
+  @hands.clear()
+  @waiting.clear()
   @plate_number += 1
 }
 
@@ -129,7 +135,6 @@ pub fn begin_print(window: Vec2) -> Print {
   fitted = scene.layout_for(window)
   @plate_layout = fitted
   @needs_etching = true
-  @hands.clear()
   @steps_to_hurry = if @is_taken_over { 0 } else { 60 }
   if not @is_taken_over {
     (@syrup, @etching) = (@design.syrup, @design.etching)
