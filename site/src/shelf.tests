@@ -243,6 +243,36 @@ test "a reload asks just when it would lose a person's print that they haven't s
   expect tab.browser_messages().has("Leave site?") == asks
 }
 
+// Takes a step with no water in it. Each tool is used at the same place.
+fn set_up(tab: BrowserTab, button: Str) {
+  tab.click(button)
+  if ["Etch", "Press", "Seal", "Unseal"].has(button) {
+    touch(tab, 25, 121)
+  } else {
+    draw_for(tab, 500ms)
+  }
+}
+
+test "a reload asks before it loses the handwork on a dry plate, which is never shelved" {
+  set_time_limit(360s)
+  (steps, asks) = each(
+    ("Etch", true),
+    ("Press", true),
+    ("Seal", true),
+    ("Etch,Save", true),
+    ("Frost", false),
+    ("Etch,Polish", false),
+    ("Seal,Unseal", false),
+    ("Etch,Honey", false),
+  )
+  tab = open_fresh_plate()
+  for step in steps.split(',') { set_up(tab, step) }
+  expect tab.downloads().size == Int(steps.ends_with("Save")) and not tab.is_visible(css(".shelf"))
+
+  tab.reload()
+  expect tab.browser_messages().has("Leave site?") == asks
+}
+
 fn average_gray(colors: [TestColor]) -> Int {
   colors.sum(seen => seen.r * 21 + seen.g * 72 + seen.b * 7) / 100 / colors.size
 }
