@@ -18,7 +18,7 @@ Each ink goes from a dark first color toward a light last one, and never comes b
 
 Without a mouse, Tab to the plate, aim with the arrows, and press or hold Space. `?` lists the other keys.
 
-A shelf holds pictures of four prints: those that were finished, and your own that you moved on from. When it's full, the studio's designs go first, then your unfinished prints, and then your finished ones, each from the oldest. Nothing outlasts the page, so the browser asks before you leave with a print of yours unsaved. A plate counts as a print once it has water in it.
+A shelf holds pictures of four prints: those that were finished, and your own that you moved on from. When it's full, the studio's designs go first, then your unfinished prints, and then your finished ones, each from the oldest. Nothing outlasts the page, so the browser asks before you leave with a print of yours unsaved. A plate counts as a print once it has water in it, and until then it isn't shelved. But the browser also asks while a dry plate has a scratch, a dent or wax on it, even if you've saved its picture. A pattern alone is no reason to ask.
 
 ## Questions for the owner
 

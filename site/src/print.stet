@@ -240,6 +240,7 @@ export fn Print.snapshot(self) -> Snapshot {
     pressures: @pump.pressures(@plate),
     dents: @glass.dents,
     beads: beads.gather(@plate),
+    is_set_up: @plate.injected == 0 and (@glass.is_marked() or @plate.has_wax()),
   }
 }
 

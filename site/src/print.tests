@@ -214,3 +214,39 @@ test "a scratch and a pattern cut the same grooves in either order, and polishin
   second.polish()
   expect first.glass.grooves == weave and second.glass.grooves == weave
 }
+
+// ## Set-ups
+
+type Preparation = dab(Tool, Place, Place) | etch(Etching) | polish | unseal_all | pump
+type Preparations = List<Preparation> where it.size <= 10
+
+// What a person can see of the glass and the rim.
+fn handwork(print: Print) -> (List<F32>, List<(u8, Bool)>) {
+  shown = print.snapshot()
+  (shown.dents, shown.cells.map(Contents.unpack).map(cell => (cell.groove, cell.is_outlet)))
+}
+
+test "a plate is a set-up just while it's dry, and differs from a fresh one by more than its pattern" (
+  steps: Preparations,
+) {
+  set_time_limit(120s)
+  layout = Layout { width: 30, height: 30 }
+  var print = Print(layout, :honey, 1), pattern = Etching.smooth
+  fresh = handwork(print)
+  for step in steps {
+    match step {
+      :dab(tool, x, y) => _ = print.apply(Dab { tool, at: vec2(F32(x), F32(y)) })
+      :etch(etching) => pattern = etching
+      :polish => print.polish()
+      :unseal_all => for at in [vec2(15, 0), vec2(15, 30), vec2(0, 15), vec2(30, 15)] {
+        print.set_edge(at, true)
+      }
+      :pump => run_for(edit print, 5)
+    }
+
+    print.etch(:smooth)
+    is_changed = handwork(print) != fresh
+    print.etch(pattern)
+    expect print.snapshot().is_set_up == (is_changed and print.tally().injected == 0)
+  }
+}

@@ -87,10 +87,11 @@ fn is_unsaved_work(label: Label) -> Bool {
   label.is_own and label.injected > 0 and not @saved.has(label)
 }
 
-// Neither the plate nor the shelf outlasts the page.
+// Neither the plate nor the shelf outlasts the page. A picture can't stand in for a set-up, so
+// saving one makes no difference.
 task ask_before_leaving {
   run while @pictures.any(kept => is_unsaved_work(kept.label))
-    or (@latest is some(sight) and is_unsaved_work(sight.label))
+    or (@latest is some(sight) and (sight.print.is_set_up or is_unsaved_work(sight.label)))
 
   await router.ask_before_leaving("Leave without saving your prints?")
 }

@@ -260,6 +260,8 @@ test "a reload asks before it loses the handwork on a dry plate, which is never 
     ("Press", true),
     ("Seal", true),
     ("Etch,Save", true),
+    ("Etch,Frost,Smooth", true),
+    ("Press,Seal,Unseal,Polish", true),
     ("Frost", false),
     ("Etch,Polish", false),
     ("Seal,Unseal", false),
@@ -271,41 +273,6 @@ test "a reload asks before it loses the handwork on a dry plate, which is never 
 
   tab.reload()
   expect tab.browser_messages().has("Leave site?") == asks
-}
-
-table DryStep | button: Str {
-  scratch     | "Etch"
-  press       | "Press"
-  seal        | "Seal"
-  unseal      | "Unseal"
-  polish      | "Polish"
-  frost       | "Frost"
-  smooth      | "Smooth"
-  save        | "Save"
-  fresh_plate | "Treacle"
-}
-
-type DrySteps = List<DryStep> where it.size <= 6
-
-test "a dry plate is asked about just while something that a hand did is left on it" (
-  steps: DrySteps,
-) {
-  set_time_limit(360s)
-  tab = open_fresh_plate()
-  var left = List<DryStep>()
-  for step in steps {
-    set_up(tab, step.button)
-    match step {
-      :scratch | :press | :seal => left.push(step)
-      :unseal => left.retain(done => done != :seal)
-      :polish => left.retain(done => done != :scratch)
-      :fresh_plate => left.clear()
-      :frost | :smooth | :save => {}
-    }
-  }
-
-  tab.reload()
-  expect tab.browser_messages().has("Leave site?") == not left.is_empty()
 }
 
 fn average_gray(colors: [TestColor]) -> Int {

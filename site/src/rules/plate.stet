@@ -128,6 +128,14 @@ pub inline fn Plate.is_island(self, cell: Size) -> Bool {
   @syrup[cell] > 0 and @exits[cell] is none
 }
 
+pub fn Plate.has_wax(self) -> Bool {
+  for cell, is_open in @is_outlet {
+    if not is_open and is_on_rim(cell, @width, @height) { return true }
+  }
+
+  false
+}
+
 pub spec fn Plate.has_room_for(self, pushes: [Push]) -> Bool {
   any push in pushes { push.units > 0 and @is_loose(push.cell) }
 }
