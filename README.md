@@ -20,11 +20,11 @@ Without a mouse, Tab to the plate, aim with the arrows, and press or hold Space.
 
 A shelf holds pictures of four prints: those that were finished, and your own that you moved on from. When it's full, the studio's designs go first, then your unfinished prints, and then your finished ones, each from the oldest. Nothing outlasts the page, so the browser asks before you leave with a print of yours unsaved. A plate counts as a print once it has water in it, and until then it isn't shelved. But the browser also asks while a dry plate has a scratch, a dent or wax on it, even if you've saved its picture. A pattern alone is no reason to ask.
 
-## Questions for the owner
+## Films, wax and edges
 
-- **Should a thin film count as a way out?** One unit of syrup keeps a cell open, though a cell is drawn as water once it's half full. So a pool that looks surrounded can go on shrinking before it sets. On full-size designs, up to 0.5% of the water went into such pools, and 3% in Tapestry. The alternative is to close a channel at half full, which changes what "cut off" means in the proofs.
-- **Should wax steer fingers from afar?** Pressure fades with distance, so wax only matters to fingers near it, or once syrup is cut off. A bloom in the middle grows evenly, to within 1%, whichever side has the only opening. Without the fading it would head for the opening, but in just a few fingers.
-- **Should water leave by an open edge?** It never does, so a print runs until water covers every outlet. Real plates would drain through the first finger to arrive.
+- **A thin film counts as a way out.** One unit of syrup keeps a cell open, though a cell is drawn as water once it's half full. So a pool that looks surrounded can go on shrinking before it sets. On full-size designs, up to 0.5% of the water went into such pools, and 3% in Tapestry.
+- **Wax doesn't steer fingers from afar.** Pressure fades with distance, so wax only matters to fingers near it, or once syrup is cut off. A bloom in the middle grows evenly, to within 1%, whichever side has the only opening.
+- **Water never leaves by an edge.** Only syrup does, so a print runs until the water has cut all the syrup that's left off from the outlets. Real plates would drain through the first finger to arrive.
 
 ## What's proved
 
@@ -37,9 +37,11 @@ Liquid is counted in whole units, a thousand to a cell. Syrup has a *way out* if
 - The search for ways out always returns, it's exact, and its answer is never stale.
 - The rim is the outermost ring of cells. Sealing or unsealing changes only the chosen cells of it, and moves no liquid.
 
-The page changes a print only by `Print.apply`, `Print.etch` and `Print.step`. Those are proved to push syrup out by its own outlet, to leave cut-off syrup alone and to stop when nothing has a way out, and also:
+The page changes a print only by `Print.apply`, `Print.etch`, `Print.polish` and `Print.step`. Those are proved to push syrup out by its own outlet, to leave cut-off syrup alone and to stop when nothing has a way out, and also:
 
-- Pressing, etching, waxing and a paused step move no liquid, and change no cell's ink or time. No step changes the dents or grooves of a print that's paused, or has no water.
+- Pressing, scratching, choosing a pattern, polishing, waxing and a paused step move no liquid, and change no cell's ink or time. No step changes the dents or grooves of a print that's paused, or has no water.
+- **Only polishing removes a hand scratch from a print.** No tool, pattern or step makes one shallower, and a new print has none. Each cell's groove is the deeper of its scratch and the pattern.
+- Polishing removes every scratch, leaves just the pattern's grooves, and changes nothing else.
 - A drop is reported as refused just when no water went in, and then nothing at all has changed.
 - The pump only adds water beside a cell that's already full. The print's clock ticks just when the pump has moved some.
 - **A wet cell keeps its ink, and a full cell keeps its time,** through every later drop and stroke. A drop gives its ink to each cell that it's the first to wet, and the pump gives one the ink of a neighbor that was already full.
@@ -55,6 +57,8 @@ The proofs are about calls that return. Indexes and sums are checked at run time
 - Which cells a tool touches, and that a drop on loose syrup is accepted. The proofs would allow a tool or a pump that did nothing.
 - Where the water goes. Two straight fronts advance in proportion to their drops in pressure, to within a tenth once the syrup's grip is allowed for. A bloom's pressure, and where it advances most, are compared with a plain model. A bump races ahead, and a drop splits into fingers, avoids a dent and follows a groove.
 - What time a cell gets as it fills. That's compared with a plain model, over generated sessions.
+- The shape of each pattern, and that the grooves which are drawn are those of the last pattern and of the scratches since the last polish. That's compared with a plain model, over generated sessions.
+- Whether a dry plate has a scratch, a dent or wax on it. That's compared with a fresh plate, over generated sessions.
 - The shades. Each ink's lightness is checked at every stroke of the first ten minutes, and at generated times up to four years. A full-size print of Indigo is checked on the screen and in its saved picture.
 - That a print does come to an end. That's tested on small plates: open all round, with one outlet, under thumbs that never lift, unsealed after finishing, for every design, and after generated sessions.
 - The page, and what it passes to the print. Tests open it with a GPU, read its figures, and look in the picture for the inks, growth rings, pressure lines, islands, thumbprints, grooves, wax and beads. They also touch the plate after the window has been made wide or tall, and use each tool by both keyboard and mouse.
