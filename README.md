@@ -54,10 +54,10 @@ The proofs are about calls that return. Indexes and sums are checked at run time
 ## What's only tested
 
 - That syrup leaves by the *nearest* outlet that it's joined to. The plate is also compared with a plain model.
-- Which cells a tool touches, and that a drop on loose syrup is accepted. The proofs would allow a tool or a pump that did nothing.
+- Which cells a tool touches, and that a drop on loose syrup is accepted. The proofs would allow a tool, a pattern or a pump that did nothing.
 - Where the water goes. Two straight fronts advance in proportion to their drops in pressure, to within a tenth once the syrup's grip is allowed for. A bloom's pressure, and where it advances most, are compared with a plain model. A bump races ahead, and a drop splits into fingers, avoids a dent and follows a groove.
 - What time a cell gets as it fills. That's compared with a plain model, over generated sessions.
-- The shape of each pattern, and that the grooves which are drawn are those of the last pattern and of the scratches since the last polish. That's compared with a plain model, over generated sessions.
+- That the grooves which are drawn are those of the last pattern and of the scratches since the last polish. They're compared with a plain model, over generated sessions.
 - Whether a dry plate has a scratch, a dent or wax on it. That's compared with a fresh plate, over generated sessions.
 - The shades. Each ink's lightness is checked at every stroke of the first ten minutes, and at generated times up to four years. A full-size print of Indigo is checked on the screen and in its saved picture.
 - That a print does come to an end. That's tested on small plates: open all round, with one outlet, under thumbs that never lift, unsealed after finishing, for every design, and after generated sessions.

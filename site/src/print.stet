@@ -63,8 +63,9 @@ export fn Print.polish(edit self) {
   claim every depth in @glass.scratches { depth == 0 }
   claim @glass.grooves == old @glass.pattern and @glass.pattern == old @glass.pattern
 
-  // Only the glass changes, and with no scratches, nothing does.
+  // Nothing else changes, so with no scratches, nothing does.
   claim identical(self, Print { ..old self, glass: @glass })
+  claim identical(@glass.dents, old @glass.dents)
   claim if every depth in old @glass.scratches { depth == 0 } { identical(self, old self) }
 
   @glass.polish()
