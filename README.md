@@ -20,6 +20,17 @@ Without a mouse, Tab to the plate, aim with the arrows, and press or hold Space.
 
 A shelf holds pictures of four prints: those that were finished, and your own that you moved on from. When it's full, the studio's designs go first, then your unfinished prints, and then your finished ones, each from the oldest. Nothing outlasts the page, so the browser asks before you leave with a print of yours unsaved. A plate counts as a print once it has water in it, and until then it isn't shelved. But the browser also asks while a dry plate has a scratch, a dent or wax on it, even if you've saved its picture. A pattern alone is no reason to ask.
 
+## Going back
+
+An *act* is a touch of any tool from landing to lifting, by pointer or key, and fingers that are down together make one. Choosing a pattern, Polish, a fresh plate and Next are acts too. Something that changes nothing on the plate isn't one, though a touch or a pattern still makes a design yours. Nor is the studio's own moving on. A drop that's refused where all that shows is water says "There's only water there."
+
+- **Undo** (Ctrl or Command+Z) returns to the moment just before the last act, for the last 30 acts, across changes of plate. **Redo** (the same with Shift) returns to where that Undo was pressed. A new act forgets what could be redone, and so does the pump, as soon as it moves any water.
+- **The Time slider** stops at each whole second that this plate has been pumped, and at its end. A stop shows the plate just before the pump went on from there, with the handwork done by then. Looking loses nothing. Acting or pumping from an earlier moment drops the later part, and Undo brings it back.
+- All three pause the pump and end any touch. They restore the plate, its syrup, pattern and title, and leave your tool and ink. So a design that you took over is the studio's again at the stops before you did.
+- While the page works its way to a moment, it says so. What you do meanwhile is done in order, once it's there.
+
+Save gives the moment shown. Going back removes nothing from the shelf. If a print then ends differently, in its water, inks, times or the grooves that it grew in, it's another print, which is shelved beside the first and has to be saved by itself. No ending is shelved twice. A print that has just finished is shelved even if you go back at once, and if you move on while you look at an earlier moment, it's the slider's end that's shelved. Leaving asks about both the moment shown and the slider's end.
+
 ## Films, wax and edges
 
 - **A thin film counts as a way out.** One unit of syrup keeps a cell open, though a cell is drawn as water once it's half full. So a pool that looks surrounded can go on shrinking before it sets. On full-size designs, up to 0.5% of the water went into such pools, and 3% in Tapestry.
