@@ -137,6 +137,10 @@ test "a print lightens as it grows, and ends with all its honey set into dark is
 
   before = figures(tab)
   touch(tab, 60, 60)
+  expect figures(tab) == before and tab.is_visible("There's only water there.")
+
+  island = row.find_where(is_dark) else panic("there are at least two")
+  touch(tab, 36.0 + F64(island) * 9, 45)
   expect figures(tab) == before
   expect tab.is_visible("No syrup there has a way out, so there's no room for water.")
 

@@ -26,7 +26,7 @@ fn finish(edit sheet: Print, thumbs: [Vec2] = []) {
 }
 
 fn use_at(edit sheet: Print, tool: Tool, places: [Vec2]) {
-  for at in places { expect sheet.apply(Dab { tool, at }) }
+  for at in places { expect sheet.apply(Dab { tool, at }).is_accepted() }
 }
 
 fn everywhere(spacing: Int) -> List<Vec2> {

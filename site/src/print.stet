@@ -14,7 +14,7 @@ import ./rules/changes { is_lawful_flow, is_newly_wet, moves_no_liquid, only_adv
 import ./rules/plate { Plate, Push, full }
 import ./snapshot { Contents, Snapshot }
 import ./tally { Tally }
-import ./tools { Dab }
+import ./tools { Dab, Outcome }
 
 pub const steps_per_second = 30
 const drop_radius: F32 = 4.5
@@ -71,8 +71,7 @@ export fn Print.polish(edit self) {
   @glass.polish()
 }
 
-// Returns false if the plate refused the dab.
-export fn Print.apply(edit self, dab: Dab) -> Bool {
+export fn Print.apply(edit self, dab: Dab) -> Outcome {
   // Only a drop moves liquid, and only unsealing can free an island.
   claim match dab.tool {
     :inject => is_lawful_flow(old @plate, @plate)
@@ -81,9 +80,9 @@ export fn Print.apply(edit self, dab: Dab) -> Bool {
     :unseal => moves_no_liquid(old @plate, @plate) and (old @plate).has_no_new_way_out(@plate)
   }
 
-  // Only a drop that finds no room is refused, and it leaves no trace.
-  claim result == (dab.tool != :inject or @plate.injected > old @plate.injected)
-  claim result or identical(self, old self)
+  // Only a drop that finds no room is refused. A dab leaves no trace unless it says so.
+  claim result.is_accepted() == (dab.tool != :inject or @plate.injected > old @plate.injected)
+  claim result == :changed or identical(self, old self)
 
   // A drop colors the cells that it's the first to reach, and nothing else changes the shading.
   claim @history.keeps(old @history, old @plate)
@@ -97,19 +96,30 @@ export fn Print.apply(edit self, dab: Dab) -> Bool {
   // No tool removes a scratch, or changes the pattern.
   claim @glass.keeps_scratches(old @glass) and @glass.pattern == old @glass.pattern
 
-  match dab.tool {
-    :inject => return @inject(dab.at, dab.ink)
+  is_changed = match dab.tool {
+    :inject => @inject(dab.at, dab.ink)
     :press => @glass.press(dab.at)
     :etch => @glass.scratch(dab.at)
     :seal => @set_edge(dab.at, false)
     :unseal => @set_edge(dab.at, true)
   }
 
-  true
+  if is_changed { return :changed }
+  if dab.tool != :inject { return :unchanged }
+
+  // This goes by what's drawn, where a speck that's less than half of its cell doesn't show.
+  is_all_water = @drop_at(dab.at).all(push => @plate.syrup[push.cell] <= full / 2)
+  if is_all_water { :only_water } else { :no_way_out }
 }
 
 // Injects a drop, which the pump feeds from then on. Returns false if no syrup could make room.
 fn Print.inject(edit self, at: Vec2, ink: Ink) -> Bool {
+  before = @plate.injected
+  @push_water(@drop_at(at), ink)
+  @plate.injected > before
+}
+
+fn Print.drop_at(self, at: Vec2) -> List<Push> {
   var pushes = List<Push>()
   @layout.each_within(drop_radius, @layout.center_of(@layout.cell_near(at)), (cell, distance) => {
     pushes.push(Push {
@@ -118,15 +128,16 @@ fn Print.inject(edit self, at: Vec2, ink: Ink) -> Bool {
     })
   })
 
-  before = @plate.injected
-  @push_water(pushes, ink)
-  @plate.injected > before
+  pushes
 }
 
-fn Print.set_edge(edit self, at: Vec2, is_open: Bool) {
+// Returns false if that part of the rim was this way already.
+fn Print.set_edge(edit self, at: Vec2, is_open: Bool) -> Bool {
   var cells = List<Size>()
   @layout.each_within(wax_radius, @layout.edge_near(at), (cell, _) => cells.push(cell))
+  before = copy @plate.is_outlet
   @plate.set_outlets(cells, is_open)
+  @plate.is_outlet != before
 }
 
 export fn Print.step(edit self, is_pumping: Bool = true) {

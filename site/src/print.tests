@@ -51,7 +51,7 @@ test "a drop lands where it's put, or at the nearest syrup if that's off the pla
     (vec2(89.5, 1e9), 88, 88),
   )
   var print = Print(small, :honey, 1)
-  expect print.apply(Dab { tool: :inject, at, ink: :violet })
+  expect print.apply(Dab { tool: :inject, at, ink: :violet }).is_accepted()
   cell = row * small.width + column
   expect print.plate.water[cell] == full and print.history.inks[cell] == :violet
   expect water_within(print, 5, small.center_of(cell)) == print.plate.injected
@@ -61,7 +61,7 @@ test "the water runs until all the syrup that's left is cut off, and then stops"
   set_time_limit(120s)
   var print = Print(Layout { width: 40, height: 30 }, each(Syrup.nectar, :honey, :treacle), 2)
   expect print.inject(vec2(12, 12), :indigo)
-  expect print.apply(Dab { tool: :press, at: vec2(30, 20) })
+  expect print.apply(Dab { tool: :press, at: vec2(30, 20) }).is_accepted()
   run_for(edit print, 500)
   expect print.glass.dents.all(dent => dent == 0)
   cells = List.filled_by(40 * 30, cell => Size(cell))
@@ -96,7 +96,10 @@ test "fingers turn away from where the glass is pressed" {
   set_time_limit(120s)
   side = each(vec2(22, 0), vec2(0, -22))
   var print = Print(small, :honey, 1)
-  for _ in 0..10 { expect print.apply(Dab { tool: :press, at: middle + side }) }
+  for _ in 0..10 {
+    expect print.apply(Dab { tool: :press, at: middle + side }).is_accepted()
+  }
+
   expect print.plate.injected == 0 and print.inject(middle, :indigo)
   run_for(edit print, 225)
   expect water_within(print, 12, middle + side) * 10 < water_within(print, 12, middle - side)
@@ -104,7 +107,7 @@ test "fingers turn away from where the glass is pressed" {
 
 test "a dent springs back slowly, and only while water moves" {
   var print = Print(small, :honey, 1)
-  expect print.apply(Dab { tool: :press, at: middle })
+  expect print.apply(Dab { tool: :press, at: middle }).is_accepted()
   (cell, depth) = (small.cell_near(middle), print.glass.dents[small.cell_near(middle)])
   run_for(edit print, 5)
   expect print.glass.dents[cell] == depth and print.inject(vec2(10, 10), :jade)
@@ -117,7 +120,7 @@ test "a finger races along a scratched groove, whichever way it points" {
   heading = direction(F32(each(0.5, 2.0, 4.4)))
   var print = Print(small, :honey, 1)
   for dab in Dab { tool: :etch, at: middle }.trail_to(middle + heading * 42) {
-    expect print.apply(dab)
+    expect print.apply(dab).is_accepted()
   }
 
   expect print.inject(middle, :indigo)
@@ -150,9 +153,9 @@ test "each pattern cuts grooves of its own, and leaves most of the glass smooth"
 
 test "dents that are made ahead of time outlast a moment with every edge sealed" {
   var print = Print(small, :honey, 1)
-  expect print.apply(Dab { tool: :press, at: middle })
+  expect print.apply(Dab { tool: :press, at: middle }).is_accepted()
   dents = copy print.glass.dents
-  for cell in 0..small.cell_count() by 67 { print.set_edge(small.center_of(cell), false) }
+  for cell in 0..small.cell_count() by 67 { _ = print.set_edge(small.center_of(cell), false) }
   expect print.tally().is_stopped()
 
   is_pumping = each(false, true)
@@ -172,16 +175,47 @@ test "a drop on loose syrup always fills the cell that it lands on" (moves: Move
   for move in moves {
     cell = move.y * 30 + move.x
     was_loose = print.plate.can_drain(cell)
-    is_accepted = print.apply(Dab { tool: move.tool, at: vec2(F32(move.x), F32(move.y)) })
+    is_accepted =
+      print.apply(Dab { tool: move.tool, at: vec2(F32(move.x), F32(move.y)) }).is_accepted()
     if move.tool == :inject and was_loose { expect is_accepted and print.plate.water[cell] == full }
     run_for(edit print, move.steps)
   }
 }
 
+test "a dab says that it changed the plate just when it did" (moves: Moves) {
+  set_time_limit(120s)
+  var print = Print(Layout { width: 30, height: 30 }, :honey, 1)
+  for move in moves {
+    // A thumb that's held stops sinking in the end.
+    for _ in 0..if move.tool == :press { 60 } else { 2 } {
+      before = print.snapshot()
+      outcome = print.apply(Dab { tool: move.tool, at: vec2(F32(move.x), F32(move.y)) })
+      expect (outcome == :changed) == (print.snapshot() != before)
+    }
+
+    run_for(edit print, move.steps)
+  }
+}
+
+test "a refused drop tells water from syrup that's cut off" {
+  var print = Print(small, :honey, 1)
+  for at in [middle, vec2(0, 0)] { expect print.inject(at, :indigo) }
+  run_for(edit print, 30)
+  for cell in 0..small.cell_count() by 67 { _ = print.set_edge(small.center_of(cell), false) }
+
+  // The last of these is half on the bloom.
+  outcomes = [middle, vec2(0, 0), vec2(80, 80), middle + vec2(8, 0)].map(at => print.apply(Dab {
+    tool: :inject,
+    at,
+  }))
+
+  expect outcomes == [:only_water, :only_water, :no_way_out, :no_way_out]
+}
+
 // ## Scratches and patterns
 
 fn scratch_line(edit print: Print, to: Vec2) {
-  for dab in Dab { tool: :etch, at: middle }.trail_to(to) { expect print.apply(dab) }
+  for dab in Dab { tool: :etch, at: middle }.trail_to(to) { expect print.apply(dab).is_accepted() }
 }
 
 test "a scratch outlasts the patterns that are tried over it, and a finger still races along it" {
@@ -239,7 +273,7 @@ test "a plate is a set-up just while it's dry, and differs from a fresh one by m
       :etch(etching) => pattern = etching
       :polish => print.polish()
       :unseal_all => for at in [vec2(15, 0), vec2(15, 30), vec2(0, 15), vec2(30, 15)] {
-        print.set_edge(at, true)
+        _ = print.set_edge(at, true)
       }
       :pump => run_for(edit print, 5)
     }

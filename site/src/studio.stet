@@ -164,13 +164,17 @@ pub fn step(edit print: Print) {
 }
 
 fn apply(edit print: Print, dab: Dab) {
-  if not print.apply(dab) { explain_refusal() }
+  match print.apply(dab) {
+    :only_water => explain_refusal("There's only water there.")
+    :no_way_out => explain_refusal("No syrup there has a way out, so there's no room for water.")
+    :changed | :unchanged => {}
+  }
 }
 
 // A drag may be refused many times, and one notice is enough.
-action explain_refusal() {
-  skip if running
+action explain_refusal(reason: Text) {
+  skip if running for reason
 
-  toasts.show("No syrup there has a way out, so there's no room for water.", duration: 4s)
+  toasts.show(reason, duration: 4s)
   await sleep(4s)
 }

@@ -14,6 +14,11 @@ pub table Tool | label: Str | spacing: F32 | hint: Str {
 // One use of a tool, at a place on the plate.
 pub data Dab { tool: Tool, at: Vec2, ink: Ink = :indigo }
 
+// What came of a dab. A drop that finds no room is refused, for one of the last two reasons.
+pub type Outcome = changed | unchanged | only_water | no_way_out
+
+pub fn Outcome.is_accepted(self) -> Bool { self is :changed | :unchanged }
+
 // The dabs that come after this one, on the way to `goal`.
 pub fn Dab.trail_to(self, goal: Vec2) -> List<Dab> {
   stride = (goal - @at).normalize_or_zero() * @tool.spacing

@@ -63,14 +63,22 @@ pub fn Glass.etch(edit self, etching: Etching) {
   }
 }
 
-pub fn Glass.scratch(edit self, at: Vec2) {
+// Returns whether it cut any deeper.
+pub fn Glass.scratch(edit self, at: Vec2) -> Bool {
   claim @keeps_scratches(old self)
+  claim result or identical(self, old self)
 
   layout = @layout
+  var is_deeper = false
   layout.each_within(groove_radius, at, (cell, distance) => {
-    @scratches[cell] = max(@scratches[cell], groove_depth(distance))
-    @grooves[cell] = max(@pattern[cell], @scratches[cell])
+    if groove_depth(distance) > @scratches[cell] {
+      @scratches[cell] = groove_depth(distance)
+      @grooves[cell] = max(@pattern[cell], @scratches[cell])
+      is_deeper = true
+    }
   })
+
+  is_deeper
 }
 
 pub fn Glass.polish(edit self) {
@@ -84,12 +92,18 @@ fn groove_depth(distance: F32) -> u8 {
   u8(((1 - distance / groove_radius) * 255).to_int_clamped(0, 255))
 }
 
-// Each press takes the glass part of the way to the shape of a thumb.
-pub fn Glass.press(edit self, at: Vec2) {
+// Each press takes the glass part of the way to the shape of a thumb. Returns whether it moved.
+pub fn Glass.press(edit self, at: Vec2) -> Bool {
+  claim result or identical(self, old self)
+
   layout = @layout
+  var is_deeper = false
   layout.each_within(thumb_radius, at, (cell, distance) => {
-    @dents[cell] += max(smoothstep(thumb_radius, 0, distance) - @dents[cell], 0) * 0.35
+    dent = @dents[cell] + max(smoothstep(thumb_radius, 0, distance) - @dents[cell], 0) * 0.35
+    if dent > @dents[cell] { (@dents[cell], is_deeper) = (dent, true) }
   })
+
+  is_deeper
 }
 
 pub fn Glass.spring_back(edit self) { @shrink_dents(dent_kept) }

@@ -21,7 +21,7 @@ fn model_grooves(etching: Etching, scratches: [Dab]) -> List<u8> {
   var deepest = grooves_of(patterned)
   for scratch in scratches {
     var scratched = Print(small, :honey, 1)
-    expect scratched.apply(scratch)
+    expect scratched.apply(scratch).is_accepted()
     for cell, depth in grooves_of(scratched) { deepest[cell] = max(deepest[cell], depth) }
   }
 
@@ -35,12 +35,12 @@ test "the grooves are the last pattern, and the scratches since the last polish"
     match move {
       :scratch(x, y) => {
         dab = Dab { tool: :etch, at: vec2(F32(x), F32(y)) }
-        expect sheet.apply(dab)
+        expect sheet.apply(dab).is_accepted()
         dabs.push(dab)
       }
       :dab(tool, x, y) => {
         dab = Dab { tool, at: vec2(F32(x), F32(y)) }
-        if sheet.apply(dab) { dabs.push(dab) }
+        if sheet.apply(dab).is_accepted() { dabs.push(dab) }
       }
       :etch(etching) => {
         sheet.etch(etching)

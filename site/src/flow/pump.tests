@@ -103,8 +103,8 @@ test "a bloom advances most where the pressure drops fastest" {
   set_time_limit(120s)
   syrup = each(Syrup.nectar, :honey, :treacle)
   var sheet = Print(square, syrup, 1)
-  expect sheet.apply(Dab { tool: :seal, at: vec2(0, 40) })
-  expect sheet.apply(Dab { tool: :inject, at: vec2(36, 40) })
+  expect sheet.apply(Dab { tool: :seal, at: vec2(0, 40) }).is_accepted()
+  expect sheet.apply(Dab { tool: :inject, at: vec2(36, 40) }).is_accepted()
   for _ in 0..160 { sheet.step() }
 
   before = sheet.snapshot().cells.map(Contents.unpack)
