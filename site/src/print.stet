@@ -4,14 +4,14 @@ import ./beads
 import ./flow/etchings { Etching }
 import ./flow/glass { Glass }
 import ./flow/outline { Outline }
-import ./flow/pump { Pump }
+import ./flow/pump { PackedPump, Pump }
 import ./flow/syrups { Syrup }
 import ./history { History }
 import ./inks { Ink }
 import ./islands { Islands }
 import ./layout { Layout }
 import ./rules/changes { is_lawful_flow, is_newly_wet, moves_no_liquid, only_advances_front }
-import ./rules/plate { Plate, Push, full }
+import ./rules/plate { PackedPlate, Plate, Push, full }
 import ./snapshot { Contents, Snapshot }
 import ./tally { Tally }
 import ./tools { Dab, Outcome }
@@ -47,6 +47,56 @@ export fn Print.new(layout: Layout, syrup: Syrup, seed: u32) -> Print {
     pump: Pump(layout),
     history: History(layout),
     islands: Islands(layout),
+  }
+}
+
+// A print that's been put aside. It takes 25 bytes for each cell, where a Print takes over 70.
+pub type Still {
+  layout: Layout,
+  syrup: Syrup,
+  plate: PackedPlate,
+  glass: Glass,
+  outline: Outline,
+  pump: PackedPump,
+  history: History,
+  islands: Islands,
+  strokes: Int,
+}
+  claim @plate.width == @layout.width and @plate.height == @layout.height
+  claim @history.inks.size == @plate.water.size and @history.reached.size == @plate.water.size
+
+pub fn Print.pack(self) -> Still {
+  Still {
+    layout: @layout,
+    syrup: @syrup,
+    plate: @plate.pack(),
+    glass: @glass,
+    outline: @outline,
+    pump: @pump.pack(),
+    history: @history,
+    islands: @islands,
+    strokes: @strokes,
+  }
+}
+
+pub fn Still.unpack(self) -> Print {
+  Print {
+    layout: @layout,
+    syrup: @syrup,
+    plate: @plate.unpack(),
+    glass: @glass,
+    outline: @outline,
+    pump: @pump.unpack(@layout),
+    history: @history,
+    islands: @islands,
+    strokes: @strokes,
+  }
+}
+
+// A still gives back the very print that it was made from, but for the pump's working.
+pub proof fn unpacks_as_it_was(print: Print) {
+  claim if print.pack().unpack() returns again {
+    identical(again, Print { ..print, pump: again.pump })
   }
 }
 

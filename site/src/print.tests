@@ -197,6 +197,22 @@ test "a dab says that it changed the plate just when it did" (moves: Moves) {
   }
 }
 
+test "a print that's packed and unpacked goes on exactly as one that wasn't" (moves: Moves) {
+  set_time_limit(120s)
+  layout = Layout { width: 30, height: 30 }
+  var kept = Print(layout, :honey, 1), packed = Print(layout, :honey, 1)
+  for move in [Move { tool: :inject, x: 8, y: 8, steps: 9 }] + moves {
+    dab = Dab { tool: move.tool, at: vec2(F32(move.x), F32(move.y)) }
+    expect packed.apply(dab) == kept.apply(dab)
+    for _ in 0..move.steps {
+      packed = packed.pack().unpack()
+      expect packed.snapshot() == kept.snapshot() and packed.tally() == kept.tally()
+      packed.step()
+      kept.step()
+    }
+  }
+}
+
 test "a refused drop tells water from syrup that's cut off" {
   var print = Print(small, :honey, 1)
   for at in [middle, vec2(0, 0)] { expect print.inject(at, :indigo) }

@@ -21,7 +21,7 @@ const deepest_groove: F32 = 0.9
 // and the `grooves` that they make together from 0 to 255.
 pub type Glass {
   layout: Layout,
-  resting_gaps: List<F32>,
+  resting_gaps: Frozen<List<F32>>,
   pub readonly dents: List<F32>,
   pub readonly pattern: List<u8>,
   pub readonly scratches: List<u8>,
@@ -50,7 +50,7 @@ pub fn Glass.new(layout: Layout, seed: u32) -> Glass {
 
   count = layout.cell_count()
   (dents, uncut) = (List.filled(count, F32(0)), List.filled(count, u8(0)))
-  Glass { layout, resting_gaps, dents, pattern: uncut, scratches: uncut, grooves: uncut }
+  Glass { layout, resting_gaps: Frozen.of(resting_gaps), dents, pattern: uncut, scratches: uncut, grooves: uncut }
 }
 
 // Replaces the pattern. Its grooves are half as deep as those that are scratched by hand.

@@ -43,6 +43,13 @@ pub fn Solver.new(width: Size, height: Size) -> Solver {
   Solver { fine: Layer(width, height), coarser }
 }
 
+// Goes on from the pressure that another had found. Nothing else lasts from one step to the next.
+pub fn Solver.resume(width: Size, height: Size, take pressure: List<F32>) -> Solver {
+  var solver = Solver(width, height)
+  solver.fine.pressure = pressure
+  solver
+}
+
 // Brings the pressure much closer to right. The pipes change slowly, so once a step is enough.
 pub fn Solver.settle(edit self) { settle_layers(edit @fine, edit @coarser) }
 

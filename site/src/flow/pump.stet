@@ -24,6 +24,17 @@ data Inlet { cell: Size, ease: F32, pressure: F32, thickness: F32 }
 
 pub fn Pump.new(layout: Layout) -> Pump { Pump { solver: Solver(layout.width, layout.height) } }
 
+// All that one stroke leaves for the next. The pipes are laid afresh each time.
+pub type PackedPump { syrup_pressures: List<F32>, pressure: F32 }
+
+pub fn Pump.pack(self) -> PackedPump {
+  PackedPump { syrup_pressures: @solver.fine.pressure, pressure: @pressure }
+}
+
+pub fn PackedPump.unpack(self, layout: Layout) -> Pump {
+  Pump { solver: Solver.resume(layout.width, layout.height, @syrup_pressures), pressure: @pressure }
+}
+
 // Each cell's pressure, as a share of the pump's. Water and islands are at the full pressure.
 pub fn Pump.pressures(self, plate: Plate) -> List<F32> {
   List.filled_by(plate.syrup.size, cell => {

@@ -252,3 +252,62 @@ pub fn Plate.set_outlets(edit self, cells: [Size], is_open: Bool) {
 
   @exits = find_exits(@syrup, @is_outlet, @width)
 }
+
+// A plate in an eighth of the room. Only the outlets that have been used are in `drained`.
+pub type PackedPlate {
+  pub readonly width: Length,
+  pub readonly height: Length,
+  pub readonly water: List<u16>,
+  is_outlet: List<Bool>,
+  drained: Map<Int, Int>,
+  injected: Int,
+}
+  where water.size == width * height and is_outlet.size == water.size
+  claim every cell in 0..@water.size {
+    @water[cell] <= room_in(cell, @width, @height)
+      and (not @is_outlet[cell] or is_on_rim(cell, @width, @height))
+  }
+  claim @water.sum() == @injected
+  claim range_list(0, @water.size).sum(cell => @drained.get(cell) else 0) == @injected
+
+pub spec fn PackedPlate.holds(self, plate: Plate) -> Bool {
+  (@width, @height, @injected) == (plate.width, plate.height, plate.injected)
+    and @water == plate.water
+    and @is_outlet == plate.is_outlet
+    and every cell, units in plate.drained { units == (@drained.get(cell) else 0) }
+}
+
+pub fn Plate.pack(self) -> PackedPlate {
+  claim result.holds(self)
+
+  var drained = Map<Int, Int>()
+  for cell, units in @drained {
+    if units != 0 { drained[cell] = units }
+  }
+
+  PackedPlate {
+    width: @width,
+    height: @height,
+    water: @water,
+    is_outlet: @is_outlet,
+    drained,
+    injected: @injected,
+  }
+}
+
+pub fn PackedPlate.unpack(self) -> Plate {
+  claim @holds(result)
+
+  syrup = List.filled_by(@water.size, cell => room_in(cell, @width, @height) - @water[cell])
+  exits = find_exits(syrup, @is_outlet, @width)
+  Plate {
+    width: @width,
+    height: @height,
+    syrup,
+    water: @water,
+    is_outlet: @is_outlet,
+    exits,
+    drained: List.filled_by(@water.size, cell => @drained.get(cell) else 0),
+    injected: @injected,
+  }
+}
