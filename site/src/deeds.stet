@@ -1,0 +1,31 @@
+// Everything that can happen to a print. The same deeds in the same order make the same print.
+import ./flow/etchings { Etching }
+import ./print { Print }
+import ./tools { Dab, Outcome, Tool }
+
+// A `stroke` is a step in which water can move. In any other, the islands set and the glass relaxes.
+pub type Deed = dab(Dab) | etch(Etching) | polish | stroke | idle(is_pumping: Bool)
+
+pub fn Deed.do_to(self, edit print: Print) -> Outcome {
+  match self {
+    :dab(dab) => return print.apply(dab)
+    :etch(etching) => print.etch(etching)
+    :polish => print.polish()
+    :stroke => print.step()
+    :idle(is_pumping) => print.step(is_pumping: is_pumping)
+  }
+
+  :changed
+}
+
+pub const stroke_effort = 100
+
+// Roughly how long it takes, where a stroke takes 100.
+pub fn Deed.effort(self) -> Int {
+  match self {
+    :stroke | :etch(_) => stroke_effort
+    :idle(true) => 10
+    :idle(false) | :polish => 3
+    :dab(dab) => if dab.tool is :press | :etch { 1 } else { 20 }
+  }
+}

@@ -1,0 +1,106 @@
+// The record of all that has happened, from which any marked moment can be played again. Its marks
+// form a tree for each plate, since a print may be taken back and tried another way.
+import ./caption { Caption }
+import ./deeds { Deed, stroke_effort }
+import ./print { Print, Still, steps_per_second }
+
+// A stop is a key if it would take `key_effort` to replay from the key before.
+pub data Limits { key_effort: Int = 4 * steps_per_second * stroke_effort }
+
+pub type MarkId = Int
+
+// A moment, and the `deeds` that led to it from the `earlier` one, or else from a fresh plate.
+// There are `keys` up to here, and it has taken `effort` to come from the last of them.
+data Mark {
+  earlier: MarkId?,
+  deeds: List<Deed>,
+  caption: Caption,
+  is_key: Bool = false,
+  keys: Int = 0,
+  effort: Int = 0,
+}
+
+// The `stills` only save time. A replay begins at the nearest one.
+pub type Film {
+  limits: Limits,
+  marks: Map<MarkId, Mark> = Map(),
+  stills: Map<MarkId, Still> = Map(),
+  next_id: MarkId = 0,
+}
+
+pub fn Film.new(limits: Limits) -> Film { Film { limits } }
+
+pub fn Film.caption(self, id: MarkId) -> Caption { @marks[id].caption }
+
+// Marks the moment that `print` has come to. It `is_stop` if the slider will stop there.
+pub fn Film.mark(
+  edit self,
+  earlier: MarkId?,
+  deeds: [Deed],
+  caption: Caption,
+  print: Print,
+  is_stop: Bool = false,
+) -> MarkId {
+  var mark = Mark { earlier, deeds, caption, effort: deeds.sum(deed => deed.effort()) }
+  if earlier is some(id) {
+    mark.keys = @marks[id].keys
+    mark.effort += @marks[id].effort
+  }
+
+  id = @next_id
+  @next_id += 1
+  if is_stop and mark.effort >= @limits.key_effort {
+    (mark.is_key, mark.keys, mark.effort) = (true, mark.keys + 1, 0)
+    @keep_still(id, print)
+  }
+
+  @marks[id] = mark
+  id
+}
+
+pub fn Film.keep_still(edit self, id: MarkId, print: Print) {
+  if not @stills.has(id) { @stills[id] = print.pack() }
+}
+
+// The last mark on the way to `end` at which the pump hadn't gone past this many strokes.
+pub fn Film.stop_at(self, strokes: Int, end: MarkId) -> MarkId {
+  var id = end
+  while @marks[id].caption.strokes > strokes { id = @marks[id].earlier else break }
+  id
+}
+
+// ## Playing again
+
+// The `route` has the marks that are still to be reached, with the next one last.
+pub type Replay { pub print: Print, route: List<MarkId>, next_deed: Size = 0 }
+
+pub fn Replay.has_arrived(self) -> Bool { @route.is_empty() }
+
+pub fn Film.replay_to(self, goal: MarkId) -> Replay {
+  var id = goal, route = List<MarkId>()
+  loop {
+    if @stills.get(id) is some(still) { return Replay { print: still.unpack(), route } }
+    route.push(id)
+    id = @marks[id].earlier else break
+  }
+
+  setting = @marks[id].caption.setting
+  Replay { print: Print(setting.layout, setting.syrup, setting.seed), route }
+}
+
+// Plays on until that has taken this much effort, or the replay has arrived.
+pub fn Film.play(edit self, edit replay: Replay, effort: Int) {
+  var spent = 0
+  while spent < effort {
+    id = replay.route.last() else return
+    if @marks[id].deeds.get(replay.next_deed) is some(deed) {
+      _ = deed.do_to(edit replay.print)
+      spent += deed.effort()
+      replay.next_deed += 1
+    } else {
+      if @marks[id].is_key { @keep_still(id, replay.print) }
+      _ = replay.route.pop()
+      replay.next_deed = 0
+    }
+  }
+}
