@@ -18,6 +18,14 @@ pub fn Deed.do_to(self, edit print: Print) -> Outcome {
   :changed
 }
 
+pub fn Deed.can_change_tally(self) -> Bool {
+  match self {
+    :dab(dab) => dab.tool is :inject | :seal | :unseal
+    :stroke => true
+    :etch(_) | :polish | :idle(_) => false
+  }
+}
+
 pub const stroke_effort = 100
 
 // Roughly how long it takes, where a stroke takes 100.

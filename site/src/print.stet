@@ -20,7 +20,7 @@ pub const steps_per_second = 30
 const drop_radius: F32 = 4.5
 const wax_radius: F32 = 20
 
-pub unique type Print {
+pub type Print {
   layout: Layout,
   syrup: Syrup,
   plate: Plate,
@@ -29,7 +29,7 @@ pub unique type Print {
   pump: Pump,
   history: History,
   islands: Islands,
-  strokes: Int = 0,
+  pub readonly strokes: Int = 0,
 }
   claim @plate.width == @layout.width and @plate.height == @layout.height
   claim @history.inks.size == @plate.water.size and @history.reached.size == @plate.water.size
@@ -107,6 +107,8 @@ export fn Print.etch(edit self, etching: Etching) {
 
   @glass.etch(etching)
 }
+
+pub fn Print.is_scratched(self) -> Bool { @glass.is_scratched() }
 
 // Removes all the hand scratches.
 export fn Print.polish(edit self) {

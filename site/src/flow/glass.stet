@@ -118,9 +118,11 @@ fn Glass.shrink_dents(edit self, kept: F32) {
   }
 }
 
+pub fn Glass.is_scratched(self) -> Bool { @scratches.any(depth => depth > 0) }
+
 // Whether a hand has left a scratch or a dent.
 pub fn Glass.is_marked(self) -> Bool {
-  @scratches.any(depth => depth > 0) or @dents.any(dent => dent > 0)
+  @is_scratched() or @dents.any(dent => dent > 0)
 }
 
 // How easily liquid flows through a cell. Between plates, that goes as the cube of the gap.

@@ -1,0 +1,210 @@
+// The print that's on the bench, and every moment that can be gone back to. It runs as Wasm.
+import ./acts { Acts }
+import ./caption { Caption, Setting }
+import ./deeds { Deed, stroke_effort }
+import ./film { Film, Limits, MarkId, Replay }
+import ./flow/etchings { Etching }
+import ./print { Print, steps_per_second }
+import ./snapshot { Snapshot }
+import ./tools { Dab, Outcome }
+
+// After this many idle steps, the islands have set and the dents have gone, so more do nothing.
+const settling_steps = 120
+
+// A slice of a replay works on this many cells, which is two strokes of a full-size plate.
+const cells_per_slice = 300_000
+
+// The mark that's shown, and the slider's end if that's later.
+data Moment { mark: MarkId, later: MarkId? = none }
+
+// A touch only becomes an act once it has changed something, but the act begins where it `landed`.
+type Touch = lifted | landed(Moment) | acting
+
+// What's shown is the `mark` and then the `recent` deeds. While there's a `replay` on its way
+// there, `print` is out of date.
+pub unique type Session {
+  film: Film,
+  print: Print,
+  caption: Caption,
+  mark: MarkId,
+  recent: List<Deed> = [],
+  later: MarkId? = none,
+  replay: Replay? = none,
+  acts: Acts<Moment> = Acts(),
+  touch: Touch = :lifted,
+  plates_made: Int = 1,
+  last_deed: Deed? = none,
+  repeats: Int = 0,
+}
+
+// What the page shows besides the print. `end` is the end of the slider.
+pub data Standing { shown: Caption, end: Caption, can_undo: Bool, can_redo: Bool, is_working: Bool }
+
+export fn Session.new(setting: Setting, limits: Limits) -> Session {
+  var film = Film(limits)
+  print = Print(setting.layout, setting.syrup, setting.seed)
+  caption = Caption { plate_number: 0, setting, tally: print.tally() }
+  mark = film.mark(none, [], caption, print)
+  var session = Session { film, print, caption, mark }
+  session.set_up()
+  session
+}
+
+export fn Session.standing(self) -> Standing {
+  Standing {
+    shown: @caption,
+    end: if @later is some(end) { @film.caption(end) } else { @caption },
+    can_undo: not @acts.done.is_empty(),
+    can_redo: not @acts.undone.is_empty(),
+    is_working: @replay is not none,
+  }
+}
+
+export fn Session.snapshot(self) -> Snapshot {
+  require @replay is none
+
+  @print.snapshot()
+}
+
+// ## Going forward
+
+// The act of changing plates. It goes to the slider's end, since that's the print that's being
+// left.
+export fn Session.leave_plate(edit self) {
+  before = @moment()
+  @acts.record(before)
+  @touch = :lifted
+  if before.later is some(end) { @go_to(Moment { mark: end }) }
+}
+
+// This is no act by itself, so the studio can move on without one.
+export fn Session.begin_plate(edit self, setting: Setting) {
+  @print = Print(setting.layout, setting.syrup, setting.seed)
+  @caption = Caption { plate_number: @plates_made, setting, tally: @print.tally() }
+  @plates_made += 1
+  @mark = @film.mark(none, [], @caption, @print)
+  (@recent, @later, @replay, @touch) = ([], none, none, :lifted)
+  @set_up()
+}
+
+fn Session.set_up(edit self) {
+  setting = @caption.setting
+  _ = @do(:etch(setting.etching))
+  if setting.is_own { return }
+  for dab in setting.design.dabs(setting.layout.size()) { _ = @do(:dab(dab)) }
+}
+
+// All the dabs until the next `lift` are one act.
+export fn Session.touch(edit self, dab: Dab) -> Outcome {
+  if @touch is :lifted { @touch = :landed(@moment()) }
+  @caption.setting.is_own = true
+  outcome = @do(:dab(dab))
+  if outcome == :changed and @touch is :landed(before) {
+    @begin_act(before)
+    @touch = :acting
+  }
+
+  outcome
+}
+
+export fn Session.lift(edit self) { @touch = :lifted }
+
+export fn Session.etch(edit self, etching: Etching) {
+  if etching != @caption.setting.etching {
+    @begin_act(@moment())
+    @caption.setting.etching = etching
+    _ = @do(:etch(etching))
+  }
+
+  @caption.setting.is_own = true
+}
+
+export fn Session.polish(edit self) {
+  if not @print.is_scratched() { return }
+  @begin_act(@moment())
+  _ = @do(:polish)
+}
+
+export fn Session.step(edit self, is_pumping: Bool) {
+  if @later is not none {
+    // An earlier moment holds quite still, so that it goes on exactly as it did.
+    if not is_pumping { return }
+    @begin_act(@moment())
+  }
+
+  tally = @caption.tally
+  if is_pumping and tally.injected > 0 and not tally.is_stopped() {
+    if @caption.strokes % steps_per_second == 0 { @cut(is_stop: true) }
+    _ = @do(:stroke)
+    if @caption.tally.injected > tally.injected { @acts.forget_undone() }
+  } else if @last_deed != Deed.idle(is_pumping) or @repeats < settling_steps {
+    _ = @do(:idle(is_pumping))
+  }
+}
+
+fn Session.begin_act(edit self, before: Moment) {
+  @acts.record(before)
+  @later = none
+
+  // If a touch is under way and has done nothing yet, its act will come after this one.
+  if @touch is :landed(_) { @touch = :lifted }
+}
+
+// The print changes only here, so the film misses nothing.
+fn Session.do(edit self, deed: Deed) -> Outcome {
+  require @replay is none
+
+  outcome = deed.do_to(edit @print)
+  if outcome != :changed { return outcome }
+
+  @recent.push(deed)
+  @repeats = if @last_deed == deed { @repeats + 1 } else { 1 }
+  @last_deed = deed
+  if deed.can_change_tally() {
+    (@caption.tally, @caption.strokes) = (@print.tally(), @print.strokes)
+  }
+
+  outcome
+}
+
+fn Session.cut(edit self, is_stop: Bool = false) {
+  @mark = @film.mark(@mark, @recent, @caption, @print, is_stop: is_stop)
+  @recent = []
+}
+
+// Marks the present, with a still so that it's quick to come back to.
+fn Session.moment(edit self) -> Moment {
+  if not @recent.is_empty() or @caption != @film.caption(@mark) { @cut() }
+  if @replay is none { @film.keep_still(@mark, @print) }
+  Moment { mark: @mark, later: @later }
+}
+
+// ## Going back
+
+export fn Session.undo(edit self) {
+  now = @moment()
+  @go_to(@acts.undo(now) else return)
+}
+
+export fn Session.redo(edit self) { @go_to(@acts.redo() else return) }
+
+// Goes to a stop of the slider, or to its end if the pump never went on from that second.
+export fn Session.seek(edit self, second: Size) {
+  end = @later else @moment().mark
+  stop = @film.stop_at(second * steps_per_second, end)
+  @go_to(Moment { mark: stop, later: if stop == end { none } else { end } })
+}
+
+fn Session.go_to(edit self, moment: Moment) {
+  (@mark, @later, @caption) = (moment.mark, moment.later, @film.caption(moment.mark))
+  (@recent, @touch, @last_deed) = ([], :lifted, none)
+  @replay = @film.replay_to(@mark)
+  @work()
+}
+
+// Does a slice of the replay that's under way.
+export fn Session.work(edit self) {
+  var replay = @replay.take() else return
+  @film.play(edit replay, stroke_effort * cells_per_slice / @caption.setting.layout.cell_count())
+  if replay.has_arrived() { @print = take replay.print } else { @replay = replay }
+}

@@ -1,0 +1,233 @@
+import shading { vec2 }
+import ./designs { Design }
+import ./flow/syrups { Syrup }
+import ./inks { Ink }
+import ./layout { Layout }
+import ./tools { Tool }
+
+// A drop at one end takes about ten seconds to cross it.
+const strip = Layout { width: 60, height: 12 }
+const honey = Setting { layout: strip, syrup: :honey, seed: 1 }
+
+fn arrive(edit session: Session) {
+  while session.standing().is_working { session.work() }
+}
+
+// ## A plain model, which keeps a whole copy of every moment
+
+data Copied { print: Print, setting: Setting }
+
+// The `stops` are the plate just before the pump went on from each whole second.
+data Bench { shown: Copied, stops: List<Frozen<Copied>> = [], later: Copied? = none }
+
+// `landing` is where the touch that's under way began, until it has changed something.
+type Model {
+  bench: Bench,
+  undos: List<Bench> = [],
+  redos: List<(Bench, Bench)> = [],
+  is_touching: Bool = false,
+  landing: Bench? = none,
+}
+
+fn new_bench(setting: Setting) -> Bench {
+  var print = Print(setting.layout, setting.syrup, setting.seed)
+  print.etch(setting.etching)
+  if not setting.is_own {
+    for dab in setting.design.dabs(setting.layout.size()) { _ = print.apply(dab) }
+  }
+
+  Bench { shown: Copied { print, setting } }
+}
+
+fn Model.act(edit self, before: Bench) {
+  @undos.push(before)
+  if @undos.size > 30 { _ = @undos.remove(0) }
+  @redos = []
+  @bench.later = none
+  @bench.stops.retain(stop => stop.print.strokes < @bench.shown.print.strokes)
+  if @landing.take() is not none { @is_touching = false }
+}
+
+fn Model.lift(edit self) { (@is_touching, @landing) = (false, none) }
+
+fn Model.touch(edit self, dab: Dab) {
+  if not @is_touching { (@is_touching, @landing) = (true, @bench) }
+  @bench.shown.setting.is_own = true
+  before = copy @bench.shown.print
+  _ = @bench.shown.print.apply(dab)
+  if @bench.shown.print != before and @landing.take() is some(landing) { @act(landing) }
+}
+
+fn Model.step(edit self, is_pumping: Bool) {
+  if @bench.later is not none {
+    if not is_pumping { return }
+    @act(copy @bench)
+  }
+
+  before = copy @bench.shown
+  @bench.shown.print.step(is_pumping: is_pumping)
+  if @bench.shown.print.strokes == before.print.strokes { return }
+  @redos = []
+  if before.print.strokes % 30 == 0 { @bench.stops.push(Frozen.of(before)) }
+}
+
+type Column = Int where -5 <= it <= 65
+type Row = Int where 0 <= it <= 12
+type Second = Int where 0 <= it <= 6
+
+type Move =
+  | dab(Tool, Ink, Column, Row)
+  | lift
+  | etch(Etching)
+  | polish
+  | fresh(Syrup)
+  | next(Design)
+  | move_on(Design)
+  | pump(u8)
+  | pause(u8)
+  | undo
+  | redo
+  | seek(Second)
+
+fn Model.make(edit self, move: Move) {
+  match move {
+    :dab(tool, ink, x, y) => @touch(Dab { tool, ink, at: vec2(F32(x), F32(y)) })
+    :etch(etching) => {
+      if etching != @bench.shown.setting.etching { @act(copy @bench) }
+      @bench.shown.print.etch(etching)
+      @bench.shown.setting = Setting { ..@bench.shown.setting, etching, is_own: true }
+    }
+    :polish => {
+      before = copy @bench
+      @bench.shown.print.polish()
+      if @bench.shown.print != before.shown.print { @act(before) }
+    }
+    :fresh(_) | :next(_) | :move_on(_) => {
+      if move is not :move_on(_) { @act(copy @bench) }
+      @bench = new_bench(setting_for(move))
+    }
+    :pump(steps) | :pause(steps) => for _ in 0..steps { @step(move is :pump(_)) }
+    :undo => {
+      before = @undos.pop() else return
+      @redos.push((before, replace(edit @bench, before)))
+    }
+    :redo => {
+      (before, pressed_at) = @redos.pop() else return
+      @undos.push(before)
+      @bench = pressed_at
+    }
+    :seek(second) => {
+      end = @bench.later.take() else copy @bench.shown
+      if @bench.stops.get(second) is some(stop) {
+        (@bench.shown, @bench.later) = (stop.value, end)
+      } else {
+        @bench.shown = end
+      }
+    }
+    :lift => {}
+  }
+
+  if move is not :dab(..) | :etch(_) | :polish | :pump(_) | :pause(_) { @lift() }
+}
+
+fn setting_for(move: Move) -> Setting {
+  match move {
+    :fresh(syrup) => Setting { layout: Layout { width: 50, height: 14 }, syrup, seed: 2 }
+    :next(design) | :move_on(design) => Setting {
+      ..honey,
+      syrup: design.syrup,
+      etching: design.etching,
+      design,
+      is_own: false,
+    }
+    else => panic("only those change the plate")
+  }
+}
+
+// Like the page, this waits for a replay unless it's only going somewhere else.
+fn make(edit session: Session, move: Move) {
+  if move is not :undo | :redo | :seek(_) { arrive(edit session) }
+  match move {
+    :dab(tool, ink, x, y) => _ = session.touch(Dab { tool, ink, at: vec2(F32(x), F32(y)) })
+    :lift => session.lift()
+    :etch(etching) => session.etch(etching)
+    :polish => session.polish()
+    :fresh(_) | :next(_) | :move_on(_) => {
+      if move is not :move_on(_) { session.leave_plate() }
+      session.begin_plate(setting_for(move))
+    }
+    :pump(steps) | :pause(steps) => for _ in 0..steps { session.step(move is :pump(_)) }
+    :undo => session.undo()
+    :redo => session.redo()
+    :seek(second) => session.seek(second)
+  }
+}
+
+fn compare(edit session: Session, model: Model) {
+  arrive(edit session)
+  (standing, shown) = (session.standing(), model.bench.shown)
+  expect session.snapshot() == shown.print.snapshot()
+  expect standing.shown.setting == shown.setting and standing.shown.tally == shown.print.tally()
+  expect standing.shown.strokes == shown.print.strokes
+  expect standing.end.strokes == (model.bench.later else shown).print.strokes
+  expect (standing.can_undo, standing.can_redo) == (model.undos.size > 0, model.redos.size > 0)
+}
+
+const drop = Move.dab(:inject, :indigo, 2, 6)
+
+// After the moves, this visits every stop, pumps on from one, and undoes and redoes all that it
+// can.
+fn agree_on(moves: [Move], limits: Limits = Limits {}) {
+  var session = Session(honey, limits), model = Model { bench: new_bench(honey) }
+  tour: List<Move> = [:seek(6), :seek(4), :seek(3), :seek(2), :seek(0), :seek(1), :pump(40)]
+  count = min(moves.size + 2, 31)
+  for move in moves + tour + List.filled(count, :undo) + List.filled(count, :redo) {
+    make(edit session, move)
+    model.make(move)
+    compare(edit session, model)
+  }
+}
+
+type Moves = List<Move> where it.size <= 14
+
+test "a session agrees with a model that copies every moment" (moves: Moves) {
+  set_time_limit(5m)
+  agree_on([drop, :lift, :pump(100)] + moves, limits: Limits { key_effort: 60 * stroke_effort })
+}
+
+test "they also agree in the cases that a generated session seldom meets" {
+  set_time_limit(2m)
+  (stray, refused) = (Move.dab(:inject, :jade, 50, 6), Move.dab(:inject, :jade, 2, 6))
+  seal: List<Move> =
+    [10, 30, 50].flat_map(x => [Move.dab(:seal, :jade, x, 0), :dab(:seal, :jade, x, 12)])
+  moves: List<Move> = each(
+    // The slider is moved between an Undo and its Redo.
+    [stray, :lift, :pump(60), :undo, :seek(1), :redo, :undo],
+    // A touch is refused at first, and goes on to change something.
+    [refused, :pump(20), stray, :lift, :undo],
+    [refused, :etch(:web), stray, :lift, :undo, :undo],
+    // Nothing is lost to a refused drop at an earlier moment, or to a pump with nothing to move.
+    [:seek(1), refused, :lift, :pause(9), :seek(6)],
+    [:undo, :pump(9), :redo],
+    // The slider goes back to before a design was taken over.
+    [:next(:hoarfrost), :pump(45), :etch(:web), :pump(30), :seek(1), :pump(9), :undo],
+    // Dents relax and islands set for longer than it's worth recording.
+    [:dab(:press, :jade, 30, 6)] + seal + [:lift, :pause(200), :pump(200), :seek(1), :seek(6)],
+    // There are more acts than can be undone.
+    List.filled_by(32, k => Move.etch(if k % 2 == 0 { :web } else { :frost })),
+  )
+  agree_on([drop, :lift, :pump(100)] + moves)
+}
+
+test "pumped on from any stop, a print ends exactly as it did" {
+  var session = Session(honey, Limits {})
+  for move in [drop, :lift, :pump(255), :pump(255), :pump(255)] { make(edit session, move) }
+  (ending, caption) = (session.snapshot(), session.standing().shown)
+  expect caption.tally.is_stopped() and caption.strokes > 200
+
+  for move in [Move.seek(each(0..7)), :pump(255), :pump(255), :pump(255)] {
+    make(edit session, move)
+  }
+
+  expect session.snapshot() == ending and session.standing().shown == caption
+}
