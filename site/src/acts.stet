@@ -25,7 +25,7 @@ pub fn Acts.forget_undone<T>(edit self) { @undone.clear() }
 // Returns the moment to go to, if there's an act to undo.
 pub fn Acts.undo<T: Copy>(edit self, take now: T) -> T? {
   claim identical(result, (old @done).last())
-  claim result is some(_) or identical(self, old self)
+  claim result is not none or identical(self, old self)
 
   before = try @done.pop()
   @undone.push(Undone { before, pressed_at: now })

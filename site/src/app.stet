@@ -2,7 +2,6 @@
 import browser
 import gpu
 import graphics
-import shading { vec2 }
 import site
 import widgets/toasts
 import widgets/tooltips
@@ -11,11 +10,11 @@ import ./commands { Help }
 import ./drawing/scene
 import ./panel { Panel }
 import ./print { steps_per_second }
+import ./session { Session }
 import ./shelf
-import ./snapshot { Snapshot }
 import ./studio
 
-const config = site.Config { wasm: ["site/src/print"] }
+const config = site.Config { wasm: ["site/src/session"] }
 const step_milliseconds = 1000.0 / steps_per_second
 
 var screen: HTMLCanvasElement? = none
@@ -34,30 +33,42 @@ task find_gpu {
   }
 }
 
-// The print is kept on the CPU, so it outlasts a lost GPU. A slow computer takes fewer steps, and
+// The session is kept on the CPU, so it outlasts a lost GPU. A slow computer takes fewer steps, and
 // never tries to catch up.
 task play {
   run while @screen is some(canvas)
-  restart on studio.plate_number
 
   var due = await Window.next_frame()
-  var print = studio.begin_print(vec2(F32(canvas.client_width), F32(canvas.client_height)))
+  var session = studio.open(canvas)
   loop {
-    now = await Window.next_frame()
+    studio.serve(edit session, canvas)
+    now = await next_frame_unless_asked() else continue
     if now < due or @has_gpu != true { continue }
     due = max(due, now - step_milliseconds / 2) + step_milliseconds
-    studio.step(edit print)
-    draw(canvas, print.snapshot())
+    studio.step(edit session)
+    draw(canvas, session)
   }
 }
 
-fn draw(canvas: HTMLCanvasElement, take print: Snapshot) {
+// A request is served at once, even if there are no frames.
+fn next_frame_unless_asked() -> F64? {
+  await race(
+    () => some(await Window.next_frame()),
+    () => {
+      await until studio.has_requests
+      none
+    },
+  )
+}
+
+fn draw(canvas: HTMLCanvasElement, session: Session) {
   graphics.resize_to_display(canvas)
+  print = session.snapshot()
 
   // These come first, since each also draws its own print on the canvas.
   shelf.fill_orders(canvas)
   scene.draw(canvas, print)
-  shelf.watch(studio.label, print)
+  shelf.watch(session.standing(), print)
 }
 
 view Page() {

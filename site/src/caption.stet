@@ -2,6 +2,7 @@
 import ./designs { Design }
 import ./flow/etchings { Etching }
 import ./flow/syrups { Syrup }
+import ./labels { Label }
 import ./layout { Layout }
 import ./tally { Tally }
 
@@ -16,3 +17,19 @@ pub data Setting {
 }
 
 pub data Caption { plate_number: Int, setting: Setting, strokes: Int = 0, tally: Tally = Tally {} }
+
+pub fn Caption.title(self) -> Text {
+  if @setting.is_own { "Your own print" } else { @setting.design.title }
+}
+
+pub fn Caption.is_finished(self) -> Bool { @tally.is_stopped() and @tally.injected > 0 }
+
+pub fn Caption.label(self) -> Label {
+  Label {
+    plate_number: @plate_number,
+    injected: @tally.injected,
+    title: @title(),
+    is_own: @setting.is_own,
+    is_finished: @is_finished(),
+  }
+}

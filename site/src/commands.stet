@@ -1,7 +1,6 @@
 // The keyboard's shortcuts, and the sheet that explains the plate.
 import widgets/dialog
 import widgets/shortcuts { Command }
-import ./shelf
 import ./studio
 import ./tools { Tool }
 
@@ -33,7 +32,7 @@ pub fn press(event: KeyEvent) {
     :dab => studio.dab_somewhere()
     :pause => studio.toggle_pump()
     :next => studio.show_next_design()
-    :save => shelf.save_picture()
+    :save => studio.save_picture()
     :help => show_help()
   }
 }

@@ -3,7 +3,8 @@ import ./flow/etchings { Etching }
 import ./print { Print }
 import ./tools { Dab, Outcome, Tool }
 
-// A `stroke` is a step in which water can move. In any other, the islands set and the glass relaxes.
+// A `stroke` is a step in which water can move. In any other, the islands set and the glass
+// relaxes.
 pub type Deed = dab(Dab) | etch(Etching) | polish | stroke | idle(is_pumping: Bool)
 
 pub fn Deed.do_to(self, edit print: Print) -> Outcome {

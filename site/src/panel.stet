@@ -19,7 +19,9 @@ pub view Panel() {
     <Syrups/>
     <Actions/>
     <Shelf/>
-    if studio.figures is some(figures) { <Figures figures={figures}/> }
+    if studio.report is some(report) {
+      <Figures figures={report.shown.tally} title={report.shown.title()}/>
+    }
   </aside>
 }
 
@@ -90,14 +92,14 @@ view Actions() {
       }
     </button>
     <button on.click={studio.show_next_design()}><Icon name={icons.skip_forward}/>"Next"</button>
-    <button on.click={shelf.save_picture()}><Icon name={icons.download}/>"Save"</button>
+    <button on.click={studio.save_picture()}><Icon name={icons.download}/>"Save"</button>
     <button class="ghost" on.click={commands.show_help()}>"How it works"</button>
   </div>
 }
 
-view Figures(figures: Tally) {
+view Figures(figures: Tally, title: Text) {
   <footer>
-    <h2>{studio.title}</h2>
+    <h2>{title}</h2>
     <p role="status">{describe(figures, studio.is_paused)}</p>
     <dl>
       <dt>"Water in"</dt>

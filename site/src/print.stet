@@ -34,7 +34,7 @@ pub type Print {
   claim @plate.width == @layout.width and @plate.height == @layout.height
   claim @history.inks.size == @plate.water.size and @history.reached.size == @plate.water.size
 
-export fn Print.new(layout: Layout, syrup: Syrup, seed: u32) -> Print {
+pub fn Print.new(layout: Layout, syrup: Syrup, seed: u32) -> Print {
   claim result.layout == layout and result.plate.injected == 0
   claim every depth in result.glass.scratches { depth == 0 }
 
@@ -100,7 +100,7 @@ pub proof fn unpacks_as_it_was(print: Print) {
   }
 }
 
-export fn Print.etch(edit self, etching: Etching) {
+pub fn Print.etch(edit self, etching: Etching) {
   claim identical(@plate, old @plate) and identical(@history, old @history)
   claim @strokes == old @strokes
   claim @glass.scratches == old @glass.scratches and identical(@glass.dents, old @glass.dents)
@@ -111,7 +111,7 @@ export fn Print.etch(edit self, etching: Etching) {
 pub fn Print.is_scratched(self) -> Bool { @glass.is_scratched() }
 
 // Removes all the hand scratches.
-export fn Print.polish(edit self) {
+pub fn Print.polish(edit self) {
   claim every depth in @glass.scratches { depth == 0 }
   claim @glass.grooves == old @glass.pattern and @glass.pattern == old @glass.pattern
 
@@ -123,7 +123,7 @@ export fn Print.polish(edit self) {
   @glass.polish()
 }
 
-export fn Print.apply(edit self, dab: Dab) -> Outcome {
+pub fn Print.apply(edit self, dab: Dab) -> Outcome {
   // Only a drop moves liquid, and only unsealing can free an island.
   claim match dab.tool {
     :inject => is_lawful_flow(old @plate, @plate)
@@ -192,7 +192,7 @@ fn Print.set_edge(edit self, at: Vec2, is_open: Bool) -> Bool {
   @plate.is_outlet != before
 }
 
-export fn Print.step(edit self, is_pumping: Bool = true) {
+pub fn Print.step(edit self, is_pumping: Bool = true) {
   claim is_lawful_flow(old @plate, @plate) and only_advances_front(old @plate, @plate)
   claim @history.keeps(old @history, old @plate)
 
@@ -277,14 +277,14 @@ fn Print.push_water(edit self, pushes: [Push], drop: Ink?) {
 
 fn Print.seconds(self) -> F32 { F32(@strokes) / steps_per_second }
 
-export fn Print.tally(self) -> Tally {
+pub fn Print.tally(self) -> Tally {
   claim result.injected == @plate.injected and result.drained == result.injected
   claim result.stranded == @plate.cut_off_units() and result.is_stopped() == @plate.is_stuck()
 
   Tally.of(@plate)
 }
 
-export fn Print.snapshot(self) -> Snapshot {
+pub fn Print.snapshot(self) -> Snapshot {
   // The shaders are given each cell's real water, ink and time, and the real outlets.
   claim result.layout == @layout and result.cells.size == @plate.water.size
   claim identical(result.reached, @history.reached)

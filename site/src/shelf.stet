@@ -4,6 +4,7 @@ import graphics { Texture }
 import router
 import ./drawing/scene
 import ./labels { Label, Labeled }
+import ./session { Standing }
 import ./snapshot { Snapshot }
 
 // A print as it was on the screen.
@@ -19,10 +20,9 @@ var orders = List<Order>()
 var pictures = List<Labeled<File>>()
 var saved = List<Label>()
 
-// Hears of each frame's print. One that has just been replaced gets a last chance to be shelved.
-pub fn watch(take label: Label, take print: Snapshot) {
-  if @latest?.label.plate_number != label.plate_number { shelve_latest() }
-  @latest = Sight { label, print }
+// Hears of each frame's print.
+pub fn watch(standing: Standing, take print: Snapshot) {
+  @latest = Sight { label: standing.shown.label(), print }
 }
 
 pub fn save_picture() {
@@ -37,7 +37,7 @@ task shelve_when_finished {
   shelve_latest()
 }
 
-fn shelve_latest() {
+pub fn shelve_latest() {
   sight = @latest else return
   if sight.label.worth() == 0 or @pictures.any(kept => kept.label == sight.label) { return }
 

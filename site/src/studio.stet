@@ -1,52 +1,55 @@
-// What the person has chosen, and what their hands are doing. app.stet owns the print, and lends it
-// to `step`.
+// What the person has chosen, and what they've asked for. app.stet owns the session, and lends it
+// to `serve` and `step`.
+import browser
 import shading { Vec2, vec2 }
 import widgets/toasts
+import ./caption { Caption, Setting }
 import ./designs { Design }
 import ./drawing/scene
+import ./film { Limits }
 import ./flow/etchings { Etching }
 import ./flow/syrups { Syrup }
 import ./inks { Ink }
-import ./labels { Label }
 import ./layout { Layout }
-import ./print { Print }
-import ./tally { Tally }
+import ./session { Session, Standing }
+import ./shelf
 import ./tools { Dab, Tool }
 
 pub var tool = Tool.inject
 pub var ink = Ink.madder
-pub var syrup = Syrup.honey
-pub var etching = Etching.smooth
 pub var is_paused = false
-pub var figures: Tally? = none
 
-// The studio is making its `design` unless the person has taken over.
-pub var design = Design.corals
-pub var is_taken_over = false
+// This is none until the canvas has been measured for the first plate.
+pub var standing: Standing? = none
+var has_stepped = false
 
-pub live title: Text = if @is_taken_over { "Your own print" } else { @design.title }
-live is_finished = @figures is some(now) and now.is_stopped() and now.injected > 0
+pub live syrup = @standing?.shown.setting.syrup
+pub live etching = @standing?.shown.setting.etching
 
-pub live label = Label {
-  plate_number: @plate_number,
-  injected: @figures?.injected else 0,
-  title: @title,
-  is_own: @is_taken_over,
-  is_finished: @is_finished,
-}
+// There's nothing to report if the browser has never had a GPU.
+pub live report: Standing? = if @has_stepped { @standing } else { none }
 
 // A design's first steps are hurried, so that there's soon something to see.
 var steps_to_hurry = 0
 
-// The print starts over whenever this changes.
-pub var plate_number = 0
-var plate_layout: Layout? = none
-var needs_etching = false
-var needs_polishing = false
-
-// The latest dab of each pointer that's down, and the dabs that wait for the next step.
+// The latest dab of each pointer that's down.
 var hands = Map<Int, Dab>()
-var waiting = List<Dab>()
+
+type Request =
+  | land(PointerEvent, Tool, Ink)
+  | drag(PointerEvent)
+  | lift(id: Int)
+  | dab_somewhere(Tool, Ink)
+  | etch(Etching)
+  | polish
+  | fresh_plate(Syrup)
+  | next_design(is_act: Bool)
+  | begin(Setting)
+  | toggle_pump
+  | save
+
+var waiting = Deque<Request>()
+pub live has_requests = not @waiting.is_empty()
 
 // ## Choices
 
@@ -54,117 +57,148 @@ pub fn choose_tool(choice: Tool) { @tool = choice }
 
 pub fn choose_ink(choice: Ink) { (@ink, @tool) = (choice, :inject) }
 
-pub fn choose_syrup(choice: Syrup) {
-  (@syrup, @is_taken_over) = (choice, true)
-  change_plate()
-}
+pub fn choose_syrup(choice: Syrup) { @waiting.push_back(:fresh_plate(choice)) }
 
-pub fn choose_etching(choice: Etching) {
-  @etching = choice
-  (@needs_etching, @is_taken_over) = (true, true)
-}
+pub fn choose_etching(choice: Etching) { @waiting.push_back(:etch(choice)) }
 
-// A design has no scratches, so this doesn't take one over.
-pub fn polish() {
-  @waiting.retain(dab => dab.tool != :etch)
-  @needs_polishing = true
-}
+pub fn polish() { @waiting.push_back(:polish) }
 
-pub fn show_next_design() {
-  @design = @design.next()
-  (@is_taken_over, @is_paused) = (false, false)
-  change_plate()
-}
-
-// The new print begins a frame later, and nothing that was under way on the old one may reach it.
-fn change_plate() {
-  @hands.clear()
-  @waiting.clear()
-  @plate_number += 1
-}
+pub fn show_next_design() { @waiting.push_back(:next_design(is_act: true)) }
 
 // A person's own print stays for as long as they like.
 task move_on {
-  run while not @is_taken_over and not @is_paused and @is_finished
+  run while not @is_paused
+    and @standing is some(now)
+    and now.shown.is_finished()
+    and not now.shown.setting.is_own
 
   await sleep(8s)
-  show_next_design()
+  @waiting.push_back(:next_design(is_act: false))
 }
 
-pub fn toggle_pump() { @is_paused = not @is_paused }
+pub fn toggle_pump() { @waiting.push_back(:toggle_pump) }
+
+pub fn save_picture() { @waiting.push_back(:save) }
 
 // ## Hands
 
 pub fn touch(event: PointerEvent) {
-  if event.button != 0 { return }
-  dab = Dab { tool: @tool, at: place_of(event) else return, ink: @ink }
-  @is_taken_over = true
-  @hands[event.id] = dab
-  @waiting.push(dab)
+  if event.button == 0 { @waiting.push_back(:land(event, @tool, @ink)) }
 }
 
-pub fn drag(event: PointerEvent) {
-  last = @hands.get(event.id) else return
-  for dab in last.trail_to(place_of(event) else return) {
-    @hands[event.id] = dab
-    @waiting.push(dab)
-  }
-}
+pub fn drag(event: PointerEvent) { @waiting.push_back(:drag(event)) }
 
-pub fn lift(event: PointerEvent) { _ = @hands.swap_remove(event.id) }
+pub fn lift(event: PointerEvent) { @waiting.push_back(:lift(event.id)) }
 
-pub fn dab_somewhere() {
-  fitted = @plate_layout else return
-  @is_taken_over = true
-  @waiting.push(Dab {
-    tool: @tool,
-    at: fitted.center_of(Random.below(fitted.cell_count())),
-    ink: @ink,
-  })
-}
+pub fn dab_somewhere() { @waiting.push_back(:dab_somewhere(@tool, @ink)) }
 
-fn place_of(event: PointerEvent) -> Vec2? {
+fn place_of(event: PointerEvent, layout: Layout) -> Vec2 {
   window = vec2(F32(event.width), F32(event.height)).max(vec2(1, 1))
-  camera = scene.camera_for(try @plate_layout, window)
+  camera = scene.camera_for(layout, window)
   camera.top_left + vec2(F32(event.x), F32(event.y)) / window * camera.size
 }
 
-// ## The print
+// ## The session
 
-pub fn begin_print(window: Vec2) -> Print {
-  fitted = scene.layout_for(window)
-  @plate_layout = fitted
-  @needs_etching = true
-  @steps_to_hurry = if @is_taken_over { 0 } else { 60 }
-  if not @is_taken_over {
-    (@syrup, @etching) = (@design.syrup, @design.etching)
-    @waiting = @design.dabs(fitted.size())
-  }
-
-  Print(fitted, @syrup, u32(Random.below(1_000_000)))
+pub fn open(canvas: HTMLCanvasElement) -> Session {
+  @steps_to_hurry = 60
+  Session(setting_of(:corals, canvas), Limits {})
 }
 
-pub fn step(edit print: Print) {
-  if replace(edit @needs_etching, false) { print.etch(@etching) }
-  if replace(edit @needs_polishing, false) { print.polish() }
-  for dab in replace(edit @waiting, []) { apply(edit print, dab) }
+fn setting_of(design: Design, canvas: HTMLCanvasElement) -> Setting {
+  Setting {
+    layout: scene.layout_for(vec2(F32(canvas.client_width), F32(canvas.client_height))),
+    syrup: design.syrup,
+    seed: u32(Random.below(1_000_000)),
+    etching: design.etching,
+    design,
+    is_own: false,
+  }
+}
 
+// Does what has been asked for, in order.
+pub fn serve(edit session: Session, canvas: HTMLCanvasElement) {
+  while @waiting.pop_front() is some(request) { perform(edit session, request, canvas) }
+
+  @standing = session.standing()
+}
+
+fn perform(edit session: Session, request: Request, canvas: HTMLCanvasElement) {
+  setting = session.standing().shown.setting
+  match request {
+    :land(event, tool, ink) => {
+      dab = Dab { tool, at: place_of(event, setting.layout), ink }
+      @hands[event.id] = dab
+      apply(edit session, dab)
+    }
+    :drag(event) => {
+      last = @hands.get(event.id) else return
+      for dab in last.trail_to(place_of(event, setting.layout)) {
+        @hands[event.id] = dab
+        apply(edit session, dab)
+      }
+    }
+    :lift(id) => _ = @hands.swap_remove(id)
+    :dab_somewhere(tool, ink) => {
+      cell = Random.below(setting.layout.cell_count())
+      apply(edit session, Dab { tool, at: setting.layout.center_of(cell), ink })
+    }
+    :etch(etching) => session.etch(etching)
+    :polish => session.polish()
+    :fresh_plate(syrup) => {
+      session.leave_plate()
+      fitted = setting_of(setting.design, canvas)
+      @waiting.push_front(:begin(Setting {
+        ..fitted,
+        syrup,
+        etching: setting.etching,
+        is_own: true,
+      }))
+    }
+    :next_design(is_act) => {
+      if is_act { session.leave_plate() }
+      @is_paused = false
+      @waiting.push_front(:begin(setting_of(setting.design.next(), canvas)))
+    }
+    :begin(next) => {
+      show_shelf(session)
+      shelf.shelve_latest()
+
+      // Nothing that was under way on the old plate may reach the new one.
+      @hands.clear()
+      @steps_to_hurry = if next.is_own { 0 } else { 60 }
+      session.begin_plate(next)
+    }
+    :toggle_pump => @is_paused = not @is_paused
+    :save => {
+      show_shelf(session)
+      shelf.save_picture()
+    }
+  }
+
+  if @hands.is_empty() { session.lift() }
+}
+
+// The last frame may be older than the print.
+fn show_shelf(session: Session) { shelf.watch(session.standing(), session.snapshot()) }
+
+pub fn step(edit session: Session) {
   // A thumb goes on pressing for as long as it's down.
   for _, dab in @hands {
-    if dab.tool == :press { _ = print.apply(dab) }
+    if dab.tool == :press { _ = session.touch(dab) }
   }
 
   if @steps_to_hurry > 0 and not @is_paused {
     @steps_to_hurry -= 1
-    print.step()
+    session.step(true)
   }
 
-  print.step(is_pumping: not @is_paused)
-  @figures = print.tally()
+  session.step(not @is_paused)
+  (@standing, @has_stepped) = (session.standing(), true)
 }
 
-fn apply(edit print: Print, dab: Dab) {
-  match print.apply(dab) {
+fn apply(edit session: Session, dab: Dab) {
+  match session.touch(dab) {
     :only_water => explain_refusal("There's only water there.")
     :no_way_out => explain_refusal("No syrup there has a way out, so there's no room for water.")
     :changed | :unchanged => {}

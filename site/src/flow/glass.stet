@@ -50,7 +50,14 @@ pub fn Glass.new(layout: Layout, seed: u32) -> Glass {
 
   count = layout.cell_count()
   (dents, uncut) = (List.filled(count, F32(0)), List.filled(count, u8(0)))
-  Glass { layout, resting_gaps: Frozen.of(resting_gaps), dents, pattern: uncut, scratches: uncut, grooves: uncut }
+  Glass {
+    layout,
+    resting_gaps: Frozen.of(resting_gaps),
+    dents,
+    pattern: uncut,
+    scratches: uncut,
+    grooves: uncut,
+  }
 }
 
 // Replaces the pattern. Its grooves are half as deep as those that are scratched by hand.
@@ -121,9 +128,7 @@ fn Glass.shrink_dents(edit self, kept: F32) {
 pub fn Glass.is_scratched(self) -> Bool { @scratches.any(depth => depth > 0) }
 
 // Whether a hand has left a scratch or a dent.
-pub fn Glass.is_marked(self) -> Bool {
-  @is_scratched() or @dents.any(dent => dent > 0)
-}
+pub fn Glass.is_marked(self) -> Bool { @is_scratched() or @dents.any(dent => dent > 0) }
 
 // How easily liquid flows through a cell. Between plates, that goes as the cube of the gap.
 pub inline fn Glass.ease(self, cell: Size) -> F32 {

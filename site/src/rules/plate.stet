@@ -261,8 +261,7 @@ pub type PackedPlate {
   is_outlet: List<Bool>,
   drained: Map<Int, Int>,
   injected: Int,
-}
-  where water.size == width * height and is_outlet.size == water.size
+} where water.size == width * height and is_outlet.size == water.size
   claim every cell in 0..@water.size {
     @water[cell] <= room_in(cell, @width, @height)
       and (not @is_outlet[cell] or is_on_rim(cell, @width, @height))
