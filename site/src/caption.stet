@@ -16,7 +16,14 @@ pub data Setting {
   is_own: Bool = true,
 }
 
-pub data Caption { plate_number: Int, setting: Setting, strokes: Int = 0, tally: Tally = Tally {} }
+// The `fingerprint` is the print's as its water last moved, so later handwork doesn't change it.
+pub data Caption {
+  plate_number: Int,
+  setting: Setting,
+  strokes: Int = 0,
+  tally: Tally = Tally {},
+  fingerprint: u64 = 0,
+}
 
 pub fn Caption.title(self) -> Text {
   if @setting.is_own { "Your own print" } else { @setting.design.title }
@@ -28,6 +35,7 @@ pub fn Caption.label(self) -> Label {
   Label {
     plate_number: @plate_number,
     injected: @tally.injected,
+    fingerprint: @fingerprint,
     title: @title(),
     is_own: @setting.is_own,
     is_finished: @is_finished(),

@@ -2,8 +2,21 @@
 
 const shelf_size = 4
 
-// Two pictures with the same `plate_number` and `injected` show the same water.
-pub data Label { plate_number: Int, injected: Int, title: Text, is_own: Bool, is_finished: Bool }
+// Two pictures with the same `plate_number`, `injected` and `fingerprint` show the same water.
+pub data Label {
+  plate_number: Int,
+  injected: Int,
+  fingerprint: u64,
+  title: Text,
+  is_own: Bool,
+  is_finished: Bool,
+}
+
+// Whether they're of the same print, whoever's it was.
+pub fn Label.is_same_ending(self, other: Label) -> Bool {
+  (@plate_number, @injected, @fingerprint, @is_finished)
+    == (other.plate_number, other.injected, other.fingerprint, other.is_finished)
+}
 
 // How much it would hurt to lose the print. It's 0 for one that isn't worth a picture.
 pub fn Label.worth(self) -> Int { worth_of(@injected > 0, @is_own, @is_finished) }
@@ -15,7 +28,15 @@ table worth_of(has_water: Bool, is_own: Bool, is_finished: Bool) -> Int {
   _    | _     | _     => 0
 }
 
-pub data Labeled<T> { label: Label, picture: T }
+// A plate's pictures have the same `attempt` unless it was taken back between them.
+pub data Labeled<T> { label: Label, attempt: Int = 0, picture: T }
+
+pub fn is_full<T>(shelf: [Labeled<T>]) -> Bool { shelf.size >= shelf_size }
+
+// Whether the shelf has this ending already, and ranks it no lower.
+pub fn has<T>(shelf: [Labeled<T>], label: Label) -> Bool {
+  shelf.any(kept => kept.label.is_same_ending(label) and kept.label.worth() >= label.worth())
+}
 
 // The shelf has its newest picture first.
 pub fn put_on<T: Copy>(edit shelf: List<Labeled<T>>, take new: Labeled<T>) {
@@ -24,15 +45,34 @@ pub fn put_on<T: Copy>(edit shelf: List<Labeled<T>>, take new: Labeled<T>) {
     earlier.label.worth() <= new.label.worth() or any kept in shelf { kept.label == earlier.label }
   }
 
-  // The new one is kept, unless the shelf is full of pictures that are worth more.
-  claim shelf[0].label == new.label
+  // The new one is kept, unless it's there already or the shelf is full of pictures worth more.
+  claim has(old shelf, new.label)
+    or shelf[0].label == new.label
     or ((old shelf).size >= shelf_size
       and every kept in shelf { kept.label.worth() > new.label.worth() })
+
+  // No ending is there twice.
+  claim if has(old shelf, new.label) {
+    identical(shelf, old shelf)
+  } else {
+    shelf.count(kept => kept.label.is_same_ending(new.label)) <= 1
+  }
+
+  // While there's room, a print that ends differently after going back goes beside the first.
+  claim every earlier in old shelf {
+    (old shelf).size >= shelf_size
+      or earlier.attempt == new.attempt
+      or earlier.label.is_same_ending(new.label)
+      or any kept in shelf { kept.label == earlier.label }
+  }
+
+  if has(shelf, new.label) { return }
 
   // A plate that's unsealed may finish a second time, and then replaces its earlier picture.
   shelf.retain(earlier => {
     earlier.label.plate_number != new.label.plate_number
       or earlier.label.worth() > new.label.worth()
+      or (earlier.attempt != new.attempt and not earlier.label.is_same_ending(new.label))
   })
 
   shelf.insert(0, new)

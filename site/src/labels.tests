@@ -1,4 +1,12 @@
-const own = Label { plate_number: 0, injected: 1, title: "", is_own: true, is_finished: true }
+const own = Label {
+  plate_number: 0,
+  injected: 1,
+  fingerprint: 1,
+  title: "",
+  is_own: true,
+  is_finished: true,
+}
+
 const unfinished = Label { ..own, is_finished: false }
 const design = Label { ..own, is_own: false }
 
@@ -25,4 +33,20 @@ test "a print that's unsealed and left unfinished keeps its finished picture too
   var shelf = List<Labeled<Int>>()
   for label in [own, unfinished] { put_on(edit shelf, Labeled { label, picture: 0 }) }
   expect shelf.map(kept => kept.label) == [unfinished, own]
+}
+
+test "after going back, another ending goes beside the first, and the same one doesn't" {
+  other = Label { ..own, fingerprint: 2 }
+  (first, attempt, second, kept): (Label, Int, Label, List<Label>) = each(
+    (own, 1, other, [other, own]),
+    (own, 0, other, [other]),
+    (own, 1, own, [own]),
+    (own, 1, design, [own]),
+    (design, 1, own, [own]),
+    (unfinished, 1, other, [other, unfinished]),
+  )
+  var shelf = List<Labeled<Int>>()
+  put_on(edit shelf, Labeled { label: first, picture: 0 })
+  put_on(edit shelf, Labeled { label: second, attempt, picture: 0 })
+  expect shelf.map(picture => picture.label) == kept
 }

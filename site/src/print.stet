@@ -284,6 +284,18 @@ pub fn Print.tally(self) -> Tally {
   Tally.of(@plate)
 }
 
+// A hash of each cell's water, ink, time and groove.
+pub fn Print.fingerprint(self) -> u64 {
+  var hash: u64 = 0
+  for cell, water in @plate.water {
+    shading = (u64(@history.reached[cell].bits()) << 2) | u64.wrap(Int(@history.inks[cell]))
+    word = (shading << 24) | (u64(@glass.grooves[cell]) << 16) | u64(water)
+    hash = (hash ^ (hash >> 29) ^ word) *% 0x9e3779b97f4a7c15
+  }
+
+  hash
+}
+
 pub fn Print.snapshot(self) -> Snapshot {
   // The shaders are given each cell's real water, ink and time, and the real outlets.
   claim result.layout == @layout and result.cells.size == @plate.water.size

@@ -14,8 +14,9 @@ const settling_steps = 120
 // A slice of a replay works on this many cells, which is two strokes of a full-size plate.
 const cells_per_slice = 300_000
 
-// The mark that's shown, and the slider's end if that's later.
-data Moment { mark: MarkId, later: MarkId? = none }
+// The mark that's shown, and the slider's end if that's later. Each time that a print is taken back
+// to be tried again, that's another `attempt`.
+data Moment { mark: MarkId, later: MarkId?, attempt: Int }
 
 // A touch only becomes an act once it has changed something, but the act begins where it `landed`.
 type Touch = lifted | landed(Moment) | acting
@@ -33,12 +34,24 @@ pub unique type Session {
   acts: Acts<Moment> = Acts(),
   touch: Touch = :lifted,
   plates_made: Int = 1,
+  attempt: Int = 0,
+  attempts_made: Int = 1,
+  is_revisited: Bool = false,
   last_deed: Deed? = none,
   repeats: Int = 0,
 }
 
-// What the page shows besides the print. `end` is the end of the slider.
-pub data Standing { shown: Caption, end: Caption, can_undo: Bool, can_redo: Bool, is_working: Bool }
+// What the page shows besides the print. `end` is the end of the slider. A moment that's been gone
+// back to `is_revisited` until its figures change.
+pub data Standing {
+  shown: Caption,
+  end: Caption,
+  attempt: Int,
+  is_revisited: Bool,
+  can_undo: Bool,
+  can_redo: Bool,
+  is_working: Bool,
+}
 
 export fn Session.new(setting: Setting, limits: Limits) -> Session {
   var film = Film(limits)
@@ -54,6 +67,8 @@ export fn Session.standing(self) -> Standing {
   Standing {
     shown: @caption,
     end: if @later is some(end) { @film.caption(end) } else { @caption },
+    attempt: @attempt,
+    is_revisited: @is_revisited,
     can_undo: not @acts.done.is_empty(),
     can_redo: not @acts.undone.is_empty(),
     is_working: @replay is not none,
@@ -74,7 +89,7 @@ export fn Session.leave_plate(edit self) {
   before = @moment()
   @acts.record(before)
   @touch = :lifted
-  if before.later is some(end) { @go_to(Moment { mark: end }) }
+  if before.later is some(end) { @go_to(Moment { ..before, mark: end, later: none }) }
 }
 
 // This is no act by itself, so the studio can move on without one.
@@ -83,7 +98,7 @@ export fn Session.begin_plate(edit self, setting: Setting) {
   @caption = Caption { plate_number: @plates_made, setting, tally: @print.tally() }
   @plates_made += 1
   @mark = @film.mark(none, [], @caption, @print)
-  (@recent, @later, @replay, @touch) = ([], none, none, :lifted)
+  (@recent, @later, @replay, @touch, @is_revisited) = ([], none, none, :lifted, false)
   @set_up()
 }
 
@@ -144,10 +159,15 @@ export fn Session.step(edit self, is_pumping: Bool) {
 
 fn Session.begin_act(edit self, before: Moment) {
   @acts.record(before)
-  @later = none
+  if @later.take() is not none { @begin_attempt() }
 
   // If a touch is under way and has done nothing yet, its act will come after this one.
   if @touch is :landed(_) { @touch = :lifted }
+}
+
+fn Session.begin_attempt(edit self) {
+  @attempt = @attempts_made
+  @attempts_made += 1
 }
 
 // The print changes only here, so the film misses nothing.
@@ -160,11 +180,16 @@ fn Session.do(edit self, deed: Deed) -> Outcome {
   @recent.push(deed)
   @repeats = if @last_deed == deed { @repeats + 1 } else { 1 }
   @last_deed = deed
-  if deed.can_change_tally() {
-    (@caption.tally, @caption.strokes) = (@print.tally(), @print.strokes)
-  }
+  if deed.can_change_tally() { @take_stock() }
 
   outcome
+}
+
+fn Session.take_stock(edit self) {
+  tally = @print.tally()
+  if tally.injected != @caption.tally.injected { @caption.fingerprint = @print.fingerprint() }
+  if tally != @caption.tally { @is_revisited = false }
+  (@caption.tally, @caption.strokes) = (tally, @print.strokes)
 }
 
 fn Session.cut(edit self, is_stop: Bool = false) {
@@ -176,7 +201,7 @@ fn Session.cut(edit self, is_stop: Bool = false) {
 fn Session.moment(edit self) -> Moment {
   if not @recent.is_empty() or @caption != @film.caption(@mark) { @cut() }
   if @replay is none { @film.keep_still(@mark, @print) }
-  Moment { mark: @mark, later: @later }
+  Moment { mark: @mark, later: @later, attempt: @attempt }
 }
 
 // ## Going back
@@ -184,6 +209,7 @@ fn Session.moment(edit self) -> Moment {
 export fn Session.undo(edit self) {
   now = @moment()
   @go_to(@acts.undo(now) else return)
+  @begin_attempt()
 }
 
 export fn Session.redo(edit self) { @go_to(@acts.redo() else return) }
@@ -192,12 +218,13 @@ export fn Session.redo(edit self) { @go_to(@acts.redo() else return) }
 export fn Session.seek(edit self, second: Size) {
   end = @later else @moment().mark
   stop = @film.stop_at(second * steps_per_second, end)
-  @go_to(Moment { mark: stop, later: if stop == end { none } else { end } })
+  @go_to(Moment { mark: stop, later: if stop == end { none } else { end }, attempt: @attempt })
 }
 
 fn Session.go_to(edit self, moment: Moment) {
-  (@mark, @later, @caption) = (moment.mark, moment.later, @film.caption(moment.mark))
-  (@recent, @touch, @last_deed) = ([], :lifted, none)
+  (@mark, @later, @attempt) = (moment.mark, moment.later, moment.attempt)
+  @caption = @film.caption(@mark)
+  (@recent, @touch, @last_deed, @is_revisited) = ([], :lifted, none, true)
   @replay = @film.replay_to(@mark)
   @work()
 }

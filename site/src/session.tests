@@ -2,6 +2,7 @@ import shading { vec2 }
 import ./designs { Design }
 import ./flow/syrups { Syrup }
 import ./inks { Ink }
+import ./labels { Label }
 import ./layout { Layout }
 import ./tools { Tool }
 
@@ -230,4 +231,31 @@ test "pumped on from any stop, a print ends exactly as it did" {
   }
 
   expect session.snapshot() == ending and session.standing().shown == caption
+}
+
+// The label and the attempt that the print ends with, after these moves.
+fn ending_after(edit session: Session, moves: [Move]) -> (Label, Int) {
+  for move in moves + [:lift, :pump(255), :pump(255), :pump(255)] { make(edit session, move) }
+  (session.standing().shown.label(), session.standing().attempt)
+}
+
+test "an ending is told from another by its ink or its grooves, and not by what's done afterward" {
+  var session = Session(honey, Limits {})
+  (first, attempt) = ending_after(edit session, [drop])
+  scratch = Move.dab(:etch, :jade, 2, 6)
+  expect first.is_finished
+  for move in [scratch, :lift, :undo, :redo, :seek(1)] { make(edit session, move) }
+  session.seek(30)
+  expect ending_after(edit session, []) == (first, attempt)
+
+  (same, second_attempt) = ending_after(edit session, [:seek(2)])
+  expect same == first and second_attempt != attempt
+
+  // The water has already passed this place, so the scratch changes nothing else.
+  (scratched, _) = ending_after(edit session, [:seek(2), scratch])
+  expect scratched != first and Label { ..scratched, fingerprint: first.fingerprint } == first
+
+  undo_all = List.filled(4, Move.undo)
+  (red, _) = ending_after(edit session, undo_all + [:dab(:inject, :madder, 2, 6)])
+  expect red != first and Label { ..red, fingerprint: first.fingerprint } == first
 }

@@ -8,7 +8,9 @@ import ./session { Standing }
 import ./snapshot { Snapshot }
 
 // A print as it was on the screen.
-data Sight { label: Label, print: Snapshot }
+data Sight { standing: Standing, print: Snapshot }
+
+fn Sight.label(self) -> Label { @standing.shown.label() }
 
 // A picture that has yet to be drawn. It carries its print, since the plate may have been changed
 // by the time that there's a frame and a GPU to draw with.
@@ -21,9 +23,7 @@ var pictures = List<Labeled<File>>()
 var saved = List<Label>()
 
 // Hears of each frame's print.
-pub fn watch(standing: Standing, take print: Snapshot) {
-  @latest = Sight { label: standing.shown.label(), print }
-}
+pub fn watch(take standing: Standing, take print: Snapshot) { @latest = Sight { standing, print } }
 
 pub fn save_picture() {
   @orders.push(Order { sight: @latest else return, purpose: :download })
@@ -31,15 +31,23 @@ pub fn save_picture() {
 
 // The wait lets the last islands set.
 task shelve_when_finished {
-  run while @latest?.label.is_finished == true
+  run while @latest?.label().is_finished == true
+  restart on @latest?.standing.shown.fingerprint
 
   await sleep(3s)
-  shelve_latest()
+  shelve_if_finished()
+}
+
+// Merely going back to a finished print mustn't push another off the shelf.
+pub fn shelve_if_finished() {
+  sight = @latest else return
+  if sight.standing.is_revisited and labels.is_full(@pictures) { return }
+  if sight.label().is_finished { shelve_latest() }
 }
 
 pub fn shelve_latest() {
   sight = @latest else return
-  if sight.label.worth() == 0 or @pictures.any(kept => kept.label == sight.label) { return }
+  if sight.label().worth() == 0 or labels.has(@pictures, sight.label()) { return }
 
   @orders.push(Order { sight, purpose: :shelve })
 }
@@ -48,8 +56,8 @@ pub fn fill_orders(canvas: HTMLCanvasElement) {
   for order in replace(edit @orders, []) {
     sheet = scene.draw_with_sheet(canvas, order.sight.print)
     match order.purpose {
-      :download => download(sheet, order.sight.label)
-      :shelve => shelve(sheet, order.sight.label)
+      :download => download(sheet, order.sight.label())
+      :shelve => shelve(sheet, order.sight.label(), order.sight.standing.attempt)
     }
   }
 }
@@ -65,11 +73,11 @@ fn save(file: Labeled<File>) {
   @saved.push(file.label)
 }
 
-action shelve(sheet: Texture, label: Label) {
+action shelve(sheet: Texture, label: Label, attempt: Int) {
   queue if running
 
   picture = await to_png(sheet, label.title)
-  labels.put_on(edit @pictures, Labeled { label, picture })
+  labels.put_on(edit @pictures, Labeled { label, attempt, picture })
 }
 
 fn to_png(sheet: Texture, title: Text) -> File {
@@ -87,11 +95,15 @@ fn is_unsaved_work(label: Label) -> Bool {
   label.is_own and label.injected > 0 and not @saved.has(label)
 }
 
-// Neither the plate nor the shelf outlasts the page. A picture can't stand in for a set-up, so
-// saving one makes no difference.
+// A picture can't stand in for a set-up, so saving one makes no difference.
+fn Sight.has_unsaved_work(self) -> Bool {
+  @print.is_set_up or is_unsaved_work(@label()) or is_unsaved_work(@standing.end.label())
+}
+
+// Neither the plate nor the shelf outlasts the page.
 task ask_before_leaving {
   run while @pictures.any(kept => is_unsaved_work(kept.label))
-    or (@latest is some(sight) and (sight.print.is_set_up or is_unsaved_work(sight.label)))
+    or (@latest is some(sight) and sight.has_unsaved_work())
 
   await router.ask_before_leaving("Leave without saving your prints?")
 }
@@ -100,7 +112,7 @@ pub view Shelf() {
   if @pictures.is_empty() { return }
   <fieldset class="shelf">
     <legend>"Recent prints"</legend>
-    for kept in @pictures key (kept.label.plate_number, kept.label.worth()) {
+    for kept in @pictures key (kept.label.plate_number, kept.attempt, kept.label.worth()) {
       <button
         aria-label="Save {kept.label.title}"
         data-tip="Save {kept.label.title}"
