@@ -42,6 +42,13 @@ task play {
   var session = studio.open(canvas)
   loop {
     studio.serve(edit session, canvas)
+    if session.standing().is_working {
+      // The page answers between the slices of a replay, and keeps its last picture.
+      await sleep(1ms)
+      session.work()
+      continue
+    }
+
     now = await next_frame_unless_asked() else continue
     if now < due or @has_gpu != true { continue }
     due = max(due, now - step_milliseconds / 2) + step_milliseconds

@@ -1,6 +1,6 @@
 // Helpers for the page's tests. Their canvas is 280 by 240 pixels, so the plate has 122 by 102
 // cells of syrup, each two pixels wide, which reach from (18, 18) to (262, 222).
-import test_tabs { BrowserTab, TestColor, css, open_blank_tab, wait }
+import test_tabs { BrowserTab, TestColor, becomes_true, css, open_blank_tab, wait }
 
 pub fn open_studio() -> BrowserTab {
   tab = open_blank_tab()
@@ -53,4 +53,37 @@ pub fn is_dark(seen: TestColor) -> Bool { seen.r + seen.g + seen.b < 150 }
 
 pub fn difference(a: TestColor, b: TestColor) -> Int {
   (a.r - b.r).abs() + (a.g - b.g).abs() + (a.b - b.b).abs()
+}
+
+// Presses Undo or Redo, and waits until the page has got there and drawn it.
+pub fn go(tab: BrowserTab, button: Str) {
+  tab.click(button)
+  arrive(tab)
+}
+
+pub fn arrive(tab: BrowserTab) {
+  expect becomes_true(3s, () => status(tab) != "Working…")
+  run_for(tab, 0s)
+}
+
+// Pumps without drawing, until nothing has a way out.
+pub fn pump_to_end(tab: BrowserTab) {
+  tab.set_gpu_drawing(false)
+  if status(tab) == "The pump is paused." { tab.click("Pump") }
+  for _ in 0..40 {
+    if status(tab) == "The pump is running." { wait(1s) }
+  }
+
+  tab.set_gpu_drawing(true)
+  expect status(tab) == "Nothing has a way out."
+}
+
+// The figures, and the colors at 48 places all over the plate.
+pub fn look_over(tab: BrowserTab) -> (List<Text>, List<TestColor>) {
+  (figures(tab), List.filled_by(48, k => color(tab, F64(35 + k % 8 * 30), F64(35 + k / 8 * 34))))
+}
+
+pub fn seal_rim(tab: BrowserTab) {
+  tab.click("Seal")
+  drag(tab, [(17, 17), (263, 17), (263, 223), (17, 223), (17, 17)])
 }

@@ -4,7 +4,7 @@ import widgets/shortcuts { Command }
 import ./studio
 import ./tools { Tool }
 
-type Action = pick(Tool) | dab | pause | next | save | help
+type Action = pick(Tool) | dab | pause | undo | redo | next | save | help
 
 const commands: List<Command<Action>> = [
   Command { id: :pick(:inject), label: "Inject", keys: "1" },
@@ -14,6 +14,8 @@ const commands: List<Command<Action>> = [
   Command { id: :pick(:unseal), label: "Unseal", keys: "5" },
   Command { id: :dab, label: "Use the tool somewhere", keys: "d" },
   Command { id: :pause, label: "Pause or pump", keys: "p" },
+  Command { id: :undo, label: "Undo", keys: "mod+z" },
+  Command { id: :redo, label: "Redo", keys: "mod+shift+z" },
   Command { id: :next, label: "Next design", keys: "n" },
   Command { id: :save, label: "Save the print", keys: "s" },
   Command { id: :help, label: "Help", keys: "?" },
@@ -31,6 +33,8 @@ pub fn press(event: KeyEvent) {
     :pick(tool) => studio.choose_tool(tool)
     :dab => studio.dab_somewhere()
     :pause => studio.toggle_pump()
+    :undo => studio.undo()
+    :redo => studio.redo()
     :next => studio.show_next_design()
     :save => studio.save_picture()
     :help => show_help()

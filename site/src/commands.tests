@@ -24,13 +24,14 @@ test "holding a shortcut's key does no more than pressing it" {
   set_time_limit(180s)
   tab = open_fresh_plate()
   for command in commands {
-    tab.key_down(command.keys)
+    keys = command.keys.replace("mod", "ctrl").split('+').list()
+    for key in keys { tab.key_down(key) }
     run_for(tab, 0s)
     if status(tab) != "The pump is paused." { tab.click("Pause") }
     before = (tab.screen(), tab.downloads().size)
 
-    tab.key_repeat(command.keys)
-    tab.key_up(command.keys)
+    tab.key_repeat(keys[keys.size - 1])
+    for key in keys { tab.key_up(key) }
     run_for(tab, 0s)
     expect (tab.screen(), tab.downloads().size) == before
   }

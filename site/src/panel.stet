@@ -4,9 +4,9 @@ import ./commands
 import ./flow/etchings { Etching }
 import ./flow/syrups { Syrup }
 import ./inks { Ink }
+import ./session { Standing }
 import ./shelf { Shelf }
 import ./studio
-import ./tally { Tally }
 import ./tools { Tool }
 
 pub view Panel() {
@@ -19,9 +19,7 @@ pub view Panel() {
     <Syrups/>
     <Actions/>
     <Shelf/>
-    if studio.report is some(report) {
-      <Figures figures={report.shown.tally} title={report.shown.title()}/>
-    }
+    if studio.report is some(report) { <Figures standing={report}/> }
   </aside>
 }
 
@@ -91,16 +89,24 @@ view Actions() {
         <Icon name={icons.pause}/>"Pause"
       }
     </button>
+    <button disabled={studio.standing?.can_undo != true} on.click={studio.undo()}>
+      <Icon name={icons.undo_2}/>"Undo"
+    </button>
+    <button disabled={studio.standing?.can_redo != true} on.click={studio.redo()}>
+      <Icon name={icons.redo_2}/>"Redo"
+    </button>
     <button on.click={studio.show_next_design()}><Icon name={icons.skip_forward}/>"Next"</button>
     <button on.click={studio.save_picture()}><Icon name={icons.download}/>"Save"</button>
     <button class="ghost" on.click={commands.show_help()}>"How it works"</button>
   </div>
 }
 
-view Figures(figures: Tally, title: Text) {
+view Figures(standing: Standing) {
+  figures = standing.shown.tally
+
   <footer>
-    <h2>{title}</h2>
-    <p role="status">{describe(figures, studio.is_paused)}</p>
+    <h2>{standing.shown.title()}</h2>
+    <p role="status">{describe(standing, studio.is_paused)}</p>
     <dl>
       <dt>"Water in"</dt>
       <dd>{figures.injected.with_commas()}</dd>
@@ -112,7 +118,9 @@ view Figures(figures: Tally, title: Text) {
   </footer>
 }
 
-fn describe(figures: Tally, is_paused: Bool) -> Str {
+fn describe(standing: Standing, is_paused: Bool) -> Str {
+  figures = standing.shown.tally
+  if standing.is_working { return "Working…" }
   if figures.is_stopped() { return "Nothing has a way out." }
   if is_paused { return "The pump is paused." }
   if figures.injected == 0 { "Waiting for a drop." } else { "The pump is running." }

@@ -47,6 +47,13 @@ type Request =
   | begin(Setting)
   | toggle_pump
   | save
+  | undo
+  | redo
+
+// The rest can be done while the session is still on its way to a moment.
+fn Request.needs_print(self) -> Bool {
+  self is :land(..) | :dab_somewhere(..) | :etch(_) | :polish | :begin(_) | :save
+}
 
 var waiting = Deque<Request>()
 pub live has_requests = not @waiting.is_empty()
@@ -79,6 +86,10 @@ task move_on {
 pub fn toggle_pump() { @waiting.push_back(:toggle_pump) }
 
 pub fn save_picture() { @waiting.push_back(:save) }
+
+pub fn undo() { @waiting.push_back(:undo) }
+
+pub fn redo() { @waiting.push_back(:redo) }
 
 // ## Hands
 
@@ -116,9 +127,16 @@ fn setting_of(design: Design, canvas: HTMLCanvasElement) -> Setting {
   }
 }
 
-// Does what has been asked for, in order.
+// Does what has been asked for, in order, as far as it can without waiting.
 pub fn serve(edit session: Session, canvas: HTMLCanvasElement) {
-  while @waiting.pop_front() is some(request) { perform(edit session, request, canvas) }
+  while @waiting.pop_front() is some(request) {
+    if request.needs_print() and session.standing().is_working {
+      @waiting.push_front(request)
+      break
+    }
+
+    perform(edit session, request, canvas)
+  }
 
   @standing = session.standing()
 }
@@ -174,9 +192,28 @@ fn perform(edit session: Session, request: Request, canvas: HTMLCanvasElement) {
       show_shelf(session)
       shelf.save_picture()
     }
+    :undo => if session.standing().can_undo {
+      stop_everything(session)
+      session.undo()
+    }
+    :redo => if session.standing().can_redo {
+      stop_everything(session)
+      session.redo()
+    }
   }
 
   if @hands.is_empty() { session.lift() }
+}
+
+// This comes before going back. A print that has only just finished may not be on the shelf yet.
+fn stop_everything(session: Session) {
+  (@is_paused, @steps_to_hurry) = (true, 0)
+  @hands.clear()
+  now = session.standing()
+  if now.shown.is_finished() and not now.is_working {
+    show_shelf(session)
+    shelf.shelve_if_finished()
+  }
 }
 
 // The last frame may be older than the print.
