@@ -61,6 +61,19 @@ pub fn go(tab: BrowserTab, button: Str) {
   arrive(tab)
 }
 
+pub fn slide_to(tab: BrowserTab, second: Int) {
+  tab.type("Time", "{second}")
+  arrive(tab)
+}
+
+pub fn slide_to_end(tab: BrowserTab) {
+  tab.press_in("Time", "end")
+  arrive(tab)
+}
+
+// What the slider says, such as "5.0 of 12.3 s".
+pub fn reading(tab: BrowserTab) -> Text { tab.texts(css(".time span")).join("") }
+
 pub fn arrive(tab: BrowserTab) {
   expect becomes_true(3s, () => status(tab) != "Working…")
   run_for(tab, 0s)

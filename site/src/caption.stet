@@ -20,7 +20,7 @@ pub data Setting {
 pub data Caption {
   plate_number: Int,
   setting: Setting,
-  strokes: Int = 0,
+  strokes: Size = 0,
   tally: Tally = Tally {},
   fingerprint: u64 = 0,
 }

@@ -4,6 +4,7 @@ import ./commands
 import ./flow/etchings { Etching }
 import ./flow/syrups { Syrup }
 import ./inks { Ink }
+import ./print { steps_per_second }
 import ./session { Standing }
 import ./shelf { Shelf }
 import ./studio
@@ -18,6 +19,9 @@ pub view Panel() {
     <Etchings/>
     <Syrups/>
     <Actions/>
+    if studio.standing is some(now) {
+      <TimeSlider strokes={now.shown.strokes} end={now.end.strokes}/>
+    }
     <Shelf/>
     if studio.report is some(report) { <Figures standing={report}/> }
   </aside>
@@ -100,6 +104,27 @@ view Actions() {
     <button class="ghost" on.click={commands.show_help()}>"How it works"</button>
   </div>
 }
+
+// The slider's last step is its end, which needn't be a whole second.
+view TimeSlider(strokes: Size, end: Size) {
+  reading = "{in_seconds(strokes)} of {in_seconds(end)} s"
+
+  <div class="time">
+    <label for="time">"Time"</label>
+    <input
+      id="time"
+      type="range"
+      min="0"
+      max={end.ceil_div(steps_per_second)}
+      value={Size(strokes.ceil_div(steps_per_second))}
+      aria-valuetext={reading}
+      on.input={studio.seek(value)}
+    />
+    <span aria-hidden="true">{reading}</span>
+  </div>
+}
+
+fn in_seconds(strokes: Int) -> Text { (F64(strokes) / steps_per_second).to_fixed(1) }
 
 view Figures(standing: Standing) {
   figures = standing.shown.tally

@@ -1,7 +1,8 @@
 import test_tabs { BrowserTab, TestColor, becomes_true, css, wait }
 import ./bench {
-  color, difference, drag, figures, is_blue, is_green, is_honey, is_red, open_fresh_plate,
-  open_studio, run_for, status, touch,
+  arrive, go, look_over, pump_to_end, reading, slide_to, slide_to_end, color, difference, drag,
+  figures, is_blue, is_green, is_honey, is_red, open_fresh_plate, open_studio, run_for, status,
+  touch,
 }
 import ./png_reader { Image, read_png }
 
@@ -319,4 +320,140 @@ test "a full-size print gets plainly lighter to its end, on the screen and in it
   for k in 1..4 {
     expect shown[k] > shown[k - 1] + 12 and kept[k] > kept[k - 1] + 12
   }
+}
+
+// ## Going back
+
+fn finish_for_shelf(tab: BrowserTab) {
+  pump_to_end(tab)
+  run_for(tab, 2s)
+  draw_for(tab, 1500ms)
+}
+
+fn shelf_size(tab: BrowserTab) -> Int { tab.count(css(".shelf button")) }
+
+fn reload_asks(tab: BrowserTab) -> Bool {
+  tab.reload()
+  tab.browser_messages().has("Leave site?")
+}
+
+test "a print that's pumped again from five seconds ends the same, and is shelved once" {
+  set_time_limit(6m)
+  tab = open_fresh_plate()
+  touch(tab, 140, 120)
+  finish_for_shelf(tab)
+  ending = look_over(tab)
+  _ = save_by(tab, "Save")
+
+  slide_to(tab, 5)
+  expect status(tab) == "The pump is paused." and look_over(tab) != ending
+  slide_to_end(tab)
+  expect status(tab) == "Nothing has a way out." and look_over(tab) == ending
+
+  slide_to(tab, 5)
+  finish_for_shelf(tab)
+  expect look_over(tab) == ending and shelf_size(tab) == 1
+  expect not reload_asks(tab)
+}
+
+test "a print that ends differently only in its ink is shelved beside the first, and is unsaved" {
+  set_time_limit(6m)
+  tab = open_fresh_plate()
+  tab.click("Pause")
+  tab.click("Indigo")
+  touch(tab, 140, 120)
+  finish_for_shelf(tab)
+  first = figures(tab)
+  _ = save_by(tab, "Save")
+
+  go(tab, "Undo")
+  tab.click("Madder")
+  touch(tab, 140, 120)
+  finish_for_shelf(tab)
+  expect figures(tab) == first and shelf_size(tab) == 2
+  expect is_blue(saved_color(save_by(tab, css(".shelf button:nth-of-type(2)")), 140, 120))
+  if each(true, false) {
+    expect reload_asks(tab)
+  } else {
+    expect is_red(saved_color(save_by(tab, css(".shelf button:nth-of-type(1)")), 140, 120))
+    expect not reload_asks(tab)
+  }
+}
+
+test "Save gives the moment shown, and a scratch there drops the later part until it's undone" {
+  set_time_limit(6m)
+  tab = open_fresh_plate()
+  touch(tab, 80, 120)
+  finish_for_shelf(tab)
+  (ending, at_end) = (look_over(tab), reading(tab))
+  whole = save_by(tab, "Save")
+
+  // Save is pressed before the page has got there.
+  tab.type("Time", "5")
+  expect status(tab) == "Working…"
+  early = save_by(tab, "Save")
+  expect early == save_by(tab, "Save") and differences(early, tab).count(gap => gap <= 3) >= 66
+  expect is_red(saved_color(early, 80, 120))
+  expect is_honey(saved_color(early, 200, 120)) and not is_honey(saved_color(whole, 200, 120))
+
+  at_five = look_over(tab)
+  tab.click("Etch")
+  drag(tab, [(185, 69), (245, 69)])
+  expect reading(tab) == "5.0 of 5.0 s" and look_over(tab) != at_five
+  go(tab, "Undo")
+  expect look_over(tab) == at_five
+  slide_to_end(tab)
+  expect (look_over(tab), reading(tab)) == (ending, at_end) and shelf_size(tab) == 1
+
+  slide_to(tab, 0)
+  expect reload_asks(tab)
+}
+
+test "a reload asks about the slider's end too, and that's the print that's shelved on moving on" {
+  set_time_limit(6m)
+  (steps, asks) = each(
+    ("look,Save", true),
+    ("Save,look,Save", false),
+    ("look,Save,Next", true),
+    ("Save,look,Next", false),
+  )
+  tab = open_fresh_plate()
+  touch(tab, 40, 120)
+  run_for(tab, 1s)
+  touch(tab, 190, 120)
+  tab.click("Pause")
+  for step in steps.split(',') {
+    if step == "look" { slide_to(tab, 1) } else { tab.click(step) }
+    draw_for(tab, 750ms)
+  }
+
+  if steps == "Save,look,Next" { expect drops_on_shelf(tab) == [[40, 190]] }
+  expect reload_asks(tab) == asks
+}
+
+test "a print that has just finished is shelved even if it's undone at once" {
+  set_time_limit(180s)
+  tab = open_fresh_plate()
+  seal_in_drop(tab, 40)
+  go(tab, "Undo")
+  draw_for(tab, 1s)
+  expect drops_on_shelf(tab) == [[40]]
+}
+
+test "going back to a print that has left a full shelf pushes no other off" {
+  set_time_limit(6m)
+  tab = open_fresh_plate()
+  for x in places {
+    if x != 40 { tab.click("Honey") }
+    seal_in_drop(tab, F64(x))
+  }
+
+  // Each of the later plates took three acts.
+  for _ in 0..12 { tab.press("ctrl+z") }
+  arrive(tab)
+  expect is_red(color(tab, 40, 120)) and status(tab) == "Nothing has a way out."
+  draw_for(tab, 4s)
+  tab.press("ctrl+z")
+  draw_for(tab, 1s)
+  expect drops_on_shelf(tab) == [[240], [190], [140], [90]]
 }

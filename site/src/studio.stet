@@ -49,6 +49,7 @@ type Request =
   | save
   | undo
   | redo
+  | seek(second: Size)
 
 // The rest can be done while the session is still on its way to a moment.
 fn Request.needs_print(self) -> Bool {
@@ -90,6 +91,8 @@ pub fn save_picture() { @waiting.push_back(:save) }
 pub fn undo() { @waiting.push_back(:undo) }
 
 pub fn redo() { @waiting.push_back(:redo) }
+
+pub fn seek(second: Size) { @waiting.push_back(:seek(second)) }
 
 // ## Hands
 
@@ -199,6 +202,10 @@ fn perform(edit session: Session, request: Request, canvas: HTMLCanvasElement) {
     :redo => if session.standing().can_redo {
       stop_everything(session)
       session.redo()
+    }
+    :seek(second) => {
+      stop_everything(session)
+      session.seek(second)
     }
   }
 

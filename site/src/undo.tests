@@ -1,8 +1,10 @@
-// Undo and Redo, as a person meets them. session.tests compares them with a model, cell by cell.
+// Undo, Redo and the slider, as a person meets them. session.tests compares them with a model, cell
+// by cell.
 import test_tabs { BrowserTab, TestColor, css, wait }
 import ./bench {
-  arrive, color, difference, drag, figures, go, is_dark, is_green, is_honey, is_red, look_over,
-  open_fresh_plate, open_studio, pump_to_end, run_for, seal_rim, status, touch,
+  reading, slide_to, slide_to_end, arrive, color, difference, drag, figures, go, is_dark, is_green,
+  is_honey, is_red, look_over, open_fresh_plate, open_studio, pump_to_end, run_for, seal_rim,
+  status, touch,
 }
 
 with test_tabs
@@ -130,7 +132,9 @@ test "the studio's own moving on is no act, and Undo gives a design back to it" 
   tab.press("ctrl+z")
   expect status(tab) == "The pump is running."
 
-  tab.click("Pause")
+  slide_to(tab, 0)
+  expect status(tab) == "The pump is paused." and title(tab) == "Three Corals"
+  expect tab.is_disabled("Undo")
   corals = figures(tab)
   touch(tab, 40, 200)
   mine = look_over(tab)
@@ -208,4 +212,66 @@ test "fingers that are down together are one act, and Undo ends their touch" {
 
   go(tab, "Undo")
   expect figures(tab) == ["0", "0", "0"]
+}
+
+test "the slider shows the plate as it was at each whole second, and works by keyboard" {
+  set_time_limit(5m)
+  tab = open_fresh_plate()
+  expect reading(tab) == "0.0 of 0.0 s"
+  tab.click("Pause")
+  touch(tab, 140, 120)
+  at_zero = look_over(tab)
+
+  // The slider's step changes with the first stroke after a whole second.
+  tab.click("Pump")
+  tab.set_gpu_drawing(false)
+  wait(4800ms)
+  var at_five = figures(tab)
+  while tab.value("Time") == "5" {
+    at_five = figures(tab)
+    wait(10ms)
+  }
+
+  run_for(tab, 1400ms)
+  at_end = figures(tab)
+  slide_to(tab, 5)
+  expect figures(tab) == at_five and status(tab) == "The pump is paused."
+  expect reading(tab) == "5.0 of 6.5 s" and tab.attribute("Time", "aria-valuetext") == reading(tab)
+
+  readings = ["left", "right", "right", "right", "left", "home"].map(key => {
+    tab.press_in("Time", key)
+    arrive(tab)
+    reading(tab).replace(" of 6.5 s", "")
+  })
+
+  expect readings == ["4.0", "5.0", "6.0", "6.5", "6.0", "0.0"] and look_over(tab) == at_zero
+
+  // Pumping from here is an act, and the keys work while the slider has the focus.
+  tab.press("p")
+  run_for(tab, 900ms)
+  expect reading(tab) == "1.0 of 1.0 s"
+  tab.press("ctrl+z")
+  arrive(tab)
+  expect reading(tab) == "0.0 of 6.5 s"
+  slide_to_end(tab)
+  expect figures(tab) == at_end
+}
+
+test "what's done during a wait is done in order, once the page is there" {
+  set_time_limit(5m)
+  tab = open_fresh_plate()
+  touch(tab, 60, 60)
+  run_for(tab, 4s)
+  tab.type("Time", "3")
+  tab.click("Jade")
+  tab.point_at(css("canvas"), 200, 180)
+  tab.pointer_down()
+  tab.pointer_up()
+  tab.click("Weave")
+  tab.click("Undo")
+  expect status(tab) == "Working…" and is_chosen(tab, "Jade")
+
+  arrive(tab)
+  expect reading(tab) == "3.0 of 3.0 s" and is_green(color(tab, 200, 180))
+  expect is_chosen(tab, "Smooth") and tab.is_enabled("Redo")
 }
