@@ -15,9 +15,11 @@ canvas:focus-visible + .aim, canvas:focus + .aim.in-use { display: block; }
 .aim span { position: absolute; width: 22px; height: 22px; translate: -50% -50%; border: 2px solid #fff3d6; border-radius: 50%; box-shadow: 0 0 0 2px #14110f, inset 0 0 0 1px #14110f; }
 .aim p { position: absolute; inset: auto 0 1.5rem; width: fit-content; margin: 0 auto; padding: 0.3rem 0.7rem; border-radius: var(--radius); background: #14110fd9; }
 
-aside { grid-area: 1 / 1; display: flex; flex-direction: column; gap: 1rem; padding: 1.25rem; overflow-y: auto; }
-aside > * { flex: none; margin: 0; }
-h1 { font-size: 1.7rem; font-weight: 400; line-height: 1.1; color: #f6e3b8; }
+aside { grid-area: 1 / 1; display: flex; flex-direction: column; gap: 0.4rem; padding-bottom: 0.6rem; overflow-y: auto; --inset: 1.25rem; }
+aside > * { flex: none; margin: 0 var(--inset); }
+.choices { flex: 1 1 0; display: flex; flex-direction: column; gap: 0.55rem; min-height: 3rem; margin: 0 0 0.2rem; padding: 0.8rem var(--inset) 0.5rem; border-bottom: 1px solid var(--border); overflow-y: auto; }
+.choices > * { flex: none; margin: 0; }
+h1 { font-size: 1.2rem; font-weight: 400; line-height: 1.1; color: #f6e3b8; }
 .hint { min-height: 3em; font-size: 0.85rem; }
 
 fieldset, .actions { display: flex; flex-flow: row wrap; gap: 0.3rem; padding: 0; border: 0; }
@@ -27,6 +29,12 @@ aside button[aria-pressed="true"] { border-color: #e8b04c; color: #ffe2a6; backg
 
 .grooves button { flex-basis: 22%; }
 .grooves .polish { flex-basis: 47%; }
+
+.actions { flex-wrap: nowrap; }
+aside > .actions button { min-width: 0; gap: 0.2rem; padding-inline: 0; font-size: 0.8rem; }
+.time { display: grid; grid-template: "name reading" "slider slider" / auto 1fr; align-items: center; column-gap: 0.5rem; }
+.time input { grid-area: slider; width: 100%; margin: 0; }
+.time span { grid-area: reading; min-width: 7.6em; font-size: 0.85rem; text-align: end; font-variant-numeric: tabular-nums; color: var(--muted-foreground); }
 
 aside .swatch { flex-basis: 20%; border: 0; }
 .swatch[aria-pressed="true"] { box-shadow: inset 0 0 0 2px #fff3d6, inset 0 0 0 4px #14110f; }
@@ -38,18 +46,22 @@ aside .swatch { flex-basis: 20%; border: 0; }
 .shelf button { flex: 0 1 23%; height: auto; padding: 0; border: 0; overflow: hidden; }
 .shelf img { display: block; width: 100%; }
 
-aside footer { margin-top: auto; }
-aside footer h2 { margin: 0; font: italic 1.3rem var(--font-heading); color: #f6e3b8; }
-aside footer p { margin: 0 0 0.5rem; }
-aside footer dl { display: grid; grid-template-columns: auto 1fr; gap: 0.1rem; margin: 0; }
+aside footer { display: flex; flex-flow: row wrap; align-items: baseline; justify-content: space-between; column-gap: 0.6rem; }
+aside footer h2 { flex-basis: 100%; margin: 0; font: italic 1.1rem var(--font-heading); color: #f6e3b8; }
+aside footer p { margin: 0; }
+aside footer dl { flex-basis: 100%; display: grid; grid-auto-flow: column; grid-template: auto auto / repeat(3, 1fr); gap: 0 0.3rem; margin: 0.2rem 0 0; font-size: 0.85rem; }
 aside footer dt { color: var(--muted-foreground); }
-aside footer dd { margin: 0; text-align: end; font-variant-numeric: tabular-nums; }
+aside footer dd { margin: 0; font-variant-numeric: tabular-nums; }
 
-/* On a phone the plate stays in view, and the controls scroll below it. */
+/* On a phone the plate stays in view, and the choices scroll below it. */
 @media (orientation: portrait) and (max-width: 52rem) {
   main { grid-template: 60dvh 40dvh / minmax(0, 1fr); }
   canvas, .no-gpu, .aim { grid-area: 1 / 1; }
-  aside { grid-area: 2 / 1; gap: 0.7rem; padding: 0.4rem 1rem 1rem; }
-  h1 { font-size: 1.2rem; }
+  aside { grid-area: 2 / 1; gap: 0.2rem; padding-bottom: 0.4rem; --inset: 1rem; }
+  aside footer h2 { flex: 1 1 0; overflow: hidden; white-space: nowrap; text-overflow: ellipsis; }
+  .time { grid-template: "name slider reading" / auto 1fr auto; }
+
+  /* The fade shows that there's more to scroll to. */
+  .choices { padding-block: 0.3rem 1.2rem; mask-image: linear-gradient(to top, #0004, #000 1.5rem); }
   .hint { min-height: 0; }
 }

@@ -10,19 +10,28 @@ import ./shelf { Shelf }
 import ./studio
 import ./tools { Tool }
 
+// The choices scroll if they must, and what's below them stays in view.
 pub view Panel() {
   <aside>
-    <h1>"Fingers Between Glass Plates"</h1>
-    <Tools/>
-    <p class="hint muted">{studio.tool.hint}</p>
-    <Inks/>
-    <Etchings/>
-    <Syrups/>
+    <div class="choices">
+      <h1>"Fingers Between Glass Plates"</h1>
+      <Tools/>
+      <p class="hint muted">{studio.tool.hint}</p>
+      <Inks/>
+      <Etchings/>
+      <Syrups/>
+      <div class="actions">
+        <button on.click={studio.show_next_design()}>
+          <Icon name={icons.skip_forward}/>"Next"
+        </button>
+        <button class="ghost" on.click={commands.show_help()}>"How it works"</button>
+      </div>
+      <Shelf/>
+    </div>
     <Actions/>
     if studio.standing is some(now) {
       <TimeSlider strokes={now.shown.strokes} end={now.end.strokes}/>
     }
-    <Shelf/>
     if studio.report is some(report) { <Figures standing={report}/> }
   </aside>
 }
@@ -99,9 +108,7 @@ view Actions() {
     <button disabled={studio.standing?.can_redo != true} on.click={studio.redo()}>
       <Icon name={icons.redo_2}/>"Redo"
     </button>
-    <button on.click={studio.show_next_design()}><Icon name={icons.skip_forward}/>"Next"</button>
     <button on.click={studio.save_picture()}><Icon name={icons.download}/>"Save"</button>
-    <button class="ghost" on.click={commands.show_help()}>"How it works"</button>
   </div>
 }
 

@@ -1,4 +1,4 @@
-import test_tabs { BrowserTab, TestColor, css }
+import test_tabs { BrowserTab, TestColor, becomes_true, css }
 import ./bench {
   color, difference, drag, figures, is_dark, is_honey, is_red, open_fresh_plate, open_studio,
   run_for, status, touch,
@@ -164,4 +164,36 @@ test "a scratch that's under way as the plate is changed doesn't go on across th
   tab.click("Polish")
   run_for(tab, 0s)
   expect colors_along(tab, 60) == before
+}
+
+// ## What's in view
+
+// Whether all of it is in the window, and it isn't among the choices, which may be scrolled.
+fn is_in_view(tab: BrowserTab, target: Str, width: Int, height: Int) -> Bool {
+  choices = tab.bounding_box(css(".choices"))
+  tab.bounding_boxes(target).all(box => {
+    0 <= box.x <= F64(width) - box.width
+      and choices.y + choices.height <= box.y <= F64(height) - box.height
+  })
+}
+
+test "the pump's controls, the status and the figures need no scrolling, even with a full shelf" {
+  set_time_limit(360s)
+  tab = open_fresh_plate()
+  for _ in 0..4 {
+    tab.press("d")
+    tab.click("Honey")
+  }
+
+  run_for(tab, 0s)
+  expect becomes_true(2s, () => tab.count(css(".shelf button")) == 4)
+  tab.set_gpu_drawing(false)
+  for (width, height) in [(1200, 720), (390, 780)] {
+    tab.resize(width, height)
+    for target in ["Pause", "Undo", "Redo", "Save", "Time", css("footer p"), css("footer dd")] {
+      expect is_in_view(tab, target, width, height)
+    }
+
+    expect not tab.overflows_horizontally(css("html, aside, aside button"))
+  }
 }
