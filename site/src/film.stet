@@ -4,8 +4,9 @@ import ./caption { Caption }
 import ./deeds { Deed, stroke_effort }
 import ./print { Print, Still, steps_per_second }
 
-// A stop is a key if it would take `key_effort` to replay from the key before.
-pub data Limits { key_effort: Int = 4 * steps_per_second * stroke_effort }
+// A stop is a key if it would take `key_effort` to replay from the key before. A full-size still
+// takes under 4 MB, and there are enough `stills` for the keys of two prints of two minutes each.
+pub data Limits { key_effort: Int = 4 * steps_per_second * stroke_effort, stills: Size = 64 }
 
 pub type MarkId = Int
 
@@ -76,6 +77,8 @@ pub type Replay { pub print: Print, route: List<MarkId>, next_deed: Size = 0 }
 
 pub fn Replay.has_arrived(self) -> Bool { @route.is_empty() }
 
+pub fn Replay.goal(self) -> MarkId? { @route.first() }
+
 pub fn Film.replay_to(self, goal: MarkId) -> Replay {
   var id = goal, route = List<MarkId>()
   loop {
@@ -102,5 +105,66 @@ pub fn Film.play(edit self, edit replay: Replay, effort: Int) {
       _ = replay.route.pop()
       replay.next_deed = 0
     }
+  }
+}
+
+// ## Forgetting
+
+// A mark that can be gone to. Its `distance` is 0 for the present, 1 for the first Undo, and so on.
+pub data Wanted { id: MarkId, distance: Size }
+
+// Forgets the marks that lead to none of these, and the stills that there's no room for. The
+// nearest have to come first.
+pub fn Film.keep_only(edit self, wanted: [Wanted]) {
+  claim @stills.size <= @limits.stills
+
+  var distances = Map<MarkId, Size>(), worths = Map<MarkId, Int>()
+  for goal in wanted {
+    worths[goal.id] = max(worths.get(goal.id) else 0, worth(most_reach, goal.distance))
+    var id = goal.id
+    while not distances.has(id) {
+      distances[id] = goal.distance
+      if @marks[id].is_key {
+        reach = if goal.distance == 0 and @is_early_key(id) { most_reach } else { @reach_of(id) }
+        worths[id] = max(worths.get(id) else 0, worth(reach, goal.distance))
+      }
+
+      id = @marks[id].earlier else break
+    }
+  }
+
+  @marks.retain((id, _) => distances.has(id))
+  @stills.retain((id, _) => worths.has(id))
+  while @stills.size > @limits.stills {
+    least = @stills.keys().min_by(id => worths[id]) else panic("there are too many")
+    @stills.swap_remove(least)
+  }
+}
+
+const most_reach = 32
+
+// Every other key goes first, then every other one that's left, so a print is thinned evenly.
+fn Film.reach_of(self, key: MarkId) -> Int { 1 << min(@marks[key].keys.trailing_zeros(), 4) }
+
+// All that the present needs outranks all that the first Undo does, and that outranks the rest.
+fn worth(reach: Int, distance: Size) -> Int {
+  match distance {
+    0 => reach * 1_000_000
+    1 => reach * 10_000
+    else => reach * 100 / distance
+  }
+}
+
+// There's always room for these on the plate that's shown.
+fn Film.is_early_key(self, id: MarkId) -> Bool {
+  @marks[id].is_key and @marks[id].keys <= @limits.stills / 2
+}
+
+// The first early key on the way to `end` that has lost its still.
+pub fn Film.first_gap(self, end: MarkId) -> MarkId? {
+  var id = end, gap: MarkId? = none
+  loop {
+    if @is_early_key(id) and not @stills.has(id) { gap = id }
+    id = @marks[id].earlier else return gap
   }
 }

@@ -47,3 +47,12 @@ test "a replay with no still to begin at starts on a fresh plate, and keeps the 
   film.play(edit replay, 1_000_000)
   expect replay.print.snapshot() == stops[9].1 and film.stills.size == 2
 }
+
+test "marks that lead nowhere are forgotten, and stills are thinned evenly" {
+  var film = Film(Limits { key_effort: 30 * stroke_effort, stills: 5 })
+  for _ in 0..3 { _ = shoot(edit film) }
+  stops = shoot(edit film)
+  film.keep_only([Wanted { id: stops[9].0, distance: 1 }])
+  expect film.marks.size == 10
+  expect film.stills.keys().sorted() == [2, 4, 6, 8, 9].map(second => stops[second].0)
+}

@@ -2,7 +2,7 @@
 import ./acts { Acts }
 import ./caption { Caption, Setting }
 import ./deeds { Deed, stroke_effort }
-import ./film { Film, Limits, MarkId, Replay }
+import ./film { Film, Limits, MarkId, Replay, Wanted }
 import ./flow/etchings { Etching }
 import ./print { Print, steps_per_second }
 import ./snapshot { Snapshot }
@@ -22,7 +22,8 @@ data Moment { mark: MarkId, later: MarkId?, attempt: Int }
 type Touch = lifted | landed(Moment) | acting
 
 // What's shown is the `mark` and then the `recent` deeds. While there's a `replay` on its way
-// there, `print` is out of date.
+// there, `print` is out of date. A `refill` is a replay that's only run for the stills that it
+// leaves.
 pub unique type Session {
   film: Film,
   print: Print,
@@ -31,6 +32,7 @@ pub unique type Session {
   recent: List<Deed> = [],
   later: MarkId? = none,
   replay: Replay? = none,
+  refill: Replay? = none,
   acts: Acts<Moment> = Acts(),
   touch: Touch = :lifted,
   plates_made: Int = 1,
@@ -100,6 +102,7 @@ export fn Session.begin_plate(edit self, setting: Setting) {
   @mark = @film.mark(none, [], @caption, @print)
   (@recent, @later, @replay, @touch, @is_revisited) = ([], none, none, :lifted, false)
   @set_up()
+  @tidy()
 }
 
 fn Session.set_up(edit self) {
@@ -141,6 +144,7 @@ export fn Session.polish(edit self) {
 }
 
 export fn Session.step(edit self, is_pumping: Bool) {
+  if not is_pumping and @touch is :lifted { @refill_stills() }
   if @later is not none {
     // An earlier moment holds quite still, so that it goes on exactly as it did.
     if not is_pumping { return }
@@ -195,12 +199,14 @@ fn Session.take_stock(edit self) {
 fn Session.cut(edit self, is_stop: Bool = false) {
   @mark = @film.mark(@mark, @recent, @caption, @print, is_stop: is_stop)
   @recent = []
+  @tidy()
 }
 
 // Marks the present, with a still so that it's quick to come back to.
 fn Session.moment(edit self) -> Moment {
   if not @recent.is_empty() or @caption != @film.caption(@mark) { @cut() }
   if @replay is none { @film.keep_still(@mark, @print) }
+  @tidy()
   Moment { mark: @mark, later: @later, attempt: @attempt }
 }
 
@@ -232,6 +238,43 @@ fn Session.go_to(edit self, moment: Moment) {
 // Does a slice of the replay that's under way.
 export fn Session.work(edit self) {
   var replay = @replay.take() else return
-  @film.play(edit replay, stroke_effort * cells_per_slice / @caption.setting.layout.cell_count())
+  @play_slice(edit replay)
   if replay.has_arrived() { @print = take replay.print } else { @replay = replay }
+}
+
+fn Session.play_slice(edit self, edit replay: Replay) {
+  @film.play(edit replay, stroke_effort * cells_per_slice / @caption.setting.layout.cell_count())
+  @tidy()
+}
+
+// ## Memory
+
+// A plate from long ago has lost most of its stills. They're made again while it's looked at, so
+// that its slider is soon quick again.
+fn Session.refill_stills(edit self) {
+  begun = @refill.take()
+  gap = @film.first_gap(@later else @mark) else return
+  var replay = match take begun {
+    some(replay) if replay.goal() == gap => replay
+    else => @film.replay_to(gap)
+  }
+
+  @play_slice(edit replay)
+  if not replay.has_arrived() { @refill = replay }
+}
+
+fn Session.tidy(edit self) {
+  var wanted = marks_of(Moment { mark: @mark, later: @later, attempt: @attempt }, 0)
+  if @touch is :landed(before) { wanted += marks_of(before, 0) }
+  for k, before in @acts.done { wanted += marks_of(before, @acts.done.size - k) }
+  for k, act in @acts.undone {
+    distance = @acts.undone.size - k + 1
+    wanted += marks_of(act.before, distance) + marks_of(act.pressed_at, distance)
+  }
+
+  @film.keep_only(wanted.sorted_by(mark => mark.distance))
+}
+
+fn marks_of(moment: Moment, distance: Size) -> List<Wanted> {
+  [some(moment.mark), moment.later].filter_map(id => Wanted { id: try id, distance })
 }

@@ -193,7 +193,8 @@ type Moves = List<Move> where it.size <= 14
 
 test "a session agrees with a model that copies every moment" (moves: Moves) {
   set_time_limit(5m)
-  agree_on([drop, :lift, :pump(100)] + moves, limits: Limits { key_effort: 60 * stroke_effort })
+  limits = Limits { key_effort: 30 * stroke_effort, stills: 6 }
+  agree_on([drop, :lift, :pump(100)] + moves, limits: limits)
 }
 
 test "they also agree in the cases that a generated session seldom meets" {
@@ -258,4 +259,52 @@ test "an ending is told from another by its ink or its grooves, and not by what'
   undo_all = List.filled(4, Move.undo)
   (red, _) = ending_after(edit session, undo_all + [:dab(:inject, :madder, 2, 6)])
   expect red != first and Label { ..red, fingerprint: first.fingerprint } == first
+}
+
+// ## Speed and memory
+
+// Here a key comes every two seconds, so a strip has five, and there's room for two strips' keys.
+const tight = Limits { key_effort: 60 * stroke_effort, stills: 13 }
+
+fn make_print(edit session: Session) {
+  for move in [Move.fresh(:honey), drop, :lift, :pump(255), :pump(60)] { make(edit session, move) }
+}
+
+// The most strokes that have to be played again to reach a stop.
+fn longest_replay(session: Session) -> Int {
+  List
+      .filled_by(11, second => {
+        stop = session.film.stop_at(second * 30, session.later else session.mark)
+        session.film.caption(stop).strokes - session.film.replay_to(stop).print.strokes
+      })
+      .max()
+    else panic("there are stops")
+}
+
+test "after many prints, the slider is still quick on this plate and on the first Undo's" {
+  var session = Session(honey, tight)
+  for _ in 0..20 { make_print(edit session) }
+  expect longest_replay(session) == 30
+
+  // The studio is then left alone for a long time.
+  make(edit session, :next(:hoarfrost))
+  for _ in 0..20 {
+    for move in [Move.pump(255), :move_on(:hoarfrost), :pump(255)] { make(edit session, move) }
+  }
+
+  session.undo()
+  expect not session.standing().is_working and longest_replay(session) == 30
+}
+
+test "a plate from long ago gets its stills back while it's paused" {
+  var session = Session(honey, tight)
+  for _ in 0..10 { make_print(edit session) }
+  for _ in 0..6 { make(edit session, :undo) }
+  arrive(edit session)
+  before = session.snapshot()
+  expect longest_replay(session) > 60
+
+  make(edit session, :pause(10))
+  expect longest_replay(session) == 30 and session.refill is none
+  expect session.snapshot().reached == before.reached and session.standing().can_redo
 }
