@@ -22,6 +22,13 @@ pub fn Acts.record<T>(edit self, take before: T) {
 
 pub fn Acts.forget_undone<T>(edit self) { @undone.clear() }
 
+// Returns false if there's none.
+pub fn Acts.forget_oldest<T>(edit self) -> Bool {
+  if @done.is_empty() { return false }
+  _ = @done.remove(0)
+  true
+}
+
 // Returns the moment to go to, if there's an act to undo.
 pub fn Acts.undo<T: Copy>(edit self, take now: T) -> T? {
   claim identical(result, (old @done).last())

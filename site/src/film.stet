@@ -4,14 +4,28 @@ import ./caption { Caption }
 import ./deeds { Deed, stroke_effort }
 import ./print { Print, Still, steps_per_second }
 
-// A stop is a key if it would take `key_effort` to replay from the key before. A full-size still
-// takes under 4 MB, and there are enough `stills` for the keys of two prints of two minutes each.
-pub data Limits { key_effort: Int = 4 * steps_per_second * stroke_effort, stills: Size = 64 }
+// - A stop is a key if it would take `key_effort` to replay from the key before.
+// - A full-size still takes about 4 MB, and there are enough `stills` for the keys of two prints of
+//   two minutes each.
+// - Handwork that takes over `stretch_bytes` while the clock stands still is folded into a still.
+// - The marks take no more than `bytes` in all.
+pub data Limits {
+  key_effort: Int = 4 * steps_per_second * stroke_effort,
+  stills: Size = 64,
+  stretch_bytes: Int = 6_000_000,
+  bytes: Int = 40_000_000,
+}
+
+const bytes_per_deed = 16
+const bytes_per_mark = 400
+const bytes_per_cell = 29
 
 pub type MarkId = Int
 
 // A moment, and the `deeds` that led to it from the `earlier` one, or else from a fresh plate.
-// There are `keys` up to here, and it has taken `effort` to come from the last of them.
+// There are `keys` up to here, and it has taken `effort` to come from the last of them. The
+// `stretch` is the bytes of the marks since the clock last moved. A mark that's `folded` needs no
+// deeds.
 data Mark {
   earlier: MarkId?,
   deeds: List<Deed>,
@@ -19,6 +33,13 @@ data Mark {
   is_key: Bool = false,
   keys: Int = 0,
   effort: Int = 0,
+  stretch: Int = 0,
+  folded: Box<Still>? = none,
+}
+
+fn Mark.bytes(self) -> Int {
+  still = if @folded is none { 0 } else { @caption.setting.layout.cell_count() * bytes_per_cell }
+  bytes_per_mark + @deeds.size * bytes_per_deed + still
 }
 
 // The `stills` only save time. A replay begins at the nearest one.
@@ -43,7 +64,9 @@ pub fn Film.mark(
   is_stop: Bool = false,
 ) -> MarkId {
   var mark = Mark { earlier, deeds, caption, effort: deeds.sum(deed => deed.effort()) }
+  mark.stretch = mark.bytes()
   if earlier is some(id) {
+    if @marks[id].caption.strokes == caption.strokes { mark.stretch += @marks[id].stretch }
     mark.keys = @marks[id].keys
     mark.effort += @marks[id].effort
   }
@@ -56,7 +79,19 @@ pub fn Film.mark(
   }
 
   @marks[id] = mark
+  if @marks[id].stretch > @limits.stretch_bytes {
+    // The slider has no stop among the marks that this passes over.
+    before = @stop_at(caption.strokes - 1, id)
+    @fold(id, if @marks[before].caption.strokes < caption.strokes { before } else { none }, print)
+  }
+
   id
+}
+
+// Has a mark hold its print for good, so that it needs none of the marks since `earlier`.
+pub fn Film.fold(edit self, id: MarkId, earlier: MarkId?, print: Print) {
+  (caption, keys) = (@marks[id].caption, @marks[id].keys)
+  @marks[id] = Mark { earlier, deeds: [], caption, keys, folded: Box.of(print.pack()) }
 }
 
 pub fn Film.keep_still(edit self, id: MarkId, print: Print) {
@@ -83,6 +118,7 @@ pub fn Film.replay_to(self, goal: MarkId) -> Replay {
   var id = goal, route = List<MarkId>()
   loop {
     if @stills.get(id) is some(still) { return Replay { print: still.unpack(), route } }
+    if @marks[id].folded is some(still) { return Replay { print: still.unpack(), route } }
     route.push(id)
     id = @marks[id].earlier else break
   }
@@ -109,6 +145,10 @@ pub fn Film.play(edit self, edit replay: Replay, effort: Int) {
 }
 
 // ## Forgetting
+
+pub fn Film.is_overfull(self) -> Bool {
+  @marks.map((_, mark) => mark.bytes()).sum() > @limits.bytes
+}
 
 // A mark that can be gone to. Its `distance` is 0 for the present, 1 for the first Undo, and so on.
 pub data Wanted { id: MarkId, distance: Size }

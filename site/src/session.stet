@@ -11,6 +11,9 @@ import ./tools { Dab, Outcome }
 // After this many idle steps, the islands have set and the dents have gone, so more do nothing.
 const settling_steps = 120
 
+// A long touch is marked now and then, so that the film's limits cover it.
+const deeds_per_mark = 2000
+
 // A slice of a replay works on this many cells, which is two strokes of a full-size plate.
 const cells_per_slice = 300_000
 
@@ -185,6 +188,7 @@ fn Session.do(edit self, deed: Deed) -> Outcome {
   @repeats = if @last_deed == deed { @repeats + 1 } else { 1 }
   @last_deed = deed
   if deed.can_change_tally() { @take_stock() }
+  if @recent.size >= deeds_per_mark { @cut() }
 
   outcome
 }
@@ -200,6 +204,13 @@ fn Session.cut(edit self, is_stop: Bool = false) {
   @mark = @film.mark(@mark, @recent, @caption, @print, is_stop: is_stop)
   @recent = []
   @tidy()
+
+  // This takes millions of dabs. The oldest Undos go first, and then the slider's past.
+  while @film.is_overfull() and @acts.forget_oldest() { @tidy() }
+  if @film.is_overfull() {
+    @film.fold(@mark, none, @print)
+    @tidy()
+  }
 }
 
 // Marks the present, with a still so that it's quick to come back to.

@@ -193,7 +193,7 @@ type Moves = List<Move> where it.size <= 14
 
 test "a session agrees with a model that copies every moment" (moves: Moves) {
   set_time_limit(5m)
-  limits = Limits { key_effort: 30 * stroke_effort, stills: 6 }
+  limits = Limits { key_effort: 30 * stroke_effort, stills: 6, stretch_bytes: 3000 }
   agree_on([drop, :lift, :pump(100)] + moves, limits: limits)
 }
 
@@ -307,4 +307,48 @@ test "a plate from long ago gets its stills back while it's paused" {
   make(edit session, :pause(10))
   expect longest_replay(session) == 30 and session.refill is none
   expect session.snapshot().reached == before.reached and session.standing().can_redo
+}
+
+// Each of these frames changes the plate, as long as the pump runs and the print is finished.
+fn lean_on(edit session: Session, frames: Int) {
+  for _ in 0..frames {
+    for move in [Move.dab(:press, :jade, 30, 6), :pump(1)] { make(edit session, move) }
+  }
+}
+
+test "a thumb that never lifts costs no more as time goes on, and loses nothing" {
+  set_time_limit(2m)
+  var session = Session(honey, Limits { stretch_bytes: 50_000, bytes: 200_000 })
+  for move in [drop, :lift, :pump(255), :pump(255)] { make(edit session, move) }
+  before = session.snapshot()
+  lean_on(edit session, 20_000)
+  after = session.snapshot()
+  expect not session.film.is_overfull() and after != before
+
+  for (move, seen) in [(Move.undo, before), (Move.redo, after)] {
+    make(edit session, move)
+    arrive(edit session)
+    expect session.snapshot() == seen
+  }
+
+  session.seek(0)
+  expect session.standing().shown.strokes == 0
+}
+
+test "when there's more handwork than there's room for, the oldest Undos go, and then the past" {
+  var session = Session(honey, Limits { bytes: 60_000 })
+  for _ in 0..12 { make_print(edit session) }
+  expect not session.film.is_overfull() and 6 < session.acts.done.size < 24
+
+  lean_on(edit session, 3000)
+  after = session.snapshot()
+  expect not session.film.is_overfull() and not session.standing().can_undo
+
+  // The earliest moment that's left is partway through that touch.
+  session.seek(0)
+  arrive(edit session)
+  expect session.snapshot().reached == after.reached
+  session.seek(30)
+  arrive(edit session)
+  expect session.snapshot() == after
 }
