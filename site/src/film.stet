@@ -160,7 +160,9 @@ pub fn Film.keep_only(edit self, wanted: [Wanted]) {
 
   var distances = Map<MarkId, Size>(), worths = Map<MarkId, Int>()
   for goal in wanted {
-    worths[goal.id] = max(worths.get(goal.id) else 0, worth(most_reach, goal.distance))
+    // A quick slider matters more than a quick tenth Undo.
+    own = worth(if goal.distance <= 1 { most_reach } else { 4 }, goal.distance)
+    worths[goal.id] = max(worths.get(goal.id) else 0, own)
     var id = goal.id
     while not distances.has(id) {
       distances[id] = goal.distance

@@ -299,7 +299,7 @@ test "after many prints, the slider is still quick on this plate and on the firs
 test "a plate from long ago gets its stills back while it's paused" {
   var session = Session(honey, tight)
   for _ in 0..10 { make_print(edit session) }
-  for _ in 0..6 { make(edit session, :undo) }
+  for _ in 0..4 { make(edit session, :undo) }
   arrive(edit session)
   before = session.snapshot()
   expect longest_replay(session) > 60
