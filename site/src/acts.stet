@@ -47,3 +47,16 @@ pub fn Acts.redo<T: Copy>(edit self) -> T? {
   @done.push(act.before)
   act.pressed_at
 }
+
+// Undo and then Redo comes back to the same moment, with the same to undo and to redo.
+pub proof fn redo_takes_back_undo(acts: Acts<Int>, now: Int) {
+  require not acts.done.is_empty()
+
+  claim identical(undone_and_redone(acts, now), (acts, some(now)))
+}
+
+fn undone_and_redone(take acts: Acts<Int>, now: Int) -> (Acts<Int>, Int?) {
+  _ = acts.undo(now)
+  back = acts.redo()
+  (acts, back)
+}

@@ -8,6 +8,8 @@ import ./tools { Dab, Outcome, Tool }
 pub type Deed = dab(Dab) | etch(Etching) | polish | stroke | idle(is_pumping: Bool)
 
 pub fn Deed.do_to(self, edit print: Print) -> Outcome {
+  claim (result == :changed and @can_change_tally()) or print.has_plate_of(old print)
+
   match self {
     :dab(dab) => return print.apply(dab)
     :etch(etching) => print.etch(etching)
@@ -22,8 +24,8 @@ pub fn Deed.do_to(self, edit print: Print) -> Outcome {
 pub fn Deed.can_change_tally(self) -> Bool {
   match self {
     :dab(dab) => dab.tool is :inject | :seal | :unseal
-    :stroke => true
-    :etch(_) | :polish | :idle(_) => false
+    :stroke | :idle(true) => true
+    :etch(_) | :polish | :idle(false) => false
   }
 }
 

@@ -277,6 +277,8 @@ fn Print.push_water(edit self, pushes: [Push], drop: Ink?) {
 
 fn Print.seconds(self) -> F32 { F32(@strokes) / steps_per_second }
 
+pub spec fn Print.has_plate_of(self, other: Print) -> Bool { identical(@plate, other.plate) }
+
 pub fn Print.tally(self) -> Tally {
   claim result.injected == @plate.injected and result.drained == result.injected
   claim result.stranded == @plate.cut_off_units() and result.is_stopped() == @plate.is_stuck()

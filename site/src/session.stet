@@ -45,6 +45,8 @@ pub unique type Session {
   last_deed: Deed? = none,
   repeats: Int = 0,
 }
+  // At every moment that can be reached, the figures are those of the plate that's there.
+  claim @replay is not none or @caption.tally == @print.tally()
 
 // What the page shows besides the print. `end` is the end of the slider. A moment that's been gone
 // back to `is_revisited` until its figures change.
@@ -69,6 +71,8 @@ export fn Session.new(setting: Setting, limits: Limits) -> Session {
 }
 
 export fn Session.standing(self) -> Standing {
+  claim result.is_working or result.shown.tally == @print.tally()
+
   Standing {
     shown: @caption,
     end: if @later is some(end) { @film.caption(end) } else { @caption },
@@ -184,20 +188,19 @@ fn Session.do(edit self, deed: Deed) -> Outcome {
   outcome = deed.do_to(edit @print)
   if outcome != :changed { return outcome }
 
+  if deed.can_change_tally() {
+    tally = @print.tally()
+    if tally.injected != @caption.tally.injected { @caption.fingerprint = @print.fingerprint() }
+    if tally != @caption.tally { @is_revisited = false }
+    (@caption.tally, @caption.strokes) = (tally, @print.strokes)
+  }
+
   @recent.push(deed)
   @repeats = if @last_deed == deed { @repeats + 1 } else { 1 }
   @last_deed = deed
-  if deed.can_change_tally() { @take_stock() }
   if @recent.size >= deeds_per_mark { @cut() }
 
   outcome
-}
-
-fn Session.take_stock(edit self) {
-  tally = @print.tally()
-  if tally.injected != @caption.tally.injected { @caption.fingerprint = @print.fingerprint() }
-  if tally != @caption.tally { @is_revisited = false }
-  (@caption.tally, @caption.strokes) = (tally, @print.strokes)
 }
 
 fn Session.cut(edit self, is_stop: Bool = false) {
@@ -249,13 +252,19 @@ fn Session.go_to(edit self, moment: Moment) {
 // Does a slice of the replay that's under way.
 export fn Session.work(edit self) {
   var replay = @replay.take() else return
-  @play_slice(edit replay)
-  if replay.has_arrived() { @print = take replay.print } else { @replay = replay }
+  @film.play(edit replay, slice_for(@caption))
+  if replay.has_arrived() {
+    @print = take replay.print
+    @caption.tally = @print.tally()
+  } else {
+    @replay = replay
+  }
+
+  @tidy()
 }
 
-fn Session.play_slice(edit self, edit replay: Replay) {
-  @film.play(edit replay, stroke_effort * cells_per_slice / @caption.setting.layout.cell_count())
-  @tidy()
+fn slice_for(caption: Caption) -> Int {
+  stroke_effort * cells_per_slice / caption.setting.layout.cell_count()
 }
 
 // ## Memory
@@ -270,8 +279,9 @@ fn Session.refill_stills(edit self) {
     else => @film.replay_to(gap)
   }
 
-  @play_slice(edit replay)
+  @film.play(edit replay, slice_for(@caption))
   if not replay.has_arrived() { @refill = replay }
+  @tidy()
 }
 
 fn Session.tidy(edit self) {

@@ -281,9 +281,14 @@ pub fn Plate.pack(self) -> PackedPlate {
 
   var drained = Map<Int, Int>()
   for cell, units in @drained {
+    invariant every other in 0..@drained.size {
+      (drained.get(other) else 0) == if other < cell { @drained[other] } else { 0 }
+    }
+
     if units != 0 { drained[cell] = units }
   }
 
+  prove range_list(0, @water.size).map(cell => drained.get(cell) else 0) == @drained
   PackedPlate {
     width: @width,
     height: @height,
