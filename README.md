@@ -25,11 +25,11 @@ A shelf holds pictures of four prints: those that were finished, and your own th
 An *act* is a touch of any tool from landing to lifting, by pointer or key, and fingers that are down together make one. Choosing a pattern, Polish, a fresh plate and Next are acts too. Something that changes nothing on the plate isn't one, though a touch or a pattern still makes a design yours. Nor is the studio's own moving on. A drop that's refused where all that shows is water says "There's only water there."
 
 - **Undo** (Ctrl or Command+Z) returns to the moment just before the last act, for the last 30 acts, across changes of plate. **Redo** (the same with Shift) returns to where that Undo was pressed. A new act forgets what could be redone, and so does the pump, as soon as it moves any water.
-- **The Time slider** stops at each whole second that this plate has been pumped, and at its end. A stop shows the plate just before the pump went on from there, with the handwork done by then. Looking loses nothing. Acting or pumping from an earlier moment drops the later part, and Undo brings it back.
+- **The Time slider** stops at each whole second that this plate has been pumped, and at its end. A stop shows the plate just before the pump went on from there, with the handwork done by then, and holds quite still, so islands that were setting stay half set. Looking loses nothing. Acting or pumping from an earlier moment drops the later part, and Undo brings it back.
 - All three pause the pump and end any touch. They restore the plate, its syrup, pattern and title, and leave your tool and ink. So a design that you took over is the studio's again at the stops before you did.
-- While the page works its way to a moment, it says so. What you do meanwhile is done in order, once it's there.
+- While the page works its way to a moment, the status says "Working…". What you do meanwhile is done in order, once it's there.
 
-Save gives the moment shown. Going back removes nothing from the shelf. If a print then ends differently, in its water, inks, times or the grooves that it grew in, it's another print, which is shelved beside the first and has to be saved by itself. No ending is shelved twice. A print that has just finished is shelved even if you go back at once, and if you move on while you look at an earlier moment, it's the slider's end that's shelved. Leaving asks about both the moment shown and the slider's end.
+Save gives the moment shown. Going back removes nothing from the shelf. If a print then ends differently, in its water, inks, times or the grooves that it grew in, it's another print, which is shelved beside the first and has to be saved by itself. No ending is on the shelf twice. A print that has just finished is shelved even if you go back at once. One that you only go back to is shelved if it's missing and there's room, or else when you move on from it. If you move on while you look at an earlier moment, it's the slider's end that's shelved. Leaving asks about both the moment shown and the slider's end.
 
 ## Films, wax and edges
 
@@ -48,17 +48,24 @@ Liquid is counted in whole units, a thousand to a cell. Syrup has a *way out* if
 - The search for ways out always returns, it's exact, and its answer is never stale.
 - The rim is the outermost ring of cells. Sealing or unsealing changes only the chosen cells of it, and moves no liquid.
 
-The page changes a print only by `Print.apply`, `Print.etch`, `Print.polish` and `Print.step`. Those are proved to push syrup out by its own outlet, to leave cut-off syrup alone and to stop when nothing has a way out, and also:
+Going forward, the page changes a print only by `Print.apply`, `Print.etch`, `Print.polish` and `Print.step`. Those are proved to push syrup out by its own outlet, to leave cut-off syrup alone and to stop when nothing has a way out, and also:
 
 - Pressing, scratching, choosing a pattern, polishing, waxing and a paused step move no liquid, and change no cell's ink or time. No step changes the dents or grooves of a print that's paused, or has no water.
 - **Only polishing removes a hand scratch from a print.** No tool, pattern or step makes one shallower, and a new print has none. Each cell's groove is the deeper of its scratch and the pattern.
 - Polishing removes every scratch, leaves just the pattern's grooves, and changes nothing else.
-- A drop is reported as refused just when no water went in, and then nothing at all has changed.
+- A drop is reported as refused just when no water went in, and then nothing at all has changed. Nor has it after any other dab that's reported as changing nothing.
 - The pump only adds water beside a cell that's already full. The print's clock ticks just when the pump has moved some.
 - **A wet cell keeps its ink, and a full cell keeps its time,** through every later drop and stroke. A drop gives its ink to each cell that it's the first to wet, and the pump gives one the ink of a neighbor that was already full.
 - The snapshot that the shaders draw from has each cell's real water, ink and time, and the real outlets.
 
-Of the shelf, it's proved that adding a picture never removes one that ranks higher, and that the new one is kept unless the shelf is full of those. The ranking itself is only tested.
+Of going back, it's proved that:
+
+- **At every moment that can be reached, the figures are those of the plate that's there,** once the page has stopped working. So water in equals syrup out, and "In islands" is exactly the syrup that's cut off.
+- A print that's packed into a still comes back with the same liquid, wax, inks, times, islands, glass and clock. That the pump then goes on the same is only tested.
+- In the list of acts, Undo gives the moment that was recorded for the last act, and Redo then gives back the one where Undo was pressed, and leaves the list as it was. A new act forgets what was undone, and the last 30 are kept. That the right moments are recorded, and played again exactly, is only tested.
+- The film has no more stills than its limit each time that it's been tidied.
+
+Of the shelf, it's proved that adding a picture never removes one that ranks higher, and that the new one is kept unless the shelf is full of those, or has that ending already. No ending is added twice, and while there's room, no picture of a different ending from another attempt is removed. The ranking itself is only tested, and so is telling endings and attempts apart. Endings are compared by a 64-bit hash.
 
 The proofs are about calls that return. Indexes and sums are checked at run time wherever the compiler can't prove them, and so is that a finger has a full cell to take its ink from.
 
@@ -72,7 +79,8 @@ The proofs are about calls that return. Indexes and sums are checked at run time
 - Whether a dry plate has a scratch, a dent or wax on it. That's compared with a fresh plate, over generated sessions.
 - The shades. Each ink's lightness is checked at every stroke of the first ten minutes, and at generated times up to four years. A full-size print of Indigo is checked on the screen and in its saved picture.
 - That a print does come to an end. That's tested on small plates: open all round, with one outlet, under thumbs that never lift, unsealed after finishing, for every design, and after generated sessions.
-- The page, and what it passes to the print. Tests open it with a GPU, read its figures, and look in the picture for the inks, growth rings, pressure lines, islands, thumbprints, grooves, wax and beads. They also touch the plate after the window has been made wide or tall, and use each tool by both keyboard and mouse.
+- **That going back gives exactly the plate that was there, and that it grows on as it did.** Undo, Redo, the slider and what counts as an act are compared with a plain model that copies every moment, cell by cell, over generated sessions. Those run with so few stills that most moments are played again. The limits on memory are tested at small sizes, and measured at full size.
+- The page, and what it passes to the print. Tests open it with a GPU, read its figures, and look in the picture for the inks, growth rings, pressure lines, islands, thumbprints, grooves, wax and beads. They also touch the plate after the window has been made wide or tall, and use each tool by both keyboard and mouse. They go back by button, key and slider, and check what's in view at 1200 by 720 and at 390 by 780.
 - Saved pictures. Tests decode the PNG, check its size and its border, and compare its colors with the screen's. They also check which prints reach the shelf and stay there, even if the tab is hidden or the GPU is lost, and when leaving the page asks first.
 
 It has only been run on a software GPU.
@@ -86,12 +94,13 @@ It has only been run on a software GPU.
 
 ## The code
 
-It's in site/src. Start with print.stet, which joins the parts, and runs as Wasm.
+It's in site/src. Start with print.stet, which joins the parts of one print, and then session.stet, which can take it back, and runs as Wasm.
 
 - rules/ has the plate and its proofs. Nothing else can move liquid. Its changes.stet has the terms that print.stet's claims use.
 - flow/ works out the pressure, and proposes where to push.
+- film.stet records a print's deeds, keeps stills and plays them again. acts.stet has the lists for Undo and Redo.
 - drawing/ has the shaders, which see only a snapshot of the print.
 - app.stet, studio.stet and panel.stet are the page, its state and its controls, and aim.stet makes the keyboard a pointer.
 - shelf.stet takes the pictures, and labels.stet decides which are kept.
 
-The page uses Stet's look, icons, dialog, toasts, tooltips and shortcuts. It leaves out tabs and menus, since every choice fits in view as a button, and extra/zoomable, since a drag on the plate already belongs to the tool.
+The page uses Stet's look, icons, dialog, toasts, tooltips and shortcuts. It leaves out tabs and menus, since every choice fits as a button, and extra/zoomable, since a drag on the plate already belongs to the tool. It also leaves out extra/undo, which would have a second Undo return to wherever the slider was when Redo was pressed, and doesn't list its steps, as the film needs. The slider has one thumb, so it's the browser's own.
