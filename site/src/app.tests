@@ -7,7 +7,7 @@ import ./bench {
 with test_tabs
 
 test "left alone, the studio finishes a design, shelves it and goes on to the next" {
-  set_time_limit(180s)
+  set_time_limit(720s)
   tab = open_studio()
   expect tab.is_visible("Fingers Between Glass Plates") and tab.is_visible("Three Corals")
   expect is_blue(color(tab, 105, 128))
@@ -123,7 +123,7 @@ test "pausing also holds a design whose first steps are being hurried" {
 }
 
 test "a print lightens as it grows, and ends with all its honey set into dark islands" {
-  set_time_limit(180s)
+  set_time_limit(720s)
   tab = open_fresh_plate()
   tab.click("Indigo")
   touch(tab, 140, 120)

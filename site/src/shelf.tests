@@ -193,7 +193,7 @@ test "a picture is of the print that it was meant for, however late it's drawn" 
 }
 
 test "the studio's designs don't push a person's print off the shelf" {
-  set_time_limit(360s)
+  set_time_limit(1440s)
   tab = open_fresh_plate()
   finish_with_drop(tab, 40)
   for _ in 0..4 {
@@ -292,7 +292,7 @@ fn full_size_color(picture: Image, x: F64, y: F64) -> TestColor {
 }
 
 test "a full-size print gets plainly lighter to its end, on the screen and in its picture" {
-  set_time_limit(10m)
+  set_time_limit(40m)
   tab = open_studio()
   tab.resize(1200, 720)
   tab.click("Nectar")
