@@ -13,7 +13,7 @@ pub data Limits {
   key_effort: Int = 4 * steps_per_second * stroke_effort,
   stills: Size = 64,
   stretch_bytes: Int = 6_000_000,
-  bytes: Int = 40_000_000,
+  bytes: Int = 24_000_000,
 }
 
 const bytes_per_deed = 16

@@ -208,7 +208,7 @@ fn Session.cut(edit self, is_stop: Bool = false) {
   @recent = []
   @tidy()
 
-  // This takes millions of dabs. The oldest Undos go first, and then the slider's past.
+  // This takes over a million dabs. The oldest Undos go first, and then the slider's past.
   while @film.is_overfull() and @acts.forget_oldest() { @tidy() }
   if @film.is_overfull() {
     @film.fold(@mark, none, @print)
