@@ -31,6 +31,23 @@ An *act* is a touch of any tool from landing to lifting, by pointer or key, and 
 
 Save gives the moment shown. Going back removes nothing from the shelf. If a print then ends differently, in its water, inks, times or the grooves that it grew in, it's another print, which is shelved beside the first and has to be saved by itself. No ending is on the shelf twice. A print that has just finished is shelved even if you go back at once. One that you only go back to is shelved if it's missing and there's room, or else when you move on from it. If you move on while you look at an earlier moment, it's the slider's end that's shelved. Leaving asks about both the moment shown and the slider's end.
 
+### Speed and memory
+
+The page records what's done, and keeps a still of the print every four seconds of pumping and before each act. To go back, it plays on from the nearest still. `slow/measure.py` measured these in Chromium on a shared four-core machine, on a full-size plate of 133,000 cells, with the GPU's draws skipped:
+
+| On a plate that has pumped for two minutes | |
+|-|-|
+| The first Undo, or its Redo | up to 0.2 s |
+| The slider, at the stops furthest from a still | up to 1.7 s |
+| The same, after an Undo back to that plate | up to 1.6 s |
+| The longest that the page didn't answer | 0.13 s |
+| The page's memory, with one such print | 188 MB |
+| With fifteen prints, and all 64 stills in use | 329 MB |
+| After three million more dabs | 331 MB |
+
+- The 64 stills are enough for this plate and the first Undo's, at two minutes each. Older plates keep fewer, so a deep Undo to one may take up to half as long as it was pumped for. Its slider is slower too, until the page has made its stills again, which it does while the pump is paused. A print of over four minutes also has a slower slider.
+- The record of handwork is kept to 24 MB. A long stretch of it while the clock stands still is replaced by a still, which loses nothing. If over a million dabs are left even so, the oldest Undos are forgotten, and then the slider's past.
+
 ## Films, wax and edges
 
 - **A thin film counts as a way out.** One unit of syrup keeps a cell open, though a cell is drawn as water once it's half full. So a pool that looks surrounded can go on shrinking before it sets. On full-size designs, up to 0.5% of the water went into such pools, and 3% in Tapestry.
