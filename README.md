@@ -45,7 +45,7 @@ The page records what's done, and keeps a still of the print every four seconds 
 | With fifteen prints, and all 64 stills in use | 329 MB |
 | After three million more dabs | 331 MB |
 
-- The 64 stills are enough for this plate and the first Undo's, at two minutes each. Older plates keep fewer, so a deep Undo to one may take up to half as long as it was pumped for. Its slider is slower too, until the page has made its stills again, which it does while the pump is paused. A print of over four minutes also has a slower slider.
+- The 64 stills are enough for this plate and the first Undo's, at two minutes each. Older plates keep fewer, so a deep Undo to one may take about half as long as it was pumped for. Its slider is slower too, until the page has made its stills again, which it does while the pump is paused. A print of over four minutes also has a slower slider.
 - The record of handwork is kept to 24 MB. A long stretch of it while the clock stands still is replaced by a still, which loses nothing. If over a million dabs are left even so, the oldest Undos are forgotten, and then the slider's past.
 
 ## Films, wax and edges

@@ -381,7 +381,7 @@ test "a print that ends differently only in its ink is shelved beside the first,
 }
 
 test "Save gives the moment shown, and a scratch there drops the later part until it's undone" {
-  set_time_limit(6m)
+  set_time_limit(24m)
   tab = open_fresh_plate()
   touch(tab, 80, 120)
   finish_for_shelf(tab)

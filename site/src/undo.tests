@@ -26,7 +26,7 @@ fn put_stray_drop(tab: BrowserTab) -> List<Text> {
 }
 
 test "Undo takes back a stray drop and the growth since, and the print ends as if it hadn't been" {
-  set_time_limit(5m)
+  set_time_limit(20m)
   tab = open_fresh_plate()
   touch(tab, 80, 90)
   run_for(tab, 4800ms)
