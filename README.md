@@ -12,21 +12,30 @@ Left alone, the studio makes eight designs in turn. Touch one and it's yours, or
 - **Press** the glass to narrow the gap, and fingers turn aside.
 - **Etch** grooves for them to follow, by hand or in five patterns. Choosing a pattern, even Smooth, replaces only the pattern, and hand scratches stay. Where the two cross, the deeper one counts. **Polish** removes all the hand scratches and changes nothing else, so it doesn't make a design yours. A fresh plate keeps the chosen pattern, and like a new design, has no scratches.
 - **Seal** edges with wax to trap the syrup, or **unseal** them to free it.
+- **Force** is how hard the pump pushes: Gentle, Steady or Hard.
 - **Pause** the pump while you set things up, and **save** the print as a PNG.
 
 Each ink goes from a dark first color toward a light last one, and never comes back. It reaches its middle color after about 17 seconds of pumping, and settles just short of its last at 100. On the way it wavers in bands like an agate's, which are softer after the middle color. Apart from the growth rings and the glow of fresh water, water from the first 90 seconds is darker than all that comes 10 or more seconds after it. Past 100 seconds, only the bands and rings vary. A cell is shaded by the average time of its water, so its shade is fixed once it's full.
 
 Without a mouse, Tab to the plate, aim with the arrows, and press or hold Space. `?` lists the other keys.
 
-A shelf holds pictures of four prints: those that were finished, and your own that you moved on from. When it's full, the studio's designs go first, then your unfinished prints, and then your finished ones, each from the oldest. Nothing outlasts the page, so the browser asks before you leave with a print of yours unsaved. A plate counts as a print once it has water in it, and until then it isn't shelved. But the browser also asks while a dry plate has a scratch, a dent or wax on it, even if you've saved its picture. A pattern alone is no reason to ask.
+A shelf holds pictures of four prints: those that were finished, and your own that you moved on from. When it's full, the studio's designs go first, then your unfinished prints, and then your finished ones, each from the oldest. Nothing outlasts the page, so the browser asks before you leave with a print of yours unsaved. A plate counts as a print once it has water in it, and until then it isn't shelved. But the browser also asks while a dry plate has a scratch, a dent or wax on it, even if you've saved its picture. A pattern or a force alone is no reason to ask, though a design that either has made yours is a print of yours like any other.
+
+## The force
+
+**Gentle** moves the leading fingers at about two thirds of **Steady**'s pace, and leaves more syrup between them. **Hard** moves them at about one and a half times that pace, and leaves less. The clock counts seconds of pumping at any force, so the inks shade alike, and the growth rings lie closer at Gentle and further apart at Hard. A drop is the same size at all three.
+
+- The force can be changed at any time, and applies to every bloom from the pump's next stroke. Choosing one moves no liquid, and neither starts nor pauses the pump. Choosing the one in use does nothing at all.
+- A fresh plate keeps the force in use. The studio's designs begin at Steady, and choosing another force makes a design yours.
+- Changing the force is an act, so Undo takes it back. Going back restores the force of that moment, and a print that's pumped on from there keeps it until you choose another.
 
 ## Going back
 
-An *act* is a touch of any tool from landing to lifting, by pointer or key, and fingers that are down together make one. Choosing a pattern, Polish, a fresh plate and Next are acts too. Something that changes nothing on the plate isn't one, though a touch or a pattern still makes a design yours. Nor is the studio's own moving on. A drop that's refused where all that shows is water says "There's only water there."
+An *act* is a touch of any tool from landing to lifting, by pointer or key, and fingers that are down together make one. Choosing a pattern, changing the force, Polish, a fresh plate and Next are acts too. Something that changes nothing on the plate isn't one, though a touch or a pattern still makes a design yours. Nor is the studio's own moving on. A drop that's refused where all that shows is water says "There's only water there."
 
 - **Undo** (Ctrl or Command+Z) returns to the moment just before the last act, for the last 30 acts, across changes of plate. **Redo** (the same with Shift) returns to where that Undo was pressed. A new act forgets what could be redone, and so does the pump, as soon as it moves any water.
 - **The Time slider** stops at each whole second that this plate has been pumped, and at its end. A stop shows the plate just before the pump went on from there, with the handwork done by then, and holds quite still, so islands that were setting stay half set. Looking loses nothing. Acting or pumping from an earlier moment drops the later part, and Undo brings it back.
-- All three pause the pump and end any touch. They restore the plate, its syrup, pattern and title, and leave your tool and ink. So a design that you took over is the studio's again at the stops before you did.
+- All three pause the pump and end any touch. They restore the plate, its syrup, pattern, force and title, and leave your tool and ink. So a design that you took over is the studio's again at the stops before you did.
 - While the page works its way to a moment, the status says "Working…". What you do meanwhile is done in order, once it's there.
 
 Save gives the moment shown. Going back removes nothing from the shelf. If a print then ends differently, in its water, inks, times or the grooves that it grew in, it's another print, which is shelved beside the first and has to be saved by itself. No ending is on the shelf twice. A print that has just finished is shelved even if you go back at once. One that you only go back to is shelved if it's missing and there's room, or else when you move on from it. If you move on while you look at an earlier moment, it's the slider's end that's shelved. Leaving asks about both the moment shown and the slider's end.
