@@ -15,4 +15,26 @@ test "every design gets water flowing, on a plate of any shape" {
   }
 }
 
+// These were recorded before the pump had a choice of force.
+table strokes_and_fingerprint(design: Design) -> (Int, u64) {
+  :corals      => (276, 15971143635930907402)
+  :hoarfrost   => (380, 8086069432534196683)
+  :peony       => (450, 11423137702176218643)
+  :whirlpool   => (388, 4691315176326218525)
+  :thicket     => (517, 1407559479226198841)
+  :tides       => (300, 355116783822968297)
+  :rose_window => (245, 16088417349202086908)
+  :tapestry    => (275, 5485075781986875782)
+}
+
+test "left alone, each design ends with the same water, ink and time in every cell as it always has" {
+  set_time_limit(120s)
+  (design, layout) = (Design.all[each(0..Design.all.size)], Layout { width: 100, height: 60 })
+  var sheet = Print(layout, design.syrup, 1)
+  sheet.etch(design.etching)
+  for dab in design.dabs(layout.size()) { _ = sheet.apply(dab) }
+  for _ in 0..600 { sheet.step() }
+  expect (sheet.strokes, sheet.fingerprint()) == strokes_and_fingerprint(design)
+}
+
 expect Design.corals.next() == :hoarfrost and Design.tapestry.next() == :corals

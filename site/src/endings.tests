@@ -3,6 +3,7 @@
 import shading { Vec2, vec2 }
 import ./designs { Design }
 import ./flow/etchings { Etching }
+import ./flow/forces { Force }
 import ./flow/syrups { Syrup }
 import ./layout { Layout }
 import ./print { Print }
@@ -45,6 +46,7 @@ fn open_outlets(sheet: Print) -> Int {
 test "a print ends when wax has left it just one outlet" {
   set_time_limit(120s)
   var sheet = Print(small, each(Syrup.nectar, :honey, :treacle), 1)
+  sheet.set_force(each(Force.gentle, :steady, :hard))
   use_at(edit sheet, :seal, [
     vec2(10, 0), vec2(51, 0), vec2(0, 20), vec2(60, 20), vec2(15, 40), vec2(45, 40),
   ])
@@ -58,6 +60,7 @@ test "a print ends when wax has left it just one outlet" {
 test "a print ends under thumbs that never lift" {
   set_time_limit(120s)
   var sheet = Print(small, each(Syrup.nectar, :honey, :treacle), 1)
+  sheet.set_force(each(Force.gentle, :steady, :hard))
 
   // They're on the drop, on the last corner that it will reach, or all over the plate.
   thumbs: List<Vec2> = each([vec2(8, 32)], [vec2(58, 2)], everywhere(10))
@@ -99,11 +102,25 @@ test "every design ends, so the studio can go on to the next" {
   expect sheet.tally().injected > 0
 }
 
+test "a print ends however often the force is changed" {
+  set_time_limit(120s)
+  var sheet = Print(small, each(Syrup.nectar, :honey, :treacle), 1)
+  strokes_between = each(1, 7, 45)
+  use_at(edit sheet, :inject, [vec2(8, 32)])
+  for step in 0..most_steps {
+    if sheet.tally().is_stopped() { break }
+    sheet.set_force(if step / strokes_between % 2 == 0 { :hard } else { :gentle })
+    sheet.step()
+  }
+
+  expect sheet.tally().loose == 0 and sheet.tally().injected == sheet.tally().drained
+}
+
 type Column = Int where 0 <= it <= 60
 type Row = Int where 0 <= it <= 40
 
-// A tool is used, and then the pump runs for some steps.
-data Move { tool: Tool, x: Column, y: Row, steps: u8 }
+// A tool is used, and then the pump runs for some steps at a force.
+data Move { tool: Tool, x: Column, y: Row, steps: u8, force: Force }
 type Moves = List<Move> where it.size <= 10
 
 test "a print ends whatever was done to it" (
@@ -118,6 +135,7 @@ test "a print ends whatever was done to it" (
   use_at(edit sheet, :inject, [vec2(20, 20)])
   for move in moves {
     _ = sheet.apply(Dab { tool: move.tool, at: vec2(F32(move.x), F32(move.y)) })
+    sheet.set_force(move.force)
     for _ in 0..move.steps { sheet.step() }
   }
 

@@ -1,5 +1,6 @@
 import shading { vec2 }
 import ./flow/etchings { Etching }
+import ./flow/forces { Force }
 import ./flow/syrups { Syrup }
 import ./print { Print }
 import ./snapshot { Contents }
@@ -24,7 +25,15 @@ const rows = 20
 
 type Column = Int where 0 <= it <= columns
 type Row = Int where 0 <= it <= rows
-type Move = drop(Ink, Column, Row) | dab(Tool, Column, Row) | etch(Etching) | pump | pause
+
+type Move =
+  | drop(Ink, Column, Row)
+  | dab(Tool, Column, Row)
+  | etch(Etching)
+  | force(Force)
+  | pump
+  | pause
+
 type Moves = List<Move> where it.size <= 12
 
 // Watches only what the page is given. Each cell's `arrivals` are the steps at which water was seen
@@ -78,6 +87,7 @@ fn watch_session(syrup: Syrup, seed: u32, moves: [Move]) {
         onlooker.check(sheet, :violet)
       }
       :etch(etching) => sheet.etch(etching)
+      :force(force) => sheet.set_force(force)
       :pump | :pause => for _ in 0..15 {
         sheet.step(is_pumping: move is :pump)
         onlooker.check(sheet, none)

@@ -2,6 +2,7 @@
 import shading { Vec2, saturate }
 import ./beads
 import ./flow/etchings { Etching }
+import ./flow/forces { Force }
 import ./flow/glass { Glass }
 import ./flow/outline { Outline }
 import ./flow/pump { PackedPump, Pump }
@@ -29,6 +30,7 @@ pub type Print {
   pump: Pump,
   history: History,
   islands: Islands,
+  pub readonly force: Force = :steady,
   pub readonly strokes: Int = 0,
 }
   claim @plate.width == @layout.width and @plate.height == @layout.height
@@ -60,6 +62,7 @@ pub type Still {
   pump: PackedPump,
   history: History,
   islands: Islands,
+  force: Force,
   strokes: Int,
 }
   claim @plate.width == @layout.width and @plate.height == @layout.height
@@ -75,6 +78,7 @@ pub fn Print.pack(self) -> Still {
     pump: @pump.pack(),
     history: @history,
     islands: @islands,
+    force: @force,
     strokes: @strokes,
   }
 }
@@ -89,6 +93,7 @@ pub fn Still.unpack(self) -> Print {
     pump: @pump.unpack(@layout),
     history: @history,
     islands: @islands,
+    force: @force,
     strokes: @strokes,
   }
 }
@@ -106,6 +111,13 @@ pub fn Print.etch(edit self, etching: Etching) {
   claim @glass.scratches == old @glass.scratches and identical(@glass.dents, old @glass.dents)
 
   @glass.etch(etching)
+}
+
+// It applies to every bloom from the next stroke on.
+pub fn Print.set_force(edit self, force: Force) {
+  claim identical(self, Print { ..old self, force })
+
+  @force = force
 }
 
 pub fn Print.is_scratched(self) -> Bool { @glass.is_scratched() }
@@ -231,7 +243,7 @@ fn Print.pump_once(edit self) {
     identical(@plate, old @plate) and identical(@history, old @history)
   }
 
-  pushes = @pump.plan_stroke(@plate, @glass, @outline, @syrup)
+  pushes = @pump.plan_stroke(@plate, @glass, @outline, @syrup, @force)
   if pushes.is_empty() { return }
   prove @plate.is_at_front(pushes[0].cell)  // So at least this push finds room.
   @strokes += 1

@@ -3,6 +3,7 @@
 // pushes, and the Plate holds them to its rules.
 import ../layout { Layout }
 import ../rules/plate { Plate, Push, full }
+import ./forces { Force }
 import ./glass { Glass }
 import ./outline { Outline }
 import ./pressure { Layer, Solver }
@@ -14,7 +15,8 @@ const outlet_ease: F32 = 0.03
 // A drive of 1.0 moves the water's edge this many cells in a stroke.
 const stride: F32 = 0.16
 
-// A drive beyond this would make the edge outrun the pressure that's been worked out for it.
+// A drive beyond this would make the edge outrun the pressure that's been worked out for it. Even
+// at the hardest force, this much moves it by less than a cell in a stroke.
 const most_drive: F32 = 2.5
 
 pub type Pump { solver: Solver, pressure: F32 = starting_pressure }
@@ -48,6 +50,7 @@ pub fn Pump.plan_stroke(
   glass: Glass,
   outline: Outline,
   syrup: Syrup,
+  force: Force,
 ) -> List<Push> {
   claim every push in result { push.units > 0 and plate.is_at_front(push.cell) }
 
@@ -69,7 +72,7 @@ pub fn Pump.plan_stroke(
 
   var pushes = List<Push>()
   for k, inlet in inlets {
-    units = inlet.units_moved(drives[k], syrup)
+    units = inlet.units_moved(drives[k] * force.strength, syrup)
     if units > 0 { pushes.push(Push { cell: inlet.cell, units }) }
   }
 
@@ -133,8 +136,9 @@ fn Inlet.units_moved(self, drive: F32, syrup: Syrup) -> u16 {
   u16((share * full).to_int_clamped(0, full))
 }
 
-// Eases the pressure toward whatever gives the leading fingers a drive of 1.0. They then keep the
-// same pace and width, however many there are and however little room is left.
+// Eases the pressure toward whatever gives the leading fingers a drive of 1.0, before the force
+// scales it. They then keep the same pace and width, however many there are and however little room
+// is left.
 fn Pump.regulate(edit self, drives: [F32]) {
   leading = drives.sum(drive => drive.powi(3)) / max(drives.sum(drive => drive.powi(2)), 1e-6)
   @pressure *= 1 + 0.04 * (1 - leading)

@@ -19,8 +19,11 @@ fn settled_stroke(syrup: Syrup, is_water: fn(Vec2) -> Bool, is_waxed: fn(Vec2) -
   for cell in wet { edge.add(cell, 1) }
 
   gaps = Glass(strip, 1)
-  for _ in 0..120 { _ = pump.plan_stroke(sheet, gaps, edge, syrup) }
-  Stroke { pushes: pump.plan_stroke(sheet, gaps, edge, syrup), pressures: pump.pressures(sheet) }
+  for _ in 0..120 { _ = pump.plan_stroke(sheet, gaps, edge, syrup, :steady) }
+  Stroke {
+    pushes: pump.plan_stroke(sheet, gaps, edge, syrup, :steady),
+    pressures: pump.pressures(sheet),
+  }
 }
 
 // How many cells the water moves, on average, where it enters this column.
