@@ -1,6 +1,7 @@
 // What can be said of a moment without working out its print.
 import ./designs { Design }
 import ./flow/etchings { Etching }
+import ./flow/forces { Force }
 import ./flow/syrups { Syrup }
 import ./labels { Label }
 import ./layout { Layout }
@@ -12,6 +13,7 @@ pub data Setting {
   syrup: Syrup,
   seed: u32,
   etching: Etching = :smooth,
+  force: Force = :steady,
   design: Design = :corals,
   is_own: Bool = true,
 }

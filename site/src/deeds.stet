@@ -1,11 +1,12 @@
 // Everything that can happen to a print. The same deeds in the same order make the same print.
 import ./flow/etchings { Etching }
+import ./flow/forces { Force }
 import ./print { Print }
 import ./tools { Dab, Outcome, Tool }
 
 // A `stroke` is a step in which water can move. In any other, the islands set and the glass
 // relaxes.
-pub type Deed = dab(Dab) | etch(Etching) | polish | stroke | idle(is_pumping: Bool)
+pub type Deed = dab(Dab) | etch(Etching) | polish | force(Force) | stroke | idle(is_pumping: Bool)
 
 pub fn Deed.do_to(self, edit print: Print) -> Outcome {
   claim (result == :changed and @can_change_tally()) or print.has_plate_of(old print)
@@ -14,6 +15,7 @@ pub fn Deed.do_to(self, edit print: Print) -> Outcome {
     :dab(dab) => return print.apply(dab)
     :etch(etching) => print.etch(etching)
     :polish => print.polish()
+    :force(force) => print.set_force(force)
     :stroke => print.step()
     :idle(is_pumping) => print.step(is_pumping: is_pumping)
   }
@@ -25,7 +27,7 @@ pub fn Deed.can_change_tally(self) -> Bool {
   match self {
     :dab(dab) => dab.tool is :inject | :seal | :unseal
     :stroke | :idle(true) => true
-    :etch(_) | :polish | :idle(false) => false
+    :etch(_) | :polish | :force(_) | :idle(false) => false
   }
 }
 
@@ -37,6 +39,7 @@ pub fn Deed.effort(self) -> Int {
     :stroke | :etch(_) => stroke_effort
     :idle(true) => 10
     :idle(false) | :polish => 3
+    :force(_) => 1
     :dab(dab) => if dab.tool is :press | :etch { 1 } else { 20 }
   }
 }

@@ -4,6 +4,7 @@ import ./caption { Caption, Setting }
 import ./deeds { Deed, stroke_effort }
 import ./film { Film, Limits, MarkId, Replay, Wanted }
 import ./flow/etchings { Etching }
+import ./flow/forces { Force }
 import ./print { Print, steps_per_second }
 import ./snapshot { Snapshot }
 import ./tools { Dab, Outcome }
@@ -115,6 +116,7 @@ export fn Session.begin_plate(edit self, setting: Setting) {
 fn Session.set_up(edit self) {
   setting = @caption.setting
   _ = @do(:etch(setting.etching))
+  _ = @do(:force(setting.force))
   if setting.is_own { return }
   for dab in setting.design.dabs(setting.layout.size()) { _ = @do(:dab(dab)) }
 }
@@ -148,6 +150,22 @@ export fn Session.polish(edit self) {
   if not @print.is_scratched() { return }
   @begin_act(@moment())
   _ = @do(:polish)
+}
+
+export fn Session.set_force(edit self, force: Force) {
+  // Choosing the one in use does nothing, and no choice moves any liquid.
+  claim if force == old @caption.setting.force {
+    identical(self, old self)
+  } else {
+    @print.force == force and @caption.setting.force == force and @caption.setting.is_own
+  }
+
+  claim @print.has_plate_of(old @print) and @caption.tally == old @caption.tally
+
+  if force == @caption.setting.force { return }
+  @begin_act(@moment())
+  (@caption.setting.force, @caption.setting.is_own) = (force, true)
+  _ = @do(:force(force))
 }
 
 export fn Session.step(edit self, is_pumping: Bool) {

@@ -33,6 +33,7 @@ type Model {
 fn new_bench(setting: Setting) -> Bench {
   var print = Print(setting.layout, setting.syrup, setting.seed)
   print.etch(setting.etching)
+  print.set_force(setting.force)
   if not setting.is_own {
     for dab in setting.design.dabs(setting.layout.size()) { _ = print.apply(dab) }
   }
@@ -81,7 +82,8 @@ type Move =
   | lift
   | etch(Etching)
   | polish
-  | fresh(Syrup)
+  | force(Force)
+  | fresh(Syrup, Force)
   | next(Design)
   | move_on(Design)
   | pump(u8)
@@ -103,7 +105,12 @@ fn Model.make(edit self, move: Move) {
       @bench.shown.print.polish()
       if @bench.shown.print != before.shown.print { @act(before) }
     }
-    :fresh(_) | :next(_) | :move_on(_) => {
+    :force(force) => if force != @bench.shown.print.force {
+      @act(copy @bench)
+      @bench.shown.print.set_force(force)
+      @bench.shown.setting = Setting { ..@bench.shown.setting, force, is_own: true }
+    }
+    :fresh(..) | :next(_) | :move_on(_) => {
       if move is not :move_on(_) { @act(copy @bench) }
       @bench = new_bench(setting_for(move))
     }
@@ -128,12 +135,17 @@ fn Model.make(edit self, move: Move) {
     :lift => {}
   }
 
-  if move is not :dab(..) | :etch(_) | :polish | :pump(_) | :pause(_) { @lift() }
+  if move is not :dab(..) | :etch(_) | :polish | :force(_) | :pump(_) | :pause(_) { @lift() }
 }
 
 fn setting_for(move: Move) -> Setting {
   match move {
-    :fresh(syrup) => Setting { layout: Layout { width: 50, height: 14 }, syrup, seed: 2 }
+    :fresh(syrup, force) => Setting {
+      layout: Layout { width: 50, height: 14 },
+      syrup,
+      force,
+      seed: 2,
+    }
     :next(design) | :move_on(design) => Setting {
       ..honey,
       syrup: design.syrup,
@@ -153,7 +165,8 @@ fn make(edit session: Session, move: Move) {
     :lift => session.lift()
     :etch(etching) => session.etch(etching)
     :polish => session.polish()
-    :fresh(_) | :next(_) | :move_on(_) => {
+    :force(force) => session.set_force(force)
+    :fresh(..) | :next(_) | :move_on(_) => {
       if move is not :move_on(_) { session.leave_plate() }
       session.begin_plate(setting_for(move))
     }
@@ -169,7 +182,7 @@ fn compare(edit session: Session, model: Model) {
   (standing, shown) = (session.standing(), model.bench.shown)
   expect session.snapshot() == shown.print.snapshot()
   expect standing.shown.setting == shown.setting and standing.shown.tally == shown.print.tally()
-  expect standing.shown.strokes == shown.print.strokes
+  expect standing.shown.strokes == shown.print.strokes and session.print.force == shown.print.force
   expect standing.end.strokes == (model.bench.later else shown).print.strokes
   expect (standing.can_undo, standing.can_redo) == (model.undos.size > 0, model.redos.size > 0)
 }
@@ -215,6 +228,11 @@ test "they also agree in the cases that a generated session seldom meets" {
     [:next(:hoarfrost), :pump(45), :etch(:web), :pump(30), :seek(1), :pump(9), :undo],
     // Dents relax and islands set for longer than it's worth recording.
     [:dab(:press, :jade, 30, 6)] + seal + [:lift, :pause(200), :pump(200), :seek(1), :seek(6)],
+    // The force changes between two stops, and is played again with no still to go by.
+    [:force(:hard), :pump(40), :force(:gentle), :pump(40), :seek(4), :pump(20), :undo, :undo],
+    [:fresh(:nectar, :gentle), drop, :lift, :pump(70), :seek(1), :force(:hard), :pump(20)],
+    // Choosing the force in use loses neither the later part nor a Redo.
+    [:force(:hard), :undo, :seek(1), :force(:steady), :redo],
     // There are more acts than can be undone.
     List.filled_by(32, k => Move.etch(if k % 2 == 0 { :web } else { :frost })),
   )
@@ -232,6 +250,25 @@ test "pumped on from any stop, a print ends exactly as it did" {
   }
 
   expect session.snapshot() == ending and session.standing().shown == caption
+}
+
+test "a print whose force was changed grows again as it did, up to the next change" {
+  var session = Session(honey, Limits {})
+  for move in [Move.force(:gentle), drop, :lift, :pump(75)] { make(edit session, move) }
+  at_change = session.snapshot()
+  for move in [Move.force(:hard), :pump(255), :pump(255)] { make(edit session, move) }
+  ending = session.snapshot()
+
+  session.seek(each(0..3))
+  arrive(edit session)
+  while session.standing().shown.strokes < 75 { session.step(true) }
+  expect session.snapshot() == at_change
+
+  for move in [Move.force(:hard), :pump(255), :pump(255), :seek(3), :pump(255), :pump(255)] {
+    make(edit session, move)
+  }
+
+  expect session.snapshot() == ending and session.standing().shown.is_finished()
 }
 
 // The label and the attempt that the print ends with, after these moves.
@@ -267,7 +304,9 @@ test "an ending is told from another by its ink or its grooves, and not by what'
 const tight = Limits { key_effort: 60 * stroke_effort, stills: 13 }
 
 fn make_print(edit session: Session) {
-  for move in [Move.fresh(:honey), drop, :lift, :pump(255), :pump(60)] { make(edit session, move) }
+  for move in [Move.fresh(:honey, :steady), drop, :lift, :pump(255), :pump(60)] {
+    make(edit session, move)
+  }
 }
 
 // The most strokes that have to be played again to reach a stop.
