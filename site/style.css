@@ -17,13 +17,13 @@ canvas:focus-visible + .aim, canvas:focus + .aim.in-use { display: block; }
 
 aside { grid-area: 1 / 1; display: flex; flex-direction: column; gap: 0.4rem; padding-bottom: 0.6rem; overflow-y: auto; --inset: 1.25rem; }
 aside > * { flex: none; margin: 0 var(--inset); }
-.choices { flex: 1 1 0; display: flex; flex-direction: column; gap: 0.55rem; min-height: 3rem; margin: 0 0 0.2rem; padding: 0.8rem var(--inset) 0.5rem; border-bottom: 1px solid var(--border); overflow-y: auto; }
+.choices { flex: 1 1 0; display: flex; flex-direction: column; gap: 0.35rem; min-height: 3rem; margin: 0 0 0.2rem; padding: 0.6rem var(--inset) 0.5rem; border-bottom: 1px solid var(--border); overflow-y: auto; }
 .choices > * { flex: none; margin: 0; }
 h1 { font-size: 1.2rem; font-weight: 400; line-height: 1.1; color: #f6e3b8; }
 .hint { min-height: 3em; font-size: 0.85rem; }
 
 fieldset, .actions { display: flex; flex-flow: row wrap; gap: 0.3rem; padding: 0; border: 0; }
-legend { margin-bottom: 0.35rem; padding: 0; font-size: 0.7rem; letter-spacing: 0.1em; text-transform: uppercase; color: var(--muted-foreground); }
+legend { margin-bottom: 0.15rem; padding: 0; font-size: 0.7rem; letter-spacing: 0.1em; text-transform: uppercase; color: var(--muted-foreground); }
 aside button { flex: 1 1 30%; padding-inline: 0.3rem; }
 aside button[aria-pressed="true"] { border-color: #e8b04c; color: #ffe2a6; background-color: #3a2c16; }
 
@@ -42,6 +42,8 @@ aside .swatch { flex-basis: 20%; border: 0; }
 .madder { background-image: linear-gradient(100deg, #8c0f3f, #e3283c, #ff8a4c); }
 .jade { background-image: linear-gradient(100deg, #07565e, #0b9c84, #8fdc6a); }
 .violet { background-image: linear-gradient(100deg, #47209a, #a832c0, #ff7fb4); }
+
+dialog h2 { outline: none; }
 
 .shelf button { flex: 0 1 23%; height: auto; padding: 0; border: 0; overflow: hidden; }
 .shelf img { display: block; width: 100%; }

@@ -38,6 +38,12 @@ pub fn drag(tab: BrowserTab, points: [(F64, F64)]) {
 
 pub fn touch(tab: BrowserTab, x: F64, y: F64) { drag(tab, [(x, y)]) }
 
+pub fn is_chosen(tab: BrowserTab, button: Str) -> Bool {
+  tab.attribute(button, "aria-pressed") == "true"
+}
+
+pub fn title(tab: BrowserTab) -> Text { tab.texts(css("footer h2")).join("") }
+
 pub fn status(tab: BrowserTab) -> Text { tab.texts(css("footer p")).join("") }
 
 // Water in, syrup out and syrup in islands.

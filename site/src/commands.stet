@@ -44,7 +44,8 @@ pub fn press(event: KeyEvent) {
 pub view Help() {
   if not @is_helping { return }
   <dialog.Dialog aria-label="How it works" on.close={@is_helping = false}>
-    <h2>"How it works"</h2>
+    // If Close took the focus, a short window would open the sheet at its end.
+    <h2 tabindex="-1" autofocus>"How it works"</h2>
     <p>
       "Thin water advances most where the pressure drops fastest, so bumps race ahead and split. "
       "Its colors and rings show when it reached each place."
@@ -52,6 +53,11 @@ pub view Help() {
     <p>
       "Each unit of water pushes one unit of syrup out at an open edge. Syrup that's cut off sets "
       "into an island, and the print is finished when nothing has a way out."
+    </p>
+    <p>
+      "The force is how hard the pump pushes, and you can change it at any time. Gentle grows slowly, "
+      "with close rings and more syrup between the fingers. Hard grows fast, with wide rings, and "
+      "crowds the plate with color."
     </p>
     <p>"Without a mouse, Tab to the plate, aim with the arrows, and press or hold Space."</p>
     <shortcuts.Sheet commands={commands}/>

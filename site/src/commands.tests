@@ -16,6 +16,7 @@ test "the studio can be worked from the keyboard" {
 
   tab.press("?")
   expect tab.has_text(role(:dialog), "Each unit of water pushes one unit of syrup out")
+  expect tab.has_text(role(:dialog), "The force is how hard the pump pushes")
   tab.click("Close")
   expect not tab.is_visible(role(:dialog))
 }

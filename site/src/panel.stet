@@ -2,6 +2,7 @@
 import icons { Icon }
 import ./commands
 import ./flow/etchings { Etching }
+import ./flow/forces { Force }
 import ./flow/syrups { Syrup }
 import ./inks { Ink }
 import ./print { steps_per_second }
@@ -18,6 +19,7 @@ pub view Panel() {
       <Tools/>
       <p class="hint muted">{studio.tool.hint}</p>
       <Inks/>
+      <Forces/>
       <Etchings/>
       <Syrups/>
       <div class="actions">
@@ -64,6 +66,17 @@ view Inks() {
         aria-pressed={ink == studio.ink}
         on.click={studio.choose_ink(ink)}
       ></button>
+    }
+  </fieldset>
+}
+
+view Forces() {
+  <fieldset>
+    <legend>"Force"</legend>
+    for force in Force.all {
+      <button aria-pressed={force == studio.force} on.click={studio.choose_force(force)}>
+        {force.label}
+      </button>
     }
   </fieldset>
 }

@@ -197,3 +197,11 @@ test "the pump's controls, the status and the figures need no scrolling, even wi
     expect not tab.overflows_horizontally(css("html, aside, aside button"))
   }
 }
+
+test "How it works opens at its beginning, though it's longer than the window" {
+  set_time_limit(180s)
+  tab = open_studio()
+  tab.click("How it works")
+  expect tab.bounding_box(css("dialog h2")).y > 0
+  expect tab.bounding_box(css("dialog footer")).y > 400
+}

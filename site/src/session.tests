@@ -228,7 +228,7 @@ test "they also agree in the cases that a generated session seldom meets" {
     [:next(:hoarfrost), :pump(45), :etch(:web), :pump(30), :seek(1), :pump(9), :undo],
     // Dents relax and islands set for longer than it's worth recording.
     [:dab(:press, :jade, 30, 6)] + seal + [:lift, :pause(200), :pump(200), :seek(1), :seek(6)],
-    // The force changes between two stops, and is played again with no still to go by.
+    // The force changes between two stops, or at one.
     [:force(:hard), :pump(40), :force(:gentle), :pump(40), :seek(4), :pump(20), :undo, :undo],
     [:fresh(:nectar, :gentle), drop, :lift, :pump(70), :seek(1), :force(:hard), :pump(20)],
     // Choosing the force in use loses neither the later part nor a Redo.

@@ -226,10 +226,13 @@ test "a reload asks just when it would lose a person's print that they haven't s
   (steps, asks) = each(
     ("Next", false),
     ("Honey", false),
+    ("Nectar,Gentle", false),
+    ("Next,Hard", true),
     ("drop", true),
     ("drop,Next", true),
     ("drop,Save", false),
     ("drop,Save,Next", false),
+    ("drop,Save,Hard", false),
     ("drop,Save,Pump", true),
     ("drop,Next,Save Your own print", false),
   )

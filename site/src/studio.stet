@@ -8,6 +8,7 @@ import ./designs { Design }
 import ./drawing/scene
 import ./film { Limits }
 import ./flow/etchings { Etching }
+import ./flow/forces { Force }
 import ./flow/syrups { Syrup }
 import ./inks { Ink }
 import ./layout { Layout }
@@ -25,6 +26,7 @@ var has_stepped = false
 
 pub live syrup = @standing?.shown.setting.syrup
 pub live etching = @standing?.shown.setting.etching
+pub live force = @standing?.shown.setting.force
 
 // There's nothing to report if the browser has never had a GPU.
 pub live report: Standing? = if @has_stepped { @standing } else { none }
@@ -42,6 +44,7 @@ type Request =
   | dab_somewhere(Tool, Ink)
   | etch(Etching)
   | polish
+  | force(Force)
   | fresh_plate(Syrup)
   | next_design(is_act: Bool)
   | begin(Setting)
@@ -53,7 +56,7 @@ type Request =
 
 // The rest can be done while the session is still on its way to a moment.
 fn Request.needs_print(self) -> Bool {
-  self is :land(..) | :dab_somewhere(..) | :etch(_) | :polish | :begin(_) | :save
+  self is :land(..) | :dab_somewhere(..) | :etch(_) | :polish | :force(_) | :begin(_) | :save
 }
 
 var waiting = Deque<Request>()
@@ -70,6 +73,8 @@ pub fn choose_syrup(choice: Syrup) { @waiting.push_back(:fresh_plate(choice)) }
 pub fn choose_etching(choice: Etching) { @waiting.push_back(:etch(choice)) }
 
 pub fn polish() { @waiting.push_back(:polish) }
+
+pub fn choose_force(choice: Force) { @waiting.push_back(:force(choice)) }
 
 pub fn show_next_design() { @waiting.push_back(:next_design(is_act: true)) }
 
@@ -166,6 +171,7 @@ fn perform(edit session: Session, request: Request, canvas: HTMLCanvasElement) {
     }
     :etch(etching) => session.etch(etching)
     :polish => session.polish()
+    :force(force) => session.set_force(force)
     :fresh_plate(syrup) => {
       session.leave_plate()
       fitted = setting_of(setting.design, canvas)
@@ -173,6 +179,7 @@ fn perform(edit session: Session, request: Request, canvas: HTMLCanvasElement) {
         ..fitted,
         syrup,
         etching: setting.etching,
+        force: setting.force,
         is_own: true,
       }))
     }

@@ -4,16 +4,10 @@ import test_tabs { BrowserTab, TestColor, css, wait }
 import ./bench {
   reading, slide_to, slide_to_end, arrive, color, difference, drag, figures, go, is_dark, is_green,
   is_honey, is_red, look_over, open_fresh_plate, open_studio, pump_to_end, run_for, seal_rim,
-  status, touch,
+  status, touch, is_chosen, title,
 }
 
 with test_tabs
-
-fn is_chosen(tab: BrowserTab, button: Str) -> Bool {
-  tab.attribute(button, "aria-pressed") == "true"
-}
-
-fn title(tab: BrowserTab) -> Text { tab.texts(css("footer h2")).join("") }
 
 // The figures are read as the drop lands, with no frame between.
 fn put_stray_drop(tab: BrowserTab) -> List<Text> {
