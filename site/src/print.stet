@@ -37,7 +37,7 @@ pub type Print {
   claim @history.inks.size == @plate.water.size and @history.reached.size == @plate.water.size
 
 pub fn Print.new(layout: Layout, syrup: Syrup, seed: u32) -> Print {
-  claim result.layout == layout and result.plate.injected == 0
+  claim result.layout == layout and result.plate.injected == 0 and result.force == :steady
   claim every depth in result.glass.scratches { depth == 0 }
 
   Print {
@@ -107,7 +107,7 @@ pub proof fn unpacks_as_it_was(print: Print) {
 
 pub fn Print.etch(edit self, etching: Etching) {
   claim identical(@plate, old @plate) and identical(@history, old @history)
-  claim @strokes == old @strokes
+  claim @strokes == old @strokes and @force == old @force
   claim @glass.scratches == old @glass.scratches and identical(@glass.dents, old @glass.dents)
 
   @glass.etch(etching)
@@ -155,7 +155,7 @@ pub fn Print.apply(edit self, dab: Dab) -> Outcome {
   }
 
   claim dab.tool == :inject or identical(@history, old @history)
-  claim @strokes == old @strokes
+  claim @strokes == old @strokes and @force == old @force
 
   // No tool removes a scratch, or changes the pattern.
   claim @glass.keeps_scratches(old @glass) and @glass.pattern == old @glass.pattern
@@ -222,6 +222,7 @@ pub fn Print.step(edit self, is_pumping: Bool = true) {
   // What's been set up on the glass stays for as long as the print is paused, or has no water.
   claim if not is_pumping or @plate.injected == 0 { identical(@glass, old @glass) }
   claim @glass.scratches == old @glass.scratches and @glass.pattern == old @glass.pattern
+  claim @force == old @force
 
   if is_pumping { @pump_once() }
   @islands.step(@plate)
