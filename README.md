@@ -1,6 +1,6 @@
 # Fingers Between Glass Plates
 
-Colored water is pumped into syrup between two plates of glass. It advances most where the pressure drops fastest, so it splits into fingers, and its colors and growth rings show when it reached each place. Syrup that's cut off sets into islands. A print takes about a minute, and is finished when nothing has a way out.
+Colored water is pumped into syrup between two plates of glass. It advances most where the pressure drops fastest, so it splits into fingers, and its colors and growth rings show when it reached each place. Syrup that's cut off sets into islands. A print takes about a minute at the Steady force, and is finished when nothing has a way out.
 
     stet run      # serves it at http://127.0.0.1:8080, for a browser that has WebGPU
     stet prove    # proves the rules
@@ -28,6 +28,15 @@ A shelf holds pictures of four prints: those that were finished, and your own th
 - The force can be changed at any time, and applies to every bloom from the pump's next stroke. Choosing one moves no liquid, and neither starts nor pauses the pump. Choosing the one in use does nothing at all.
 - A fresh plate keeps the force in use. The studio's designs begin at Steady, and choosing another force makes a design yours.
 - Changing the force is an act, so Undo takes it back. Going back restores the force of that moment, and a print that's pumped on from there keeps it until you choose another.
+
+With one drop in the middle of a smooth plate, these were measured against Steady, on 72 plates of the three syrups, from a phone's to a wide screen's:
+
+| | The leading fingers' pace | Time to finish | Syrup left in islands |
+|-|-|-|-|
+| Gentle | 0.58 to 0.71 | 1.41 to 1.64 | 1.16 to 1.54 |
+| Hard | 1.38 to 1.66 | 0.63 to 0.72 | 0.55 to 0.81 |
+
+On a plate that's six times as long as it's wide, the islands vary far more, and Gentle doesn't always leave more.
 
 ## Going back
 
@@ -65,7 +74,7 @@ The page records what's done, and keeps a still of the print every four seconds 
 
 ## What's proved
 
-Liquid is counted in whole units, a thousand to a cell. Syrup has a *way out* if a chain of cells with any syrup in them, side by side, joins it to an open part of the rim. These hold for every plate, wherever the water is pushed:
+Liquid is counted in whole units, a thousand to a cell. Syrup has a *way out* if a chain of cells with any syrup in them, side by side, joins it to an open part of the rim. These hold for every plate, wherever the water is pushed, and so at any force:
 
 - **Each unit injected pushes exactly one unit out,** at an open outlet that the cell it entered is joined to. Every cell stays exactly full, and no water ever leaves.
 - **Syrup that's cut off stays where it is,** and only unsealing can free it. Syrup that has a way out gives way to all the water that's pushed at it, until its cell has none left. A stroke of the pump goes by the ways out that were open as it began.
@@ -74,11 +83,12 @@ Liquid is counted in whole units, a thousand to a cell. Syrup has a *way out* if
 - The search for ways out always returns, it's exact, and its answer is never stale.
 - The rim is the outermost ring of cells. Sealing or unsealing changes only the chosen cells of it, and moves no liquid.
 
-Going forward, the page changes a print only by `Print.apply`, `Print.etch`, `Print.polish` and `Print.step`. Those are proved to push syrup out by its own outlet, to leave cut-off syrup alone and to stop when nothing has a way out, and also:
+Going forward, the page changes a print only by `Print.apply`, `Print.etch`, `Print.polish`, `Print.set_force` and `Print.step`. Those are proved to push syrup out by its own outlet, to leave cut-off syrup alone and to stop when nothing has a way out, and also:
 
 - Pressing, scratching, choosing a pattern, polishing, waxing and a paused step move no liquid, and change no cell's ink or time. No step changes the dents or grooves of a print that's paused, or has no water.
 - **Only polishing removes a hand scratch from a print.** No tool, pattern or step makes one shallower, and a new print has none. Each cell's groove is the deeper of its scratch and the pattern.
 - Polishing removes every scratch, leaves just the pattern's grooves, and changes nothing else.
+- **Setting a print's force changes nothing else in it.** A new print is at Steady, and no tool, pattern or step changes its force. Choosing the force that's marked leaves the whole session as it was. Choosing another sets it, makes the print yours, and leaves the liquid and the figures alone.
 - A drop is reported as refused just when no water went in, and then nothing at all has changed. Nor has it after any other dab that's reported as changing nothing.
 - The pump only adds water beside a cell that's already full. The print's clock ticks just when the pump has moved some.
 - **A wet cell keeps its ink, and a full cell keeps its time,** through every later drop and stroke. A drop gives its ink to each cell that it's the first to wet, and the pump gives one the ink of a neighbor that was already full.
@@ -87,7 +97,7 @@ Going forward, the page changes a print only by `Print.apply`, `Print.etch`, `Pr
 Of going back, it's proved that:
 
 - **At every moment that can be reached, the figures are those of the plate that's there,** once the page has stopped working. So water in equals syrup out, and "In islands" is exactly the syrup that's cut off.
-- A print that's packed into a still comes back with the same liquid, wax, inks, times, islands, glass and clock. That the pump then goes on the same is only tested.
+- A print that's packed into a still comes back with the same liquid, wax, inks, times, islands, glass, force and clock. That the pump then goes on the same is only tested.
 - In the list of acts, Undo gives the moment that was recorded for the last act, and Redo then gives back the one where Undo was pressed, and leaves the list as it was. A new act forgets what was undone, and the last 30 are kept. That the right moments are recorded, and played again exactly, is only tested.
 - The film has no more stills than its limit each time that it's been tidied.
 
@@ -100,11 +110,13 @@ The proofs are about calls that return. Indexes and sums are checked at run time
 - That syrup leaves by the *nearest* outlet that it's joined to. The plate is also compared with a plain model.
 - Which cells a tool touches, and that a drop on loose syrup is accepted. The proofs would allow a tool, a pattern or a pump that did nothing.
 - Where the water goes. Two straight fronts advance in proportion to their drops in pressure, to within a tenth once the syrup's grip is allowed for. A bloom's pressure, and where it advances most, are compared with a plain model. A bump races ahead, and a drop splits into fingers, avoids a dent and follows a groove.
+- What the force does. Pace, time and islands are compared on a full-size plate of each syrup, and the rings after a change from Gentle to Hard. A drop is compared at each force, at generated places. That a fresh plate keeps the force, and a design begins at Steady, is tested on the page.
+- That Steady is the pump as it was before there were forces. The eight designs are compared with hashes of every cell from then, on a small plate. They were also compared once at full size.
 - What time a cell gets as it fills. That's compared with a plain model, over generated sessions.
 - That the grooves which are drawn are those of the last pattern and of the scratches since the last polish. They're compared with a plain model, over generated sessions.
 - Whether a dry plate has a scratch, a dent or wax on it. That's compared with a fresh plate, over generated sessions.
 - The shades. Each ink's lightness is checked at every stroke of the first ten minutes, and at generated times up to four years. A full-size print of Indigo is checked on the screen and in its saved picture.
-- That a print does come to an end. That's tested on small plates: open all round, with one outlet, under thumbs that never lift, unsealed after finishing, for every design, and after generated sessions.
+- That a print does come to an end. That's tested on small plates: open all round, with one outlet, under thumbs that never lift, unsealed after finishing, for every design, and after generated sessions. The outlet, the thumbs and the sessions are tried at every force, and so is changing it as often as every stroke.
 - **That going back gives exactly the plate that was there, and that it grows on as it did.** Undo, Redo, the slider and what counts as an act are compared with a plain model that copies every moment, cell by cell, over generated sessions. Those run with so few stills that most moments are played again. The limits on memory are tested at small sizes, and measured at full size.
 - The page, and what it passes to the print. Tests open it with a GPU, read its figures, and look in the picture for the inks, growth rings, pressure lines, islands, thumbprints, grooves, wax and beads. They also touch the plate after the window has been made wide or tall, and use each tool by both keyboard and mouse. They go back by button, key and slider, and check what's in view at 1200 by 720 and at 390 by 780.
 - Saved pictures. Tests decode the PNG, check its size and its border, and compare its colors with the screen's. They also check which prints reach the shelf and stay there, even if the tab is hidden or the GPU is lost, and when leaving the page asks first.
@@ -116,6 +128,7 @@ It has only been run on a software GPU.
 - The edges let out syrup but not water. Otherwise the first finger to reach one would end the print.
 - Dents and grooves change how easily liquid flows, and not how much a cell holds. Water never retreats.
 - Pressure fades a little with distance, and the water's edge needs a small push before it moves. That fills the plate with fingers, where a real one would grow only a few.
+- The force scales how hard the water's edge is driven, against the syrup's grip. So a harder pump makes fuller fingers, where a real one would make finer ones.
 - Syrup is counted out at its nearest outlet, and isn't shared among all of them.
 
 ## The code
