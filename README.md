@@ -83,25 +83,32 @@ Liquid is counted in whole units, a thousand to a cell. Syrup has a *way out* if
 - The search for ways out always returns, it's exact, and its answer is never stale.
 - The rim is the outermost ring of cells. Sealing or unsealing changes only the chosen cells of it, and moves no liquid.
 
-Going forward, the page changes a print only by `Print.apply`, `Print.etch`, `Print.polish`, `Print.set_force` and `Print.step`. Those are proved to push syrup out by its own outlet, to leave cut-off syrup alone and to stop when nothing has a way out, and also:
+Going forward, a print is changed only by a tool, a pattern, Polish, a force or a *step*, which the page takes 30 times a second. Those are proved to push syrup out by its own outlet, to leave cut-off syrup alone and to stop when nothing has a way out, and also:
 
 - Pressing, scratching, choosing a pattern, polishing, waxing and a paused step move no liquid, and change no cell's ink or time. No step changes the dents or grooves of a print that's paused, or has no water.
 - **Only polishing removes a hand scratch from a print.** No tool, pattern or step makes one shallower, and a new print has none. Each cell's groove is the deeper of its scratch and the pattern.
 - Polishing removes every scratch, leaves just the pattern's grooves, and changes nothing else.
-- **Setting a print's force changes nothing else in it.** A new print is at Steady, and no tool, pattern or step changes its force. Choosing the force that's marked leaves the whole session as it was. Choosing another sets it, makes the print yours, and leaves the liquid and the figures alone.
-- A drop is reported as refused just when no water went in, and then nothing at all has changed. Nor has it after any other dab that's reported as changing nothing.
+- **Choosing a force changes nothing on the plate,** and leaves the figures alone. Choosing the one that's marked does nothing at all. Choosing another sets it, and makes the print yours. No tool, pattern or step changes the force. Which force a plate begins with, and what the pump does with it, are only tested.
+- A drop is refused just when no water went in. A refused drop leaves the plate exactly as it was, and so does any other use of a tool that's reported as changing nothing.
 - The pump only adds water beside a cell that's already full. The print's clock ticks just when the pump has moved some.
 - **A wet cell keeps its ink, and a full cell keeps its time,** through every later drop and stroke. A drop gives its ink to each cell that it's the first to wet, and the pump gives one the ink of a neighbor that was already full.
-- The snapshot that the shaders draw from has each cell's real water, ink and time, and the real outlets.
+- The data that a picture is drawn from has each cell's real water, ink and time, and the real outlets.
 
 Of going back, it's proved that:
 
 - **At every moment that can be reached, the figures are those of the plate that's there,** once the page has stopped working. So water in equals syrup out, and "In islands" is exactly the syrup that's cut off.
 - A print that's packed into a still comes back with the same liquid, wax, inks, times, islands, glass, force and clock. That the pump then goes on the same is only tested.
-- In the list of acts, Undo gives the moment that was recorded for the last act, and Redo then gives back the one where Undo was pressed, and leaves the list as it was. A new act forgets what was undone, and the last 30 are kept. That the right moments are recorded, and played again exactly, is only tested.
-- The film has no more stills than its limit each time that it's been tidied.
+- Undo picks the moment that was recorded for the last act. Redo then picks the one where Undo was pressed, and leaves the same acts to undo and redo as before. That the right moments are recorded, and played again exactly, is only tested.
+- A new act forgets what was undone, and keeps the 29 acts before it. Very heavy handwork can drop some of those, as "Speed and memory" says.
+- Each time that the page clears out its stills, no more than their limit are left. That doesn't count those that replace handwork, and the memory in all is only tested and measured.
 
-Of the shelf, it's proved that adding a picture never removes one that ranks higher, and that the new one is kept unless the shelf is full of those, or has that ending already. No ending is added twice, and while there's room, no picture of a different ending from another attempt is removed. The ranking itself is only tested, and so is telling endings and attempts apart. Endings are compared by a 64-bit hash.
+Of the shelf, where your finished prints rank highest, then your unfinished ones, and then the studio's, it's proved that:
+
+- A new picture never removes one that ranks higher than itself.
+- A new picture is kept, unless the shelf is full of higher ones, or has that ending already. No ending is added twice.
+- While there's room, a print that ends differently after going back doesn't remove the first ending.
+
+**It isn't proved that a print of yours reaches the shelf, or stays there.** When a picture is taken, how it's ranked, and which of those that rank no higher it removes are only tested. So are telling endings apart, which goes by a 64-bit hash, noticing that you went back between them, and asking before you leave. A plate that's unsealed and finishes again replaces its own earlier picture, even if there's room. REVIEWS.md has other ways to lose one.
 
 The proofs are about calls that return. Indexes and sums are checked at run time wherever the compiler can't prove them, and so is that a finger has a full cell to take its ink from.
 
