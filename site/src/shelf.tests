@@ -460,3 +460,86 @@ test "going back to a print that has left a full shelf pushes no other off" {
   draw_for(tab, 1s)
   expect drops_on_shelf(tab) == [[240], [190], [140], [90]]
 }
+
+// ## Saved prints
+
+// The picture at this place on the shelf, counting from 1. Looking at it saves it.
+fn shelved(tab: BrowserTab, place: Int) -> Image {
+  save_by(tab, css(".shelf button:nth-of-type({place})"))
+}
+
+fn has_drop(picture: Image, x: Int) -> Bool { is_red(saved_color(picture, x, 120)) }
+
+// Moving on shelves a print without the wait.
+fn finish_and_move_on(tab: BrowserTab, x: Int) {
+  seal_in_drop(tab, F64(x))
+  tab.click("Honey")
+  draw_for(tab, 500ms)
+}
+
+test "saved prints leave a full shelf before an unsaved one does" {
+  set_time_limit(6m)
+  tab = open_fresh_plate()
+  for x in places {
+    finish_and_move_on(tab, x)
+    if x != 40 { expect has_drop(shelved(tab, 1), x) }
+  }
+
+  if each(true, false) {
+    expect shelf_size(tab) == 4 and reload_asks(tab)
+  } else {
+    // The first look saves the last of them, and that moves nothing.
+    for _ in 0..2 { expect drops_on_shelf(tab) == [[240], [190], [140], [40]] }
+    expect not reload_asks(tab)
+  }
+}
+
+test "saved prints keep a design off a full shelf, but not an unfinished print" {
+  set_time_limit(12m)
+  tab = open_fresh_plate()
+  for x in places[..4] {
+    finish_and_move_on(tab, x)
+    expect has_drop(shelved(tab, 1), x)
+  }
+
+  tab.click("Next")
+  finish_design(tab)
+  draw_for(tab, 4s)
+  expect drops_on_shelf(tab) == [[190], [140], [90], [40]]
+
+  tab.click("Honey")
+  tab.click("Inject")
+  touch(tab, 240, 120)
+  tab.click("Honey")
+  draw_for(tab, 500ms)
+  if each(true, false) {
+    expect reload_asks(tab)
+  } else {
+    expect drops_on_shelf(tab) == [[240], [190], [140], [90]]
+  }
+}
+
+test "a print that's saved before it's shelved doesn't push an unsaved one off" {
+  set_time_limit(6m)
+  tab = open_fresh_plate()
+  for x in places[..4] { finish_and_move_on(tab, x) }
+  seal_in_drop(tab, 240)
+  tab.click("Save")
+  tab.click("Honey")
+  draw_for(tab, 1s)
+  expect drops_on_shelf(tab) == [[190], [140], [90], [40]]
+}
+
+test "a saved design is still saved once a pattern or a force has made it yours" {
+  set_time_limit(6m)
+  tab = open_studio()
+  finish_design(tab)
+  tab.click("Pause")
+  _ = save_by(tab, "Save")
+  for button in ["Hard", "Web", "Honey"] {
+    tab.click(button)
+    draw_for(tab, 500ms)
+  }
+
+  expect tab.is_visible("Save Your own print") and not reload_asks(tab)
+}
