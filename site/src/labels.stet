@@ -38,8 +38,18 @@ pub fn has<T>(shelf: [Labeled<T>], label: Label) -> Bool {
   shelf.any(kept => kept.label.is_same_ending(label) and kept.label.worth() >= label.worth())
 }
 
+// Whether it's a print of the person's own, with no file to show for it.
+spec fn is_precious(label: Label, saved: [Label]) -> Bool {
+  label.is_own and label.injected > 0 and every file in saved { not file.is_same_ending(label) }
+}
+
 // The shelf has its newest picture first.
-pub fn put_on<T: Copy>(edit shelf: List<Labeled<T>>, take new: Labeled<T>) {
+pub fn put_on<T: Copy>(edit shelf: List<Labeled<T>>, take new: Labeled<T>, saved: [Label]) {
+  // An unsaved print of yours never loses its place to a design or a saved print.
+  claim is_precious(new.label, saved) or every earlier in old shelf {
+    not is_precious(earlier.label, saved) or any kept in shelf { kept.label == earlier.label }
+  }
+
   // No picture is lost to one that's worth less.
   claim every earlier in old shelf {
     earlier.label.worth() <= new.label.worth() or any kept in shelf { kept.label == earlier.label }

@@ -14,7 +14,7 @@ const design = Label { ..own, is_own: false }
 fn kept_of(prints: [Label]) -> List<Int> {
   var shelf = List<Labeled<Int>>()
   for k, label in prints {
-    put_on(edit shelf, Labeled { label: Label { ..label, plate_number: k }, picture: Int(k) })
+    put_on(edit shelf, Labeled { label: Label { ..label, plate_number: k }, picture: Int(k) }, [])
   }
 
   shelf.map(kept => kept.picture)
@@ -31,7 +31,7 @@ test kept_of {
 
 test "a print that's unsealed and left unfinished keeps its finished picture too" {
   var shelf = List<Labeled<Int>>()
-  for label in [own, unfinished] { put_on(edit shelf, Labeled { label, picture: 0 }) }
+  for label in [own, unfinished] { put_on(edit shelf, Labeled { label, picture: 0 }, []) }
   expect shelf.map(kept => kept.label) == [unfinished, own]
 }
 
@@ -46,7 +46,50 @@ test "after going back, another ending goes beside the first, and the same one d
     (unfinished, 1, other, [other, unfinished]),
   )
   var shelf = List<Labeled<Int>>()
-  put_on(edit shelf, Labeled { label: first, picture: 0 })
-  put_on(edit shelf, Labeled { label: second, attempt, picture: 0 })
+  put_on(edit shelf, Labeled { label: first, picture: 0 }, [])
+  put_on(edit shelf, Labeled { label: second, attempt, picture: 0 }, [])
   expect shelf.map(picture => picture.label) == kept
+}
+
+// ## A plain model of a full shelf
+
+// These are in the order that they go in.
+type Kind = studios | saved | unsaved_unfinished | unsaved_finished
+
+data Shelved { label: Label, is_saved: Bool }
+
+fn Shelved.kind(self) -> Kind {
+  if not @label.is_own { return :studios }
+  if @is_saved { return :saved }
+  if @label.is_finished { :unsaved_finished } else { :unsaved_unfinished }
+}
+
+type Sort = finished | unfinished | design
+type Place = Int where 0 <= it <= 3
+
+// Each print is on a plate of its own, and may have been saved before it's shelved.
+type Event = shelve(Sort, is_saved: Bool) | save(Place)
+
+test "the shelf agrees with a plain model of what goes first" (events: List<Event>) {
+  var shelf = List<Labeled<Int>>(), saved = List<Label>(), model = List<Shelved>()
+  for plate_number, event in events {
+    match event {
+      :shelve(sort, is_saved) => {
+        label = Label { ..[own, unfinished, design][Int(sort)], plate_number }
+        if is_saved { saved.push(label) }
+        put_on(edit shelf, Labeled { label, picture: 0 }, saved)
+        model.insert(0, Shelved { label, is_saved })
+        if model.size > 4 {
+          going = Kind.all.filter_map(kind => model.find_last_where(kept => kept.kind() == kind))
+          _ = model.remove(going[0])
+        }
+      }
+      :save(place) => if place < model.size {
+        saved.push(model[place].label)
+        model[place].is_saved = true
+      }
+    }
+
+    expect shelf.map(kept => kept.label) == model.map(kept => kept.label)
+  }
 }

@@ -77,7 +77,7 @@ action shelve(sheet: Texture, label: Label, attempt: Int) {
   queue if running
 
   picture = await to_png(sheet, label.title)
-  labels.put_on(edit @pictures, Labeled { label, attempt, picture })
+  labels.put_on(edit @pictures, Labeled { label, attempt, picture }, @saved)
 }
 
 fn to_png(sheet: Texture, title: Text) -> File {
