@@ -18,15 +18,27 @@ pub fn Label.is_same_ending(self, other: Label) -> Bool {
     == (other.plate_number, other.injected, other.fingerprint, other.is_finished)
 }
 
-// How much it would hurt to lose the print. It's 0 for one that isn't worth a picture.
-pub fn Label.worth(self) -> Int { worth_of(@injected > 0, @is_own, @is_finished) }
-
-table worth_of(has_water: Bool, is_own: Bool, is_finished: Bool) -> Int {
-  true | true  | true  => 3
-  true | true  | false => 2
-  true | false | true  => 1
-  _    | _     | _     => 0
+// How much it would hurt to lose the print, once those in `saved` have files. It's 0 for one that
+// isn't worth a picture.
+pub fn Label.worth(self, saved: [Label]) -> Int {
+  worth_of(@injected > 0, @is_own, @is_among(saved), @is_finished)
 }
+
+table worth_of(has_water: Bool, is_own: Bool, is_saved: Bool, is_finished: Bool) -> Int {
+  true | true  | false | true  => 4
+  true | true  | false | false => 3
+  true | true  | true  | _     => 2
+  true | false | _     | true  => 1
+  _    | _     | _     | _     => 0
+}
+
+pub fn Label.is_unsaved_work(self, saved: [Label]) -> Bool {
+  claim result == is_precious(self, saved)
+
+  @is_own and @injected > 0 and not @is_among(saved)
+}
+
+fn Label.is_among(self, others: [Label]) -> Bool { others.any(other => other.is_same_ending(self)) }
 
 // A plate's pictures have the same `attempt` unless it was taken back between them.
 pub data Labeled<T> { label: Label, attempt: Int = 0, picture: T }
@@ -35,7 +47,7 @@ pub fn is_full<T>(shelf: [Labeled<T>]) -> Bool { shelf.size >= shelf_size }
 
 // Whether the shelf has this ending already, and ranks it no lower.
 pub fn has<T>(shelf: [Labeled<T>], label: Label) -> Bool {
-  shelf.any(kept => kept.label.is_same_ending(label) and kept.label.worth() >= label.worth())
+  shelf.any(kept => kept.label.is_same_ending(label) and kept.label.worth([]) >= label.worth([]))
 }
 
 // Whether it's a print of the person's own, with no file to show for it.
@@ -52,14 +64,15 @@ pub fn put_on<T: Copy>(edit shelf: List<Labeled<T>>, take new: Labeled<T>, saved
 
   // No picture is lost to one that's worth less.
   claim every earlier in old shelf {
-    earlier.label.worth() <= new.label.worth() or any kept in shelf { kept.label == earlier.label }
+    earlier.label.worth(saved) <= new.label.worth(saved)
+      or any kept in shelf { kept.label == earlier.label }
   }
 
   // The new one is kept, unless it's there already or the shelf is full of pictures worth more.
   claim has(old shelf, new.label)
     or shelf[0].label == new.label
     or ((old shelf).size >= shelf_size
-      and every kept in shelf { kept.label.worth() > new.label.worth() })
+      and every kept in shelf { kept.label.worth(saved) > new.label.worth(saved) })
 
   // No ending is there twice.
   claim if has(old shelf, new.label) {
@@ -78,10 +91,12 @@ pub fn put_on<T: Copy>(edit shelf: List<Labeled<T>>, take new: Labeled<T>, saved
 
   if has(shelf, new.label) { return }
 
-  // A plate that's unsealed may finish a second time, and then replaces its earlier picture.
+  // A plate that's unsealed may finish a second time, and then replaces its earlier picture. That
+  // stays if it's worth more, either by itself or for being unsaved.
   shelf.retain(earlier => {
     earlier.label.plate_number != new.label.plate_number
-      or earlier.label.worth() > new.label.worth()
+      or earlier.label.worth([]) > new.label.worth([])
+      or earlier.label.worth(saved) > new.label.worth(saved)
       or (earlier.attempt != new.attempt and not earlier.label.is_same_ending(new.label))
   })
 
@@ -91,9 +106,10 @@ pub fn put_on<T: Copy>(edit shelf: List<Labeled<T>>, take new: Labeled<T>, saved
   // Of those that are worth least, the oldest goes.
   var least = 0
   for k, kept in shelf {
-    invariant 0 <= least < shelf.size and shelf[least].label.worth() <= shelf[0].label.worth()
+    invariant 0 <= least < shelf.size
+      and shelf[least].label.worth(saved) <= shelf[0].label.worth(saved)
 
-    if kept.label.worth() <= shelf[least].label.worth() { least = k }
+    if kept.label.worth(saved) <= shelf[least].label.worth(saved) { least = k }
   }
 
   _ = shelf.remove(least)

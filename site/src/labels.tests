@@ -51,6 +51,20 @@ test "after going back, another ending goes beside the first, and the same one d
   expect shelf.map(picture => picture.label) == kept
 }
 
+test "what's been saved doesn't change which picture of a plate stays, unless that's unsaved" {
+  (again, left) = (Label { ..own, fingerprint: 2 }, Label { ..unfinished, fingerprint: 2 })
+  (second, saved, kept): (Label, List<Label>, List<Label>) = each(
+    (again, [own], [again]),
+    (again, [own, again], [again]),
+    (left, [own], [left, own]),
+    (left, [own, left], [left, own]),
+    (again, [again], [again, own]),
+  )
+  var shelf = List<Labeled<Int>>()
+  for label in [own, second] { put_on(edit shelf, Labeled { label, picture: 0 }, saved) }
+  expect shelf.map(picture => picture.label) == kept
+}
+
 // ## A plain model of a full shelf
 
 // These are in the order that they go in.

@@ -47,7 +47,7 @@ pub fn shelve_if_finished() {
 
 pub fn shelve_latest() {
   sight = @latest else return
-  if sight.label().worth() == 0 or labels.has(@pictures, sight.label()) { return }
+  if sight.label().worth([]) == 0 or labels.has(@pictures, sight.label()) { return }
 
   @orders.push(Order { sight, purpose: :shelve })
 }
@@ -91,9 +91,7 @@ fn to_png(sheet: Texture, title: Text) -> File {
   File([await canvas.convert_to_blob(type: "image/png")], "{title}.png", type: "image/png")
 }
 
-fn is_unsaved_work(label: Label) -> Bool {
-  label.is_own and label.injected > 0 and not @saved.has(label)
-}
+fn is_unsaved_work(label: Label) -> Bool { label.is_unsaved_work(@saved) }
 
 // A picture can't stand in for a set-up, so saving one makes no difference.
 fn Sight.has_unsaved_work(self) -> Bool {
@@ -112,7 +110,7 @@ pub view Shelf() {
   if @pictures.is_empty() { return }
   <fieldset class="shelf">
     <legend>"Recent prints"</legend>
-    for kept in @pictures key (kept.label.plate_number, kept.attempt, kept.label.worth()) {
+    for kept in @pictures key (kept.label.plate_number, kept.attempt, kept.label.worth([])) {
       <button
         aria-label="Save {kept.label.title}"
         data-tip="Save {kept.label.title}"
