@@ -2,7 +2,7 @@ import test_tabs { BrowserTab, TestColor, becomes_true, css, wait }
 import ./bench {
   arrive, go, look_over, pump_to_end, reading, slide_to, slide_to_end, color, difference, drag,
   figures, is_blue, is_green, is_honey, is_red, open_fresh_plate, open_studio, run_for, status,
-  touch,
+  title, touch,
 }
 import ./png_reader { Image, read_png }
 
@@ -542,4 +542,61 @@ test "a saved design is still saved once a pattern or a force has made it yours"
   }
 
   expect tab.is_visible("Save Your own print") and not reload_asks(tab)
+}
+
+// ## What going back leaves on the shelf
+
+test "a print that's undone as soon as it's finished takes its place on a full shelf" {
+  set_time_limit(6m)
+  tab = open_fresh_plate()
+  for x in places[..4] { finish_and_move_on(tab, x) }
+  seal_in_drop(tab, 240)
+  go(tab, "Undo")
+  draw_for(tab, 1s)
+  expect drops_on_shelf(tab) == [[240], [190], [140], [90]]
+}
+
+test "going back from a finished design that's been made yours pushes no print off" {
+  set_time_limit(12m)
+  (act, way_back) = each(("Hard", "Undo"), ("Etch", "Undo"), ("Hard", "slider"))
+  tab = open_fresh_plate()
+  for x in places[..4] { finish_and_move_on(tab, x) }
+  tab.click("Next")
+  finish_design(tab)
+  draw_for(tab, 4s)
+  tab.click("Pause")
+  set_up(tab, act)
+  expect title(tab) == "Your own print"
+  if way_back == "Undo" { go(tab, "Undo") } else { slide_to(tab, 5) }
+  draw_for(tab, 1s)
+  expect title(tab) == "Hoarfrost" and drops_on_shelf(tab) == [[190], [140], [90], [40]]
+}
+
+test "going back from a finished design that's been made yours shelves it as the studio's" {
+  set_time_limit(6m)
+  is_shelved_first = each(true, false)
+  tab = open_studio()
+  finish_design(tab)
+  if is_shelved_first { draw_for(tab, 4s) }
+  expect shelf_size(tab) == Int(is_shelved_first)
+  for button in ["Pause", "Hard"] { tab.click(button) }
+  go(tab, "Undo")
+  draw_for(tab, 4s)
+  expect shelf_size(tab) == 1 and tab.is_visible("Save Three Corals") and not reload_asks(tab)
+}
+
+test "quick Undos through two finishes of a plate push no print off" {
+  set_time_limit(6m)
+  tab = open_fresh_plate()
+  for x in places[..3] { finish_and_move_on(tab, x) }
+  seal_in_drop(tab, 190)
+  tab.click("Unseal")
+  touch(tab, 255, 120)
+  run_for(tab, 500ms)
+  tab.click("Seal")
+  touch(tab, 255, 120)
+  expect status(tab) == "Nothing has a way out."
+  for _ in 0..3 { tab.press("ctrl+z") }
+  draw_for(tab, 1s)
+  expect drops_on_shelf(tab) == [[190], [140], [90], [40]]
 }
