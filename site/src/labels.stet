@@ -43,10 +43,8 @@ fn Label.is_among(self, others: [Label]) -> Bool { others.any(other => other.is_
 // A plate's pictures have the same `attempt` unless it was taken back between them.
 pub data Labeled<T> { label: Label, attempt: Int = 0, picture: T }
 
-pub fn is_full<T>(shelf: [Labeled<T>]) -> Bool { shelf.size >= shelf_size }
-
 // Whether the shelf has this ending already, and ranks it no lower.
-pub fn has<T>(shelf: [Labeled<T>], label: Label) -> Bool {
+fn has<T>(shelf: [Labeled<T>], label: Label) -> Bool {
   shelf.any(kept => kept.label.is_same_ending(label) and kept.label.worth([]) >= label.worth([]))
 }
 
@@ -56,7 +54,7 @@ spec fn is_precious(label: Label, saved: [Label]) -> Bool {
 }
 
 // The shelf has its newest picture first.
-pub fn put_on<T: Copy>(edit shelf: List<Labeled<T>>, take new: Labeled<T>, saved: [Label]) {
+fn put_on<T: Copy>(edit shelf: List<Labeled<T>>, take new: Labeled<T>, saved: [Label]) {
   // An unsaved print of yours never loses its place to a design or a saved print.
   claim is_precious(new.label, saved) or every earlier in old shelf {
     not is_precious(earlier.label, saved) or any kept in shelf { kept.label == earlier.label }
@@ -113,4 +111,31 @@ pub fn put_on<T: Copy>(edit shelf: List<Labeled<T>>, take new: Labeled<T>, saved
   }
 
   _ = shelf.remove(least)
+}
+
+// ## Offers
+
+// A print that's put forward for the shelf. One that's only been gone back to `needs_room`.
+pub data Offer { label: Label, attempt: Int, needs_room: Bool }
+
+// Whether it's worth taking the picture.
+pub fn wants<T>(shelf: [Labeled<T>], offer: Offer) -> Bool {
+  offer.label.worth([]) > 0
+    and not has(shelf, offer.label)
+    and not (offer.needs_room and shelf.size >= shelf_size)
+}
+
+// The shelf may have changed while the picture was being taken.
+pub fn receive<T: Copy>(
+  edit shelf: List<Labeled<T>>,
+  offer: Offer,
+  take picture: T,
+  saved: [Label],
+) {
+  // A print that's only been gone back to removes nothing, and reorders nothing.
+  claim if offer.needs_room {
+    identical(shelf, old shelf) or (shelf.size > 0 and identical(shelf[1..], (old shelf)[..]))
+  }
+
+  put_on(edit shelf, Labeled { label: offer.label, attempt: offer.attempt, picture }, saved)
 }

@@ -5,6 +5,7 @@ import ./deeds { Deed, stroke_effort }
 import ./film { Film, Limits, MarkId, Replay, Wanted }
 import ./flow/etchings { Etching }
 import ./flow/forces { Force }
+import ./labels { Offer }
 import ./print { Print, steps_per_second }
 import ./snapshot { Snapshot }
 import ./tools { Dab, Outcome }
@@ -49,17 +50,8 @@ pub unique type Session {
   // At every moment that can be reached, the figures are those of the plate that's there.
   claim @replay is not none or @caption.tally == @print.tally()
 
-// What the page shows besides the print. `end` is the end of the slider. A moment that's been gone
-// back to `is_revisited` until its figures change.
-pub data Standing {
-  shown: Caption,
-  end: Caption,
-  attempt: Int,
-  is_revisited: Bool,
-  can_undo: Bool,
-  can_redo: Bool,
-  is_working: Bool,
-}
+// What the page shows besides the print. `end` is the end of the slider.
+pub data Standing { shown: Caption, end: Caption, can_undo: Bool, can_redo: Bool, is_working: Bool }
 
 export fn Session.new(setting: Setting, limits: Limits) -> Session {
   var film = Film(limits)
@@ -77,8 +69,6 @@ export fn Session.standing(self) -> Standing {
   Standing {
     shown: @caption,
     end: if @later is some(end) { @film.caption(end) } else { @caption },
-    attempt: @attempt,
-    is_revisited: @is_revisited,
     can_undo: not @acts.done.is_empty(),
     can_redo: not @acts.undone.is_empty(),
     is_working: @replay is not none,
@@ -89,6 +79,19 @@ export fn Session.snapshot(self) -> Snapshot {
   require @replay is none
 
   @print.snapshot()
+}
+
+// ## The shelf
+
+// The print has been left alone for a while, or is about to be left in one of two ways.
+pub type Occasion = waited | going_back | moving_on
+
+// What the shelf should have of the moment shown.
+export fn Session.offer(edit self, occasion: Occasion) -> Offer? {
+  if @replay is not none { return none }
+  if occasion != :moving_on and not @caption.is_finished() { return none }
+  needs_room = occasion != :moving_on and @is_revisited
+  Offer { label: @caption.label(), attempt: @attempt, needs_room }
 }
 
 // ## Going forward

@@ -274,7 +274,7 @@ test "a print whose force was changed grows again as it did, up to the next chan
 // The label and the attempt that the print ends with, after these moves.
 fn ending_after(edit session: Session, moves: [Move]) -> (Label, Int) {
   for move in moves + [:lift, :pump(255), :pump(255), :pump(255)] { make(edit session, move) }
-  (session.standing().shown.label(), session.standing().attempt)
+  (session.standing().shown.label(), session.attempt)
 }
 
 test "an ending is told from another by its ink or its grooves, and not by what's done afterward" {

@@ -3,7 +3,7 @@ import browser
 import graphics { Texture }
 import router
 import ./drawing/scene
-import ./labels { Label, Labeled }
+import ./labels { Label, Labeled, Offer }
 import ./session { Standing }
 import ./snapshot { Snapshot }
 
@@ -14,8 +14,8 @@ fn Sight.label(self) -> Label { @standing.shown.label() }
 
 // A picture that has yet to be drawn. It carries its print, since the plate may have been changed
 // by the time that there's a frame and a GPU to draw with.
-data Order { sight: Sight, purpose: Purpose }
-type Purpose = download | shelve
+data Order { print: Snapshot, purpose: Purpose }
+type Purpose = download(Label) | shelve(Offer)
 
 var latest: Sight? = none
 var orders = List<Order>()
@@ -26,38 +26,22 @@ var saved = List<Label>()
 pub fn watch(take standing: Standing, take print: Snapshot) { @latest = Sight { standing, print } }
 
 pub fn save_picture() {
-  @orders.push(Order { sight: @latest else return, purpose: :download })
-}
-
-// The wait lets the last islands set.
-task shelve_when_finished {
-  run while @latest?.label().is_finished == true
-  restart on @latest?.standing.shown.fingerprint
-
-  await sleep(3s)
-  shelve_if_finished()
-}
-
-// Merely going back to a finished print mustn't push another off the shelf.
-pub fn shelve_if_finished() {
   sight = @latest else return
-  if sight.standing.is_revisited and labels.is_full(@pictures) { return }
-  if sight.label().is_finished { shelve_latest() }
+  @orders.push(Order { print: sight.print, purpose: :download(sight.label()) })
 }
 
-pub fn shelve_latest() {
-  sight = @latest else return
-  if sight.label().worth([]) == 0 or labels.has(@pictures, sight.label()) { return }
+pub fn wants(offer: Offer) -> Bool { labels.wants(@pictures, offer) }
 
-  @orders.push(Order { sight, purpose: :shelve })
+pub fn add_picture(take offer: Offer, take print: Snapshot) {
+  @orders.push(Order { print, purpose: :shelve(offer) })
 }
 
 pub fn fill_orders(canvas: HTMLCanvasElement) {
   for order in replace(edit @orders, []) {
-    sheet = scene.draw_with_sheet(canvas, order.sight.print)
+    sheet = scene.draw_with_sheet(canvas, order.print)
     match order.purpose {
-      :download => download(sheet, order.sight.label())
-      :shelve => shelve(sheet, order.sight.label(), order.sight.standing.attempt)
+      :download(label) => download(sheet, label)
+      :shelve(offer) => shelve(sheet, offer)
     }
   }
 }
@@ -73,11 +57,11 @@ fn save(file: Labeled<File>) {
   @saved.push(file.label)
 }
 
-action shelve(sheet: Texture, label: Label, attempt: Int) {
+action shelve(sheet: Texture, offer: Offer) {
   queue if running
 
-  picture = await to_png(sheet, label.title)
-  labels.put_on(edit @pictures, Labeled { label, attempt, picture }, @saved)
+  picture = await to_png(sheet, offer.label.title)
+  labels.receive(edit @pictures, offer, picture, @saved)
 }
 
 fn to_png(sheet: Texture, title: Text) -> File {

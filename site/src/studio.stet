@@ -12,7 +12,7 @@ import ./flow/forces { Force }
 import ./flow/syrups { Syrup }
 import ./inks { Ink }
 import ./layout { Layout }
-import ./session { Session, Standing }
+import ./session { Occasion, Session, Standing }
 import ./shelf
 import ./tools { Dab, Tool }
 
@@ -50,6 +50,7 @@ type Request =
   | begin(Setting)
   | toggle_pump
   | save
+  | shelve
   | undo
   | redo
   | seek(second: Size)
@@ -87,6 +88,15 @@ task move_on {
 
   await sleep(8s)
   @waiting.push_back(:next_design(is_act: false))
+}
+
+// The wait lets the last islands set.
+task shelve_when_finished {
+  run while @standing is some(now) and now.shown.is_finished() and not now.is_working
+  restart on @standing?.shown.plate_number, @standing?.shown.fingerprint
+
+  await sleep(3s)
+  @waiting.push_back(:shelve)
 }
 
 pub fn toggle_pump() { @waiting.push_back(:toggle_pump) }
@@ -189,8 +199,7 @@ fn perform(edit session: Session, request: Request, canvas: HTMLCanvasElement) {
       @waiting.push_front(:begin(setting_of(setting.design.next(), canvas)))
     }
     :begin(next) => {
-      show_shelf(session)
-      shelf.shelve_latest()
+      offer_print(edit session, :moving_on)
 
       // Nothing that was under way on the old plate may reach the new one.
       @hands.clear()
@@ -199,19 +208,21 @@ fn perform(edit session: Session, request: Request, canvas: HTMLCanvasElement) {
     }
     :toggle_pump => @is_paused = not @is_paused
     :save => {
-      show_shelf(session)
+      // The last frame may be older than the print.
+      shelf.watch(session.standing(), session.snapshot())
       shelf.save_picture()
     }
+    :shelve => offer_print(edit session, :waited)
     :undo => if session.standing().can_undo {
-      stop_everything(session)
+      stop_everything(edit session)
       session.undo()
     }
     :redo => if session.standing().can_redo {
-      stop_everything(session)
+      stop_everything(edit session)
       session.redo()
     }
     :seek(second) => {
-      stop_everything(session)
+      stop_everything(edit session)
       session.seek(second)
     }
   }
@@ -220,18 +231,16 @@ fn perform(edit session: Session, request: Request, canvas: HTMLCanvasElement) {
 }
 
 // This comes before going back. A print that has only just finished may not be on the shelf yet.
-fn stop_everything(session: Session) {
+fn stop_everything(edit session: Session) {
   (@is_paused, @steps_to_hurry) = (true, 0)
   @hands.clear()
-  now = session.standing()
-  if now.shown.is_finished() and not now.is_working {
-    show_shelf(session)
-    shelf.shelve_if_finished()
-  }
+  offer_print(edit session, :going_back)
 }
 
-// The last frame may be older than the print.
-fn show_shelf(session: Session) { shelf.watch(session.standing(), session.snapshot()) }
+fn offer_print(edit session: Session, occasion: Occasion) {
+  offer = session.offer(occasion) else return
+  if shelf.wants(offer) { shelf.add_picture(offer, session.snapshot()) }
+}
 
 pub fn step(edit session: Session) {
   // A thumb goes on pressing for as long as it's down.
