@@ -49,7 +49,7 @@ An *act* is a touch of any tool from landing to lifting, by pointer or key, and 
 - All three pause the pump and end any touch. They restore the plate, its syrup, pattern, force and title, and leave your tool and ink. So a design that you took over is the studio's again at the stops before you did.
 - While the page works its way to a moment, the status says "Working…". What you do meanwhile is done in order, once it's there.
 
-Save gives the moment shown. Going back removes nothing from the shelf. If a print then ends differently, in its water, inks, times or the grooves that it grew in, it's another print, which is shelved beside the first and has to be saved by itself. No ending is on the shelf twice. A print that has just finished is shelved even if you go back at once. One that you only go back to is shelved if it's missing and there's room, or else when you move on from it. If you move on while you look at an earlier moment, it's the slider's end that's shelved. Leaving asks about both the moment shown and the slider's end.
+Save gives the moment shown. Undo, Redo and the slider remove no picture from the shelf, however quickly they're used. If a print then ends differently, in its water, inks, times or the grooves that it grew in, it's another print, which is shelved beside the first and has to be saved by itself. No ending is on the shelf twice. A print that has just finished is shelved by the usual ranking, even if you go back at once. One that you only go back to is shelved if it's missing and there's room, or else when you move on from it. If a design had finished before you made it yours, going back shelves it only as the studio's. If you move on while you look at an earlier moment, it's the slider's end that's shelved. Leaving asks about both the moment shown and the slider's end.
 
 ### Speed and memory
 

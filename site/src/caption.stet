@@ -19,12 +19,14 @@ pub data Setting {
 }
 
 // The `fingerprint` is the print's as its water last moved, so later handwork doesn't change it.
+// Nor does that change `is_studios_ending`, which says that the water then finished a design.
 pub data Caption {
   plate_number: Int,
   setting: Setting,
   strokes: Size = 0,
   tally: Tally = Tally {},
   fingerprint: u64 = 0,
+  is_studios_ending: Bool = false,
 }
 
 pub fn Caption.title(self) -> Text {
@@ -42,4 +44,10 @@ pub fn Caption.label(self) -> Label {
     is_own: @setting.is_own,
     is_finished: @is_finished(),
   }
+}
+
+// A design that was made yours after it had finished is still the studio's here.
+pub fn Caption.label_as_finished(self) -> Label {
+  is_own = @setting.is_own and not @is_studios_ending
+  Caption { ..self, setting: Setting { ..@setting, is_own } }.label()
 }

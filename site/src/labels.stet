@@ -12,11 +12,12 @@ pub data Label {
   is_finished: Bool,
 }
 
-// Whether they're of the same print, whoever's it was.
-pub fn Label.is_same_ending(self, other: Label) -> Bool {
+// What tells one print from another, whoever's it was.
+pub fn Label.ending(self) -> (Int, Int, u64, Bool) {
   (@plate_number, @injected, @fingerprint, @is_finished)
-    == (other.plate_number, other.injected, other.fingerprint, other.is_finished)
 }
+
+pub fn Label.is_same_ending(self, other: Label) -> Bool { @ending() == other.ending() }
 
 // How much it would hurt to lose the print, once those in `saved` have files. It's 0 for one that
 // isn't worth a picture.
@@ -55,11 +56,6 @@ spec fn is_precious(label: Label, saved: [Label]) -> Bool {
 
 // The shelf has its newest picture first.
 fn put_on<T: Copy>(edit shelf: List<Labeled<T>>, take new: Labeled<T>, saved: [Label]) {
-  // An unsaved print of yours never loses its place to a design or a saved print.
-  claim is_precious(new.label, saved) or every earlier in old shelf {
-    not is_precious(earlier.label, saved) or any kept in shelf { kept.label == earlier.label }
-  }
-
   // No picture is lost to one that's worth less.
   claim every earlier in old shelf {
     earlier.label.worth(saved) <= new.label.worth(saved)
@@ -115,14 +111,14 @@ fn put_on<T: Copy>(edit shelf: List<Labeled<T>>, take new: Labeled<T>, saved: [L
 
 // ## Offers
 
-// A print that's put forward for the shelf. One that's only been gone back to `needs_room`.
+// A print that's put forward for the shelf. One that `needs_room` can take no other's place.
 pub data Offer { label: Label, attempt: Int, needs_room: Bool }
 
 // Whether it's worth taking the picture.
 pub fn wants<T>(shelf: [Labeled<T>], offer: Offer) -> Bool {
-  offer.label.worth([]) > 0
-    and not has(shelf, offer.label)
-    and not (offer.needs_room and shelf.size >= shelf_size)
+  if offer.label.worth([]) == 0 { return false }
+  if not offer.needs_room { return not has(shelf, offer.label) }
+  shelf.size < shelf_size and not shelf.any(kept => kept.label.is_same_ending(offer.label))
 }
 
 // The shelf may have changed while the picture was being taken.
@@ -132,10 +128,22 @@ pub fn receive<T: Copy>(
   take picture: T,
   saved: [Label],
 ) {
-  // A print that's only been gone back to removes nothing, and reorders nothing.
+  // An unsaved print of yours never loses its place to a design or a saved print.
+  claim is_precious(offer.label, saved) or every earlier in old shelf {
+    not is_precious(earlier.label, saved) or any kept in shelf { kept.label == earlier.label }
+  }
+
+  // One that needs room removes nothing, and reorders nothing.
   claim if offer.needs_room {
     identical(shelf, old shelf) or (shelf.size > 0 and identical(shelf[1..], (old shelf)[..]))
   }
 
-  put_on(edit shelf, Labeled { label: offer.label, attempt: offer.attempt, picture }, saved)
+  // While there's room, any print that's worth a picture has one afterward.
+  claim if (old shelf).size < shelf_size and offer.label.worth([]) > 0 {
+    any kept in shelf { kept.label.is_same_ending(offer.label) }
+  }
+
+  if not wants(shelf, offer) { return }
+  new = Labeled { label: offer.label, attempt: offer.attempt, picture }
+  if offer.needs_room { shelf.insert(0, new) } else { put_on(edit shelf, new, saved) }
 }

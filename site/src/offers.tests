@@ -129,20 +129,51 @@ fn Page.take(edit self, event: Event) {
   @arrive()
 }
 
-fn go_through(events: [Event]) {
+// Begins with this many unsaved prints on the shelf, and ends by going back and forth.
+fn go_through(prints: Int, events: [Event]) -> List<Label> {
   var page = Page { session: Session(tiny, Limits {}) }
+  for _ in 0..prints {
+    for event in [Event.finish_own, :wait, :picture_arrives] { page.take(event) }
+  }
+
   for event in events + List.filled(4, :undo) + List.filled(4, :redo) + [:wait] { page.take(event) }
   while not page.pending.is_empty() { page.receive() }
+  page.shelf.map(kept => kept.label)
 }
 
+type Prints = Int where 0 <= it <= 4
 type Events = List<Event> where it.size <= 24
 
 test "going back shelves a print that has just finished, and otherwise only fills a free place" (
-  prints: Place,
+  prints: Prints,
   events: Events,
 ) {
   set_time_limit(2m)
-  go_through(
-    List.filled(prints, [Event.finish_own, :wait, :picture_arrives]).flat_map(step => step) + events
-  )
+  _ = go_through(prints, events)
+}
+
+test "a print that a full shelf has refused gets no second chance from going back" {
+  shelf = go_through(4, [:finish_own, :save, :wait, :picture_arrives, :save_shelved(3)])
+  expect shelf.map(label => label.plate_number) == [4, 3, 2, 1]
+}
+
+test "a design that's made yours as it finishes is shelved as yours only if it's left alone" {
+  (event, title) = each((Event.wait, "Your own print"), (:undo, "Hoarfrost"))
+  expect go_through(0, [:finish_design, :harden, event]).map(label => label.title) == [title]
+}
+
+test "a finished design that you unseal and finish again is yours" {
+  layout = Layout { width: 100, height: 60 }
+  var page = Page {
+    session: Session(Setting { ..tiny, layout, design: :thicket, is_own: false }, Limits {}),
+  }
+
+  page.pump(1800)
+  for x in 0..=100 by 20 {
+    _ = page.session.touch(Dab { tool: :unseal, at: vec2(F32(x), 60) })
+  }
+
+  page.pump(1800)
+  expect page.pumped_out.map(label => label.is_own) == [false, true]
+  expect page.session.offer(:going_back)?.label.title == "Your own print"
 }

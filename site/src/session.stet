@@ -28,7 +28,7 @@ type Touch = lifted | landed(Moment) | acting
 
 // What's shown is the `mark` and then the `recent` deeds. While there's a `replay` on its way
 // there, `print` is out of date. A `refill` is a replay that's only run for the stills that it
-// leaves.
+// leaves. A print `has_just_finished` until it's been offered to the shelf.
 pub unique type Session {
   film: Film,
   print: Print,
@@ -43,7 +43,7 @@ pub unique type Session {
   plates_made: Int = 1,
   attempt: Int = 0,
   attempts_made: Int = 1,
-  is_revisited: Bool = false,
+  has_just_finished: Bool = false,
   last_deed: Deed? = none,
   repeats: Int = 0,
 }
@@ -86,12 +86,19 @@ export fn Session.snapshot(self) -> Snapshot {
 // The print has been left alone for a while, or is about to be left in one of two ways.
 pub type Occasion = waited | going_back | moving_on
 
-// What the shelf should have of the moment shown.
+// What the shelf should have of the moment shown. A finish gets one chance to take another
+// picture's place, and then has no more until it's moved on from.
 export fn Session.offer(edit self, occasion: Occasion) -> Offer? {
   if @replay is not none { return none }
   if occasion != :moving_on and not @caption.is_finished() { return none }
-  needs_room = occasion != :moving_on and @is_revisited
-  Offer { label: @caption.label(), attempt: @attempt, needs_room }
+  is_new = replace(edit @has_just_finished, false)
+  (label, needs_room) = match occasion {
+    :moving_on => (@caption.label(), false)
+    :waited if is_new => (@caption.label(), false)
+    :waited | :going_back => (@caption.label_as_finished(), not is_new)
+  }
+
+  Offer { label, attempt: @attempt, needs_room }
 }
 
 // ## Going forward
@@ -111,7 +118,7 @@ export fn Session.begin_plate(edit self, setting: Setting) {
   @caption = Caption { plate_number: @plates_made, setting, tally: @print.tally() }
   @plates_made += 1
   @mark = @film.mark(none, [], @caption, @print)
-  (@recent, @later, @replay, @touch, @is_revisited) = ([], none, none, :lifted, false)
+  (@recent, @later, @replay, @touch, @has_just_finished) = ([], none, none, :lifted, false)
   @set_up()
   @tidy()
 }
@@ -211,8 +218,15 @@ fn Session.do(edit self, deed: Deed) -> Outcome {
 
   if deed.can_change_tally() {
     tally = @print.tally()
-    if tally.injected != @caption.tally.injected { @caption.fingerprint = @print.fingerprint() }
-    if tally != @caption.tally { @is_revisited = false }
+    if tally.injected != @caption.tally.injected {
+      @caption.fingerprint = @print.fingerprint()
+      @caption.is_studios_ending = tally.is_stopped() and not @caption.setting.is_own
+    }
+
+    if tally != @caption.tally {
+      @has_just_finished = tally.is_stopped() and tally.injected > 0
+    }
+
     (@caption.tally, @caption.strokes) = (tally, @print.strokes)
   }
 
@@ -265,7 +279,7 @@ export fn Session.seek(edit self, second: Size) {
 fn Session.go_to(edit self, moment: Moment) {
   (@mark, @later, @attempt) = (moment.mark, moment.later, moment.attempt)
   @caption = @film.caption(@mark)
-  (@recent, @touch, @last_deed, @is_revisited) = ([], :lifted, none, true)
+  (@recent, @touch, @last_deed, @has_just_finished) = ([], :lifted, none, false)
   @replay = @film.replay_to(@mark)
   @work()
 }

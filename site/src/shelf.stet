@@ -94,7 +94,7 @@ pub view Shelf() {
   if @pictures.is_empty() { return }
   <fieldset class="shelf">
     <legend>"Recent prints"</legend>
-    for kept in @pictures key (kept.label.plate_number, kept.attempt, kept.label.worth([])) {
+    for kept in @pictures key kept.label.ending() {
       <button
         aria-label="Save {kept.label.title}"
         data-tip="Save {kept.label.title}"
