@@ -2,7 +2,7 @@ import test_tabs { BrowserTab, TestColor, becomes_true, css, wait }
 import ./bench {
   arrive, go, look_over, pump_to_end, reading, slide_to, slide_to_end, color, difference, drag,
   figures, is_blue, is_green, is_honey, is_red, open_fresh_plate, open_studio, run_for, status,
-  title, touch,
+  title, touch, is_dark, seal_rim,
 }
 import ./png_reader { Image, read_png }
 
@@ -599,4 +599,34 @@ test "quick Undos through two finishes of a plate push no print off" {
   for _ in 0..3 { tab.press("ctrl+z") }
   draw_for(tab, 1s)
   expect drops_on_shelf(tab) == [[190], [140], [90], [40]]
+}
+
+// ## Islands on the shelf
+
+test "a finished print's picture has its islands set, however soon it's left" {
+  set_time_limit(6m)
+  way_on = each("Undo", "Honey", "Next", "hide")
+  tab = open_fresh_plate()
+  touch(tab, 140, 120)
+  run_for(tab, 2s)
+  tab.click("Pause")
+  seal_rim(tab)
+  tab.click("Save")
+  match way_on {
+    "Undo" => for button in ["Undo", "Redo"] { tab.click(button) }
+    "hide" => {
+      tab.hide()
+      wait(5s)
+      tab.show()
+    }
+    else => for button in [way_on, "Undo"] { tab.click(button) }
+  }
+
+  // The plate is back, and has time to set.
+  draw_for(tab, 1s)
+  run_for(tab, 9s)
+  expect shelf_size(tab) == 1
+  picture = shelved(tab, 1)
+  expect is_dark(saved_color(picture, 50, 50)) and picture == save_by(tab, "Save")
+  expect is_honey(saved_color(read_png(tab.downloads()[0].body), 50, 50))
 }
