@@ -335,6 +335,20 @@ pub fn Print.snapshot(self) -> Snapshot {
   }
 }
 
+// The print as it will look once its islands have had time to set.
+pub fn Print.snapshot_when_set(self) -> Snapshot {
+  // Every island is fully set, nothing else is set at all, and the water is as it is now.
+  claim result.cells.size == @plate.water.size and identical(result.reached, @history.reached)
+  claim every cell, bits in result.cells {
+    shown = Contents.unpack(bits)
+    shown.firmness == (if @plate.is_island(cell) { islands.top_level } else { 0 })
+      and shown.water == @plate.water[cell]
+      and shown.ink == @history.inks[cell]
+  }
+
+  @snapshot()
+}
+
 inline fn Print.contents_of(self, cell: Size) -> Contents {
   Contents {
     water: @plate.water[cell],

@@ -101,6 +101,13 @@ export fn Session.offer(edit self, occasion: Occasion) -> Offer? {
   Offer { label, attempt: @attempt, needs_room }
 }
 
+// What's drawn for an offer.
+export fn Session.picture(self) -> Snapshot {
+  require @replay is none
+
+  if @caption.is_finished() { @print.snapshot_when_set() } else { @print.snapshot() }
+}
+
 // ## Going forward
 
 // The act of changing plates. It goes to the slider's end, since that's the print that's being

@@ -187,6 +187,9 @@ fn compare(edit session: Session, model: Model) {
   expect (standing.can_undo, standing.can_redo) == (model.undos.size > 0, model.redos.size > 0)
 }
 
+const seal: List<Move> =
+  [10, 30, 50].flat_map(x => [Move.dab(:seal, :jade, x, 0), :dab(:seal, :jade, x, 12)])
+
 const drop = Move.dab(:inject, :indigo, 2, 6)
 
 // After the moves, this visits every stop, pumps on from one, and undoes and redoes all that it
@@ -213,8 +216,6 @@ test "a session agrees with a model that copies every moment" (moves: Moves) {
 test "they also agree in the cases that a generated session seldom meets" {
   set_time_limit(2m)
   (stray, refused) = (Move.dab(:inject, :jade, 50, 6), Move.dab(:inject, :jade, 2, 6))
-  seal: List<Move> =
-    [10, 30, 50].flat_map(x => [Move.dab(:seal, :jade, x, 0), :dab(:seal, :jade, x, 12)])
   moves: List<Move> = each(
     // The slider is moved between an Undo and its Redo.
     [stray, :lift, :pump(60), :undo, :seek(1), :redo, :undo],
@@ -296,6 +297,24 @@ test "an ending is told from another by its ink or its grooves, and not by what'
   undo_all = List.filled(4, Move.undo)
   (red, _) = ending_after(edit session, undo_all + [:dab(:inject, :madder, 2, 6)])
   expect red != first and Label { ..red, fingerprint: first.fingerprint } == first
+}
+
+test "the shelf's picture is the moment shown, or if that's finished, what waiting would show" (
+  earlier: Moves,
+  later: Moves,
+) {
+  set_time_limit(2m)
+  var session = Session(honey, Limits {})
+  for move in [drop, :lift, :pump(60)] + earlier + seal + later {
+    make(edit session, move)
+    arrive(edit session)
+    var waited = copy session.print
+    if session.standing().shown.is_finished() {
+      for _ in 0..settling_steps { waited.step(is_pumping: false) }
+    }
+
+    expect session.picture() == waited.snapshot()
+  }
 }
 
 // ## Speed and memory

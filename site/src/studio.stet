@@ -239,7 +239,7 @@ fn stop_everything(edit session: Session) {
 
 fn offer_print(edit session: Session, occasion: Occasion) {
   offer = session.offer(occasion) else return
-  if shelf.wants(offer) { shelf.add_picture(offer, session.snapshot()) }
+  if shelf.wants(offer) { shelf.add_picture(offer, session.picture()) }
 }
 
 pub fn step(edit session: Session) {
