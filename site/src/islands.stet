@@ -25,3 +25,11 @@ pub fn Islands.step(edit self, plate: Plate) {
     }
   }
 }
+
+// What more and more steps would come to, if the plate stayed as it is. Only the first of them can
+// give a cell its shade.
+pub fn Islands.when_set(take self, plate: Plate) -> Islands {
+  @step(plate)
+  firmness = List.filled_by(@firmness.size, cell => Level(if plate.is_island(cell) { top_level } else { 0 }))
+  Islands { firmness, shades: take @shades }
+}

@@ -9,7 +9,7 @@ import ./flow/pump { PackedPump, Pump }
 import ./flow/syrups { Syrup }
 import ./history { History }
 import ./inks { Ink }
-import ./islands { Islands }
+import ./islands { Islands, top_level }
 import ./layout { Layout }
 import ./rules/changes { is_lawful_flow, is_newly_wet, moves_no_liquid, only_advances_front }
 import ./rules/plate { PackedPlate, Plate, Push, full }
@@ -322,17 +322,7 @@ pub fn Print.snapshot(self) -> Snapshot {
       and shown.is_outlet == @plate.is_outlet[cell]
   }
 
-  Snapshot {
-    layout: @layout,
-    syrup: @syrup,
-    seconds: @seconds(),
-    cells: List.filled_by(@layout.cell_count(), cell => @contents_of(cell).pack()),
-    reached: @history.reached,
-    pressures: @pump.pressures(@plate),
-    dents: @glass.dents,
-    beads: beads.gather(@plate),
-    is_set_up: @plate.injected == 0 and (@glass.is_marked() or @plate.has_wax()),
-  }
+  @snapshot_with(@islands)
 }
 
 // The print as it will look once its islands have had time to set.
@@ -341,20 +331,34 @@ pub fn Print.snapshot_when_set(self) -> Snapshot {
   claim result.cells.size == @plate.water.size and identical(result.reached, @history.reached)
   claim every cell, bits in result.cells {
     shown = Contents.unpack(bits)
-    shown.firmness == (if @plate.is_island(cell) { islands.top_level } else { 0 })
+    shown.firmness == (if @plate.is_island(cell) { top_level } else { 0 })
       and shown.water == @plate.water[cell]
       and shown.ink == @history.inks[cell]
   }
 
-  @snapshot()
+  @snapshot_with(@islands.when_set(@plate))
 }
 
-inline fn Print.contents_of(self, cell: Size) -> Contents {
+fn Print.snapshot_with(self, islands: Islands) -> Snapshot {
+  Snapshot {
+    layout: @layout,
+    syrup: @syrup,
+    seconds: @seconds(),
+    cells: List.filled_by(@layout.cell_count(), cell => @contents_of(cell, islands).pack()),
+    reached: @history.reached,
+    pressures: @pump.pressures(@plate),
+    dents: @glass.dents,
+    beads: beads.gather(@plate),
+    is_set_up: @plate.injected == 0 and (@glass.is_marked() or @plate.has_wax()),
+  }
+}
+
+inline fn Print.contents_of(self, cell: Size, islands: Islands) -> Contents {
   Contents {
     water: @plate.water[cell],
     ink: @history.inks[cell],
-    firmness: @islands.firmness[cell],
-    shade: @islands.shades[cell],
+    firmness: islands.firmness[cell],
+    shade: islands.shades[cell],
     groove: @glass.grooves[cell],
     is_outlet: @plate.is_outlet[cell],
   }

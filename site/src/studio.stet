@@ -90,7 +90,7 @@ task move_on {
   @waiting.push_back(:next_design(is_act: false))
 }
 
-// The wait lets the last islands set.
+// The wait lets the last dents go.
 task shelve_when_finished {
   run while @standing is some(now) and now.shown.is_finished() and not now.is_working
   restart on @standing?.shown.plate_number, @standing?.shown.fingerprint
