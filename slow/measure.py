@@ -5,7 +5,10 @@
 
 It takes about twenty minutes. Draws are skipped, since a software GPU would hide the rest.
 """
-import functools, http.server, json, os, shutil, subprocess, tempfile, threading, time
+import sys, time
+
+sys.path.append("test")
+import chromium
 
 # The plate is long, so that a drop at one end pumps for over two minutes.
 WIDTH, HEIGHT, PANEL = 6000, 1000, 296
@@ -27,9 +30,6 @@ WebAssembly.Memory = Object.assign(function (...all) {
   return made;
 }, { prototype: Memory.prototype });
 const wasm_bytes = () => Math.max(...memories.map(memory => memory.deref()?.buffer.byteLength ?? 0));
-const text = selector => document.querySelector(selector)?.textContent ?? "";
-const button = name => [...document.querySelectorAll("button")].find(b => b.textContent == name);
-const click = name => button(name).click();
 const slide = second => {
   const slider = document.querySelector("#time");
   slider.value = second;
@@ -67,42 +67,9 @@ const timed = async act => {
 """
 
 
-class Tab:
-    def __init__(self, profile):
-        (its_in, out), (back, its_out) = os.pipe(), os.pipe()
-        flags = ("--headless --no-sandbox --remote-debugging-pipe --enable-unsafe-webgpu --enable-features=Vulkan"
-                 " --use-vulkan=swiftshader --use-webgpu-adapter=swiftshader --use-angle=swiftshader")
-        self.browser = subprocess.Popen(
-            ["bash", "-c", f'exec "$0" {flags} --user-data-dir="$1" 3<&{its_in} 4>&{its_out}',
-             os.environ.get("CHROME_PATH") or shutil.which("chromium"), profile],
-            pass_fds=[its_in, its_out], stderr=subprocess.DEVNULL)
-        self.out, self.back, self.unread, self.session = out, back, b"", {}
-        target = self.send("Target.createTarget", url="about:blank")
-        self.session = self.send("Target.attachToTarget", flatten=True, **target)
-
-    def send(self, method, **params):
-        os.write(self.out, json.dumps(dict(id=1, method=method, params=params, **self.session)).encode() + b"\0")
-        while True:
-            while b"\0" not in self.unread:
-                self.unread += os.read(self.back, 1 << 16)
-            line, self.unread = self.unread.split(b"\0", 1)
-            if "id" in (reply := json.loads(line)):
-                return reply["result"]
-
-    def run(self, script):
-        reply = self.send("Runtime.evaluate", expression=script, awaitPromise=True, returnByValue=True)
-        assert "exceptionDetails" not in reply, reply
-        return reply["result"].get("value")
-
+class Tab(chromium.Tab):
     def mouse(self, kind, x, y):
-        self.send("Input.dispatchMouseEvent", type=kind, x=PANEL + x, y=y, button="left", clickCount=1)
-
-    def touch(self, x, y):
-        self.mouse("mousePressed", x, y)
-        self.mouse("mouseReleased", x, y)
-
-    def seconds(self):
-        return float(self.run('text(".time span")').split()[0])
+        super().mouse(kind, PANEL + x, y)
 
     def make_print(self, seconds):
         self.run('click("Nectar")')
@@ -154,23 +121,7 @@ def measure(tab):
     print("Undos left:", tab.run("undo_all()"))
 
 
-class Quiet(http.server.SimpleHTTPRequestHandler):
-    def log_message(self, *_):
-        pass
-
-
 if __name__ == "__main__":
-    server = http.server.ThreadingHTTPServer(("127.0.0.1", 0), functools.partial(Quiet, directory="site/tmp/site"))
-    threading.Thread(target=server.serve_forever, daemon=True).start()
-    with tempfile.TemporaryDirectory(ignore_cleanup_errors=True) as profile:
-        tab = Tab(profile)
-        try:
-            tab.send("Page.enable")
-            tab.send("Emulation.setDeviceMetricsOverride", width=WIDTH, height=HEIGHT, deviceScaleFactor=0.1, mobile=False)
-            tab.send("Page.addScriptToEvaluateOnNewDocument", source=PROBES)
-            tab.send("Page.navigate", url=f"http://127.0.0.1:{server.server_port}/")
-            time.sleep(5)
-            measure(tab)
-        finally:
-            tab.browser.terminate()
-            tab.browser.wait()
+    with chromium.open_tab(Tab) as tab:
+        tab.visit(WIDTH, HEIGHT, PROBES, pixel_ratio=0.1)
+        measure(tab)
