@@ -17,10 +17,25 @@ const reach = stage => {
 };
 wrap(GPU.prototype, "requestAdapter", async call => trap.is_away ? null : call());
 wrap(GPUAdapter.prototype, "requestDevice", async call => trap.device = await call());
+wrap(GPUDevice.prototype, "createTexture", (call, _, { size }) => {
+  if ((size.width ?? size[0]) == 624) reach("drawing");
+  return call();
+});
 wrap(GPUBuffer.prototype, "mapAsync", (call, buffer) => {
   const mapped = call();
   if (buffer.size > 1e6) reach("reading");
   return mapped;
+});
+
+// The pixels are safe by now. They're encoded at once, or only after the GPU is back.
+wrap(OffscreenCanvas.prototype, "convertToBlob", async call => {
+  reach("encoding");
+  if (trap.stage == "encoding slowly") {
+    reach(trap.stage);
+    while (trap.is_away) await pause(50);
+    await pause(2500);
+  }
+  return call();
 });
 
 const blobs = new Map(), files = [];
@@ -32,6 +47,11 @@ wrap(URL, "createObjectURL", (call, _, blob) => {
 wrap(HTMLAnchorElement.prototype, "click", (_, link) => files.push(blobs.get(link.href)));
 const shelved = () => [...document.querySelectorAll(".shelf img")].map(image => blobs.get(image.src));
 const leaving_asks = () => !dispatchEvent(new Event("beforeunload", { cancelable: true }));
+const counts = () => [shelved().length, files.length];
+const asks_rightly = () => {
+  if (leaving_asks() != (files.length == 0)) throw Error("leaving should ask just until there's a file");
+  return true;
+};
 """
 
 
@@ -50,22 +70,23 @@ def is_of_the_bloom(tab, png):
     return drop[0] > drop[1] + 80 and syrup[0] > 200 and syrup[1] > 170
 
 
-def check(buttons, stage):
-    print(buttons, stage, flush=True)
-    counts = f"[{buttons.count('Next')}, {buttons.count('Save')}]"
+def check(buttons, stages):
+    print(buttons, stages, flush=True)
+    wanted = [buttons.count("Next"), buttons.count("Save")]
     with chromium.open_tab() as tab:
         pause_a_bloom(tab)
-        tab.run(f'trap.stage = "{stage}"; {buttons}.forEach(click)')
-        tab.wait_for('document.querySelector(".no-gpu")')
-        assert tab.run("leaving_asks()")
+        tab.run(f'trap.stage = "{stages[0]}"; {buttons}.forEach(click)')
+        for next_stage in stages[1:] + [""]:
+            tab.wait_for('trap.is_away && document.querySelector(".no-gpu")')
+            tab.run("asks_rightly()")
+            tab.run(f'Object.assign(trap, {{ stage: "{next_stage}", is_away: false }})')
 
-        tab.run("trap.is_away = false")
-        tab.wait_for(f'String([shelved().length, files.length]) == String({counts})')
-        time.sleep(3)
-        assert tab.run(f'String([shelved().length, files.length]) == String({counts})')
-        assert is_of_the_bloom(tab, "[...shelved(), ...files][0]")
-        assert tab.run("leaving_asks()") == ("Save" not in buttons)
+        tab.wait_for(f"asks_rightly() && String(counts()) == String({wanted})")
+        time.sleep(4)
+        assert tab.run("counts()") == wanted and tab.run("leaving_asks()") == ("Save" not in buttons)
+        assert all(is_of_the_bloom(tab, f"[...shelved(), ...files][{k}]") for k in range(sum(wanted)))
 
 
-for buttons in ["Next"], ["Save"]:
-    check(buttons, "reading")
+for buttons in ["Next"], ["Save"], ["Save", "Next"]:
+    for stages in ["drawing"], ["reading"], ["encoding"], ["encoding slowly"], ["reading", "reading"]:
+        check(buttons, stages)
