@@ -21,9 +21,9 @@ Without a mouse, Tab to the plate, aim with the arrows, and press or hold Space.
 
 A shelf holds pictures of four prints: those that were finished, and your own that you moved on from. When it's full, the studio's designs go first, then your saved prints, then your unsaved unfinished ones, and last your unsaved finished ones, each from the oldest. The new picture is ranked with the rest, so it may be the one that goes. A print counts as saved from when its file comes, by Save or from the shelf, and saving alone removes and reorders nothing.
 
-The shelf's picture of a finished print is taken three seconds after it finishes, or as you go back or move on. However soon that is, its islands are fully set, in the shades that they'd have had if you had waited. The Save button gives the moment shown.
+The shelf's picture of a finished print is taken three seconds after it finishes, or as you go back or move on. However soon that is, its islands are fully set, in the shades that they'd have had if you had waited. The Save button gives the moment shown. If the GPU is lost while either kind of picture is being taken, it arrives once the GPU is back.
 
-Nothing outlasts the page, so the browser asks before you leave with a print of yours unsaved. A plate counts as a print once it has water in it, and until then it isn't shelved. But the browser also asks while a dry plate has a scratch, a dent or wax on it, even if you've saved its picture. A pattern or a force alone is no reason to ask, though a design that either has made yours is a print of yours like any other.
+Nothing outlasts the page, so the browser asks before you leave with a print of yours unsaved, whether it's on the plate, on the shelf or waiting for its picture. A plate counts as a print once it has water in it, and until then it isn't shelved. But the browser also asks while a dry plate has a scratch, a dent or wax on it, even if you've saved its picture. A pattern or a force alone is no reason to ask, though a design that either has made yours is a print of yours like any other.
 
 ## The force
 

@@ -1,6 +1,7 @@
 #!/usr/bin/env python3
 """Loses the GPU while a picture is being taken. A page test can't, since its steps wait for the GPU."""
 import time
+from concurrent.futures import ThreadPoolExecutor
 import chromium
 
 PROBES = """
@@ -71,7 +72,6 @@ def is_of_the_bloom(tab, png):
 
 
 def check(buttons, stages):
-    print(buttons, stages, flush=True)
     wanted = [buttons.count("Next"), buttons.count("Save")]
     with chromium.open_tab() as tab:
         pause_a_bloom(tab)
@@ -79,14 +79,20 @@ def check(buttons, stages):
         for next_stage in stages[1:] + [""]:
             tab.wait_for('trap.is_away && document.querySelector(".no-gpu")')
             tab.run("asks_rightly()")
+
+            # The next design mustn't finish, and be shelved too.
+            tab.run('button("Pause")?.click()')
             tab.run(f'Object.assign(trap, {{ stage: "{next_stage}", is_away: false }})')
 
         tab.wait_for(f"asks_rightly() && String(counts()) == String({wanted})")
         time.sleep(4)
         assert tab.run("counts()") == wanted and tab.run("leaving_asks()") == ("Save" not in buttons)
         assert all(is_of_the_bloom(tab, f"[...shelved(), ...files][{k}]") for k in range(sum(wanted)))
+        print("passed:", buttons, stages, flush=True)
 
 
-for buttons in ["Next"], ["Save"], ["Save", "Next"]:
-    for stages in ["drawing"], ["reading"], ["encoding"], ["encoding slowly"], ["reading", "reading"]:
-        check(buttons, stages)
+# Each case mostly waits.
+all_stages = ["drawing"], ["reading"], ["encoding"], ["encoding slowly"], ["reading", "reading"]
+with ThreadPoolExecutor(5) as pool:
+    for buttons in ["Next"], ["Save"], ["Save", "Next"]:
+        list(pool.map(lambda stages: check(buttons, stages), all_stages))

@@ -27,6 +27,7 @@ task find_gpu {
     if @has_gpu == true {
       await gpu.lost()
       @has_gpu = none
+      shelf.start_orders_over()
     }
 
     await sleep(2s)

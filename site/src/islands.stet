@@ -30,6 +30,7 @@ pub fn Islands.step(edit self, plate: Plate) {
 // give a cell its shade.
 pub fn Islands.when_set(take self, plate: Plate) -> Islands {
   @step(plate)
-  firmness = List.filled_by(@firmness.size, cell => Level(if plate.is_island(cell) { top_level } else { 0 }))
+  firmness =
+    List.filled_by(@firmness.size, cell => Level(if plate.is_island(cell) { top_level } else { 0 }))
   Islands { firmness, shades: take @shades }
 }

@@ -12,13 +12,21 @@ data Sight { standing: Standing, print: Snapshot }
 
 fn Sight.label(self) -> Label { @standing.shown.label() }
 
-// A picture that has yet to be drawn. It carries its print, since the plate may have been changed
-// by the time that there's a frame and a GPU to draw with.
-data Order { print: Snapshot, purpose: Purpose }
+// A picture that has yet to arrive. It carries its print until then, since the plate may be changed
+// meanwhile, and the GPU may be lost with all that it has drawn.
+data Order { id: Int, print: Snapshot, purpose: Purpose, is_drawn: Bool = false }
 type Purpose = download(Label) | shelve(Offer)
+
+fn Order.label(self) -> Label {
+  match @purpose {
+    :download(label) => label
+    :shelve(offer) => offer.label
+  }
+}
 
 var latest: Sight? = none
 var orders = List<Order>()
+var orders_made = 0
 var pictures = List<Labeled<File>>()
 var saved = List<Label>()
 
@@ -27,41 +35,50 @@ pub fn watch(take standing: Standing, take print: Snapshot) { @latest = Sight { 
 
 pub fn save_picture() {
   sight = @latest else return
-  @orders.push(Order { print: sight.print, purpose: :download(sight.label()) })
+  place_order(sight.print, :download(sight.label()))
 }
 
 pub fn wants(offer: Offer) -> Bool { labels.wants(@pictures, offer) }
 
-pub fn add_picture(take offer: Offer, take print: Snapshot) {
-  @orders.push(Order { print, purpose: :shelve(offer) })
+pub fn add_picture(take offer: Offer, take print: Snapshot) { place_order(print, :shelve(offer)) }
+
+fn place_order(take print: Snapshot, take purpose: Purpose) {
+  @orders.push(Order { id: @orders_made, print, purpose })
+  @orders_made += 1
 }
 
 pub fn fill_orders(canvas: HTMLCanvasElement) {
-  for order in replace(edit @orders, []) {
-    sheet = scene.draw_with_sheet(canvas, order.print)
-    match order.purpose {
-      :download(label) => download(sheet, label)
-      :shelve(offer) => shelve(sheet, offer)
-    }
+  while @orders.find_where(order => not order.is_drawn) is some(k) {
+    @orders[k].is_drawn = true
+    deliver(
+      @orders[k].id,
+      scene.draw_with_sheet(canvas, @orders[k].print),
+      @orders[k].label().title,
+    )
   }
 }
 
-action download(sheet: Texture, label: Label) {
-  overlap if running
+// This is for when the GPU has been lost.
+pub fn start_orders_over() {
+  deliver.stop()
+  for edit order in @orders { order.is_drawn = false }
+}
 
-  save(Labeled { label, picture: await to_png(sheet, label.title) })
+// They arrive in order, so a print that's saved and then shelved is ranked as saved.
+action deliver(id: Int, sheet: Texture, title: Text) {
+  queue if running
+
+  picture = await to_png(sheet, title)
+  k = @orders.find_where(order => order.id == id) else panic("an order stays until it's delivered")
+  match @orders.remove(k).purpose {
+    :download(label) => save(Labeled { label, picture })
+    :shelve(offer) => labels.receive(edit @pictures, offer, picture, @saved)
+  }
 }
 
 fn save(file: Labeled<File>) {
   Files.download(file.picture)
   @saved.push(file.label)
-}
-
-action shelve(sheet: Texture, offer: Offer) {
-  queue if running
-
-  picture = await to_png(sheet, offer.label.title)
-  labels.receive(edit @pictures, offer, picture, @saved)
 }
 
 fn to_png(sheet: Texture, title: Text) -> File {
@@ -85,6 +102,7 @@ fn Sight.has_unsaved_work(self) -> Bool {
 // Neither the plate nor the shelf outlasts the page.
 task ask_before_leaving {
   run while @pictures.any(kept => is_unsaved_work(kept.label))
+    or @orders.any(order => is_unsaved_work(order.label()))
     or (@latest is some(sight) and sight.has_unsaved_work())
 
   await router.ask_before_leaving("Leave without saving your prints?")
