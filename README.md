@@ -17,7 +17,7 @@ Left alone, the studio makes eight designs in turn. Touch one and it's yours, or
 
 Each ink goes from a dark first color toward a light last one, and never comes back. It reaches its middle color after about 17 seconds of pumping, and settles just short of its last at 100. On the way it wavers in bands like an agate's, which are softer after the middle color. Apart from the growth rings and the glow of fresh water, water from the first 90 seconds is darker than all that comes 10 or more seconds after it. Past 100 seconds, only the bands and rings vary. A cell is shaded by the average time of its water, so its shade is fixed once it's full.
 
-Without a mouse, Tab to the plate, aim with the arrows, and press or hold Space. `?` lists the other keys.
+Without a mouse, Tab to the plate, aim with the arrows, and press or hold Space. `?` lists the other keys. In high-contrast mode the four inks keep their own colors, and the one in use has a frame and a tick.
 
 A shelf holds pictures of four prints: those that were finished, and your own that you moved on from. When it's full, the studio's designs go first, then your saved prints, then your unsaved unfinished ones, and last your unsaved finished ones, each from the oldest. The new picture is ranked with the rest, so it may be the one that goes. A print counts as saved from when its file comes, by Save or from the shelf, and saving alone removes and reorders nothing.
 

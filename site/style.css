@@ -43,6 +43,13 @@ aside .swatch { flex-basis: 20%; border: 0; }
 .jade { background-image: linear-gradient(100deg, #07565e, #0b9c84, #8fdc6a); }
 .violet { background-image: linear-gradient(100deg, #47209a, #a832c0, #ff7fb4); }
 
+/* An ink's colors are all that its button has. A tick tells the one in use from the one with the focus. */
+@media (forced-colors: active) {
+  aside .swatch { forced-color-adjust: none; outline-color: Highlight; }
+  aside .swatch[aria-pressed="true"] { box-shadow: inset 0 0 0 3px CanvasText, inset 0 0 0 6px Canvas; }
+  aside .swatch[aria-pressed="true"]::after { content: "✓"; padding: 0 0.15em; line-height: 1; font-weight: 700; color: Canvas; background: CanvasText; }
+}
+
 dialog h2 { outline: none; }
 
 .shelf button { flex: 0 1 23%; height: auto; padding: 0; border: 0; overflow: hidden; }

@@ -1,6 +1,7 @@
 #!/usr/bin/env python3
 """Looks at the panel with the browser's forced colors on, which a page test has no step for."""
 import itertools, math
+from concurrent.futures import ThreadPoolExecutor
 import chromium
 
 # Only the panel matters here.
@@ -60,8 +61,7 @@ def check_inks(tab, foreground):
         assert (colors.count(foreground) > len(colors) / 10) == (name == "Jade"), "Jade alone should be marked"
 
 
-BLACK, WHITE = [0, 0, 0], [255, 255, 255]
-for theme, background, foreground in ("light", WHITE, BLACK), ("dark", BLACK, WHITE):
+def check(theme, background, foreground):
     with chromium.open_tab() as tab:
         features = {"forced-colors": "active", "prefers-color-scheme": theme}
         tab.send("Emulation.setEmulatedMedia", features=[dict(name=name, value=value) for name, value in features.items()])
@@ -71,3 +71,8 @@ for theme, background, foreground in ("light", WHITE, BLACK), ("dark", BLACK, WH
         check_every_choice_is_marked(tab)
         check_inks(tab, foreground)
         print("passed:", theme)
+
+
+BLACK, WHITE = [0, 0, 0], [255, 255, 255]
+with ThreadPoolExecutor() as pool:
+    list(pool.map(check, ["light", "dark"], [WHITE, BLACK], [BLACK, WHITE]))
