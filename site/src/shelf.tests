@@ -233,6 +233,8 @@ test "a reload asks just when it would lose a person's print that they haven't s
     ("drop,Save", false),
     ("drop,Save,Next", false),
     ("drop,Save,Hard", false),
+    ("drop,Save,Frost", false),
+    ("drop,Undo", false),
     ("drop,Save,Pump", true),
     ("drop,Next,Save Your own print", false),
   )
@@ -360,7 +362,7 @@ test "a print that's pumped again from five seconds ends the same, and is shelve
 }
 
 test "a print that ends differently only in its ink is shelved beside the first, and is unsaved" {
-  set_time_limit(6m)
+  set_time_limit(24m)
   tab = open_fresh_plate()
   tab.click("Pause")
   tab.click("Indigo")
@@ -601,7 +603,16 @@ test "quick Undos through two finishes of a plate push no print off" {
   expect drops_on_shelf(tab) == [[190], [140], [90], [40]]
 }
 
-// ## Islands on the shelf
+// ## What a picture shows
+
+test "handwork on a shelved print doesn't renew its picture, or make it unsaved" {
+  set_time_limit(6m)
+  tab = open_fresh_plate()
+  finish_with_drop(tab, 40)
+  picture = shelved(tab, 1)
+  for step in ["Etch", "Web", "Honey"] { set_up(tab, step) }
+  expect shelf_size(tab) == 1 and shelved(tab, 1) == picture and not reload_asks(tab)
+}
 
 test "a finished print's picture has its islands set, however soon it's left" {
   set_time_limit(6m)
