@@ -34,8 +34,6 @@ table worth_of(has_water: Bool, is_own: Bool, is_saved: Bool, is_finished: Bool)
 }
 
 pub fn Label.is_unsaved_work(self, saved: [Label]) -> Bool {
-  claim result == is_precious(self, saved)
-
   @is_own and @injected > 0 and not @is_among(saved)
 }
 

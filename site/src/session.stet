@@ -87,7 +87,8 @@ export fn Session.snapshot(self) -> Snapshot {
 pub type Occasion = waited | going_back | moving_on
 
 // What the shelf should have of the moment shown. A finish gets one chance to take another
-// picture's place, and then has no more until it's moved on from.
+// picture's place, and then has no more until it's moved on from. Going back, or waiting where it
+// has led, never turns the studio's ending into the person's.
 export fn Session.offer(edit self, occasion: Occasion) -> Offer? {
   if @replay is not none { return none }
   if occasion != :moving_on and not @caption.is_finished() { return none }
