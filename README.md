@@ -4,12 +4,12 @@ Colored water is pumped into syrup between two plates of glass. It advances most
 
     stet run      # serves it at http://127.0.0.1:8080, for a browser that has WebGPU
     stet prove    # proves the rules
-    stet test     # runs the tests, some of them in Chromium
+    stet test     # runs the tests, some of them in Chromium, and with --scripts those in test/ too
 
 Left alone, the studio makes eight designs in turn. Touch one and it's yours, or start on a fresh plate of nectar, honey or treacle, each of which grows fingers of its own shape.
 
 - **Inject** drops of four inks.
-- **Press** the glass to narrow the gap, and fingers turn aside.
+- **Press** the glass to narrow the gap, and fingers turn aside. Dents fade as the pump runs, by half in about 40 seconds, and go within seconds once nothing has a way out. They stay while the pump is paused, or the plate is dry.
 - **Etch** grooves for them to follow, by hand or in five patterns. Choosing a pattern, even Smooth, replaces only the pattern, and hand scratches stay. Where the two cross, the deeper one counts. **Polish** removes all the hand scratches and changes nothing else, so it doesn't make a design yours. A fresh plate keeps the chosen pattern, and like a new design, has no scratches.
 - **Seal** edges with wax to trap the syrup, or **unseal** them to free it.
 - **Force** is how hard the pump pushes: Gentle, Steady or Hard.
@@ -19,11 +19,17 @@ Each ink goes from a dark first color toward a light last one, and never comes b
 
 Without a mouse, Tab to the plate, aim with the arrows, and press or hold Space. `?` lists the other keys. In high-contrast mode the four inks keep their own colors, and the one in use has a frame and a tick.
 
+## The shelf
+
 A shelf holds pictures of four prints: those that were finished, and your own that you moved on from. When it's full, the studio's designs go first, then your saved prints, then your unsaved unfinished ones, and last your unsaved finished ones, each from the oldest. The new picture is ranked with the rest, so it may be the one that goes. A print counts as saved from when its file comes, by Save or from the shelf, and saving alone removes and reorders nothing.
 
-The shelf's picture of a finished print is taken three seconds after it finishes, or as you go back or move on. However soon that is, its islands are fully set, in the shades that they'd have had if you had waited. The Save button gives the moment shown. If the GPU is lost while either kind of picture is being taken, it arrives once the GPU is back.
+The shelf's picture of a finished print is taken three seconds after it finishes, or as you go back or move on. However soon that is, its islands are fully set, in the shades that they'd have had if you had waited. Any dents are as they were just then. The Save button gives the moment shown. If the GPU is lost while either kind of picture is being taken, it arrives once the GPU is back.
 
 Nothing outlasts the page, so the browser asks before you leave with a print of yours unsaved, whether it's on the plate, on the shelf or waiting for its picture. A plate counts as a print once it has water in it, and until then it isn't shelved. But the browser also asks while a dry plate has a scratch, a dent or wax on it, even if you've saved its picture. A pattern or a force alone is no reason to ask, though a design that either has made yours is a print of yours like any other.
+
+- A plate that's unsealed and finishes again replaces its own picture, even if there's room. **The owner may want to decide one case:** if you save the second ending before its picture is taken, an unsaved first picture stays, since an unsaved print never loses its place to a saved one.
+- Handwork or a pattern after a print's water last moved doesn't renew its picture on the shelf, or make a saved print unsaved. But wax that finishes a print, or is peeled off to free a finished one, makes it another print. And a shelved design that you've made yours gets a new picture, as yours, when you move on.
+- Leaving doesn't ask about what only Undo or Redo could bring back.
 
 ## The force
 
@@ -106,13 +112,15 @@ Of going back, it's proved that:
 - A new act forgets what was undone, and keeps the 29 acts before it. Very heavy handwork can drop some of those, as "Speed and memory" says.
 - Each time that the page clears out its stills, no more than their limit are left. That doesn't count those that replace handwork, and the memory in all is only tested and measured.
 
-Of the shelf, where your finished prints rank highest, then your unfinished ones, and then the studio's, it's proved that:
+Of the shelf, with the ranking above, it's proved that:
 
-- A new picture never removes one that ranks higher than itself.
-- A new picture is kept, unless the shelf is full of higher ones, or has that ending already. No ending is added twice.
-- While there's room, a print that ends differently after going back doesn't remove the first ending.
+- **An unsaved print of yours never loses its place to a design or a saved print.** A new picture never removes one that ranks higher than itself.
+- **A picture that may only fill a free place removes nothing, and reorders nothing.** That going back asks for no more than that, unless the print has just finished, is only tested.
+- While there's room, a finished design or a print of yours whose picture arrives is on the shelf afterward.
+- A picture that's ranked with the rest is kept, unless the shelf is full of higher ones, or has that ending already. It doesn't add an ending twice, and while there's room, it doesn't remove a different ending from before you went back.
+- The data for a finished print's picture has every island fully set, and each cell's real water, ink and time. The islands' shades, and that the shelf is given this picture, are only tested.
 
-**It isn't proved that a print of yours reaches the shelf, or stays there.** When a picture is taken, how it's ranked, and which of those that rank no higher it removes are only tested. So are telling endings apart, which goes by a 64-bit hash, noticing that you went back between them, and asking before you leave. A plate that's unsealed and finishes again replaces its own earlier picture, even if there's room. REVIEWS.md has other ways to lose one.
+**It isn't proved that a print of yours reaches the shelf, or stays there.** When a picture is taken, whose print it's said to be, when it counts as saved, and which of those that rank no higher it removes are only tested. So are telling endings apart, which goes by a 64-bit hash, noticing that you went back between them, and asking before you leave.
 
 The proofs are about calls that return. Indexes and sums are checked at run time wherever the compiler can't prove them, and so is that a finger has a full cell to take its ink from.
 
@@ -130,7 +138,9 @@ The proofs are about calls that return. Indexes and sums are checked at run time
 - That a print does come to an end. That's tested on small plates: open all round, with one outlet, under thumbs that never lift, unsealed after finishing, for every design, and after generated sessions. The outlet, the thumbs and the sessions are tried at every force, and so is changing it as often as every stroke.
 - **That going back gives exactly the plate that was there, and that it grows on as it did.** Undo, Redo, the slider and what counts as an act are compared with a plain model that copies every moment, cell by cell, over generated sessions. Those run with so few stills that most moments are played again. The limits on memory are tested at small sizes, and measured at full size.
 - The page, and what it passes to the print. Tests open it with a GPU, read its figures, and look in the picture for the inks, growth rings, pressure lines, islands, thumbprints, grooves, wax and beads. They also touch the plate after the window has been made wide or tall, and use each tool by both keyboard and mouse. They go back by button, key and slider, and check what's in view at 1200 by 720 and at 390 by 780.
-- Saved pictures. Tests decode the PNG, check its size and its border, and compare its colors with the screen's. They also check which prints reach the shelf and stay there, even if the tab is hidden or the GPU is lost, and when leaving the page asks first.
+- Saved pictures. Tests decode the PNG, check its size and its border, and compare its colors with the screen's. They also check which prints reach the shelf and stay there, even if the tab is hidden or the GPU is lost, and when leaving the page asks first. A script loses the GPU as a picture is drawn, read and encoded.
+- Which picture leaves a full shelf. That's compared with a plain model. Generated sessions, whose pictures arrive at any time, check that going back only fills a free place unless the print has just finished. A finished print's picture is compared with a copy that has really waited.
+- High-contrast mode. A script has Chromium force its colors, in a light theme and a dark one, and checks that each button shows and each choice is marked.
 
 It has only been run on a software GPU.
 
@@ -151,6 +161,6 @@ It's in site/src. Start with print.stet, which joins the parts of one print, and
 - film.stet records a print's deeds, keeps stills and plays them again. acts.stet has the lists for Undo and Redo.
 - drawing/ has the shaders, which see only a snapshot of the print.
 - app.stet, studio.stet and panel.stet are the page, its state and its controls, and aim.stet makes the keyboard a pointer.
-- shelf.stet takes the pictures, and labels.stet decides which are kept.
+- session.stet offers prints to the shelf, shelf.stet takes their pictures, and labels.stet decides which are kept.
 
 The page uses Stet's look, icons, dialog, toasts, tooltips and shortcuts. It leaves out tabs and menus, since every choice fits as a button, and extra/zoomable, since a drag on the plate already belongs to the tool. It also leaves out extra/undo, which would have a second Undo return to wherever the slider was when Redo was pressed, and doesn't list its steps, as the film needs. The slider has one thumb, so it's the browser's own.

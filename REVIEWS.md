@@ -1,5 +1,7 @@
 # Reviews
 
+Bugs 1 to 6 below have been fixed, and saved prints no longer crowd out unsaved ones. README.md says what holds today.
+
 ## 2027-01-08, of f114709
 
 I ran the built page in Chromium, on a software GPU. I tried the three forces in one print and looked at their rings, going back across plates and forces, the shelf and the question on leaving, a drag that ends off the plate, keys behind "How it works", a window with no room for the plate, and a lost GPU. Over 4,000 random actions gave no panic, and water in always equaled syrup out. Outside the page, every syrup, pattern and force ran to its end, as did 150 random plates with wax, thumbs and changes of force. Gentle left more in islands than Steady on all 18 syrups and patterns, and on 12 Honey plates six times as long as wide.
