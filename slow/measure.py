@@ -68,6 +68,9 @@ const timed = async act => {
 
 
 class Tab(chromium.Tab):
+    # The three million dabs are one call.
+    patience = 900
+
     def mouse(self, kind, x, y):
         super().mouse(kind, PANEL + x, y)
 

@@ -1,5 +1,5 @@
 """Drives the built page in Chromium, in real time, for what a page test has no step for."""
-import contextlib, functools, http.server, json, os, shutil, subprocess, tempfile, threading, time
+import contextlib, functools, http.server, json, os, select, shutil, subprocess, tempfile, threading, time
 
 HELPERS = """
 const text = selector => document.querySelector(selector)?.textContent ?? "";
@@ -15,6 +15,9 @@ const colors_in = async (png, places) => {
 
 
 class Tab:
+    # This is how many seconds any one wait may take.
+    patience = 120
+
     def __init__(self, profile, address):
         (its_in, out), (back, its_out) = os.pipe(), os.pipe()
         flags = ("--headless --no-sandbox --remote-debugging-pipe --enable-unsafe-webgpu --enable-features=Vulkan"
@@ -23,16 +26,25 @@ class Tab:
             ["bash", "-c", f'exec "$0" {flags} --user-data-dir="$1" 3<&{its_in} 4>&{its_out}',
              os.environ.get("CHROME_PATH") or shutil.which("chromium"), profile],
             pass_fds=[its_in, its_out], stderr=subprocess.DEVNULL)
+        os.close(its_in)
+        os.close(its_out)
         self.out, self.back, self.unread, self.session = out, back, b"", {}
         self.address = address
+
+    def attach(self):
         target = self.send("Target.createTarget", url="about:blank")
         self.session = self.send("Target.attachToTarget", flatten=True, **target)
 
     def send(self, method, **params):
         os.write(self.out, json.dumps(dict(id=1, method=method, params=params, **self.session)).encode() + b"\0")
+        deadline = time.monotonic() + self.patience
         while True:
             while b"\0" not in self.unread:
-                self.unread += os.read(self.back, 1 << 16)
+                is_ready = select.select([self.back], [], [], max(0, deadline - time.monotonic()))[0]
+                assert is_ready, f"Chromium never answered: {method} {params}"
+                heard = os.read(self.back, 1 << 16)
+                assert heard, f"Chromium quit during: {method} {params}"
+                self.unread += heard
             line, self.unread = self.unread.split(b"\0", 1)
             if "id" in (reply := json.loads(line)):
                 return reply["result"]
@@ -43,7 +55,7 @@ class Tab:
         return reply["result"].get("value")
 
     def wait_for(self, condition):
-        deadline = time.monotonic() + 120
+        deadline = time.monotonic() + self.patience
         while not self.run(f"Boolean({condition})"):
             assert time.monotonic() < deadline, f"never true: {condition}"
             time.sleep(0.05)
@@ -65,6 +77,15 @@ class Tab:
     def seconds(self):
         return float(self.run('text(".time span")').split()[0])
 
+    def close(self):
+        self.browser.terminate()
+        try:
+            self.browser.wait(self.patience)
+        finally:
+            self.browser.kill()
+            os.close(self.out)
+            os.close(self.back)
+
 
 class Quiet(http.server.SimpleHTTPRequestHandler):
     def log_message(self, *_):
@@ -79,8 +100,8 @@ def open_tab(kind=Tab):
     with tempfile.TemporaryDirectory(ignore_cleanup_errors=True) as profile:
         tab = kind(profile, f"http://127.0.0.1:{server.server_port}/")
         try:
+            tab.attach()
             yield tab
         finally:
-            tab.browser.terminate()
-            tab.browser.wait()
+            tab.close()
             server.shutdown()
