@@ -142,7 +142,7 @@ The proofs are about calls that return. Indexes and sums are checked at run time
 - Which picture leaves a full shelf. That's compared with a plain model. Generated sessions, whose pictures arrive at any time, check that going back only fills a free place unless the print has just finished. A finished print's picture is compared with a copy that has really waited.
 - High-contrast mode. A script has Chromium force its colors, in a light theme and a dark one, and checks that each button shows and each choice is marked.
 
-It has only been run on a software GPU.
+It has only been run on a software GPU. There, Chromium 156 now and then freezes the whole tab after losing the GPU with work under way, when it collects the lost device. That's a deadlock in the browser, and the page's code has no handle on the device to keep. The script keeps each lost device, so it doesn't meet that.
 
 ## Where it departs from real plates
 

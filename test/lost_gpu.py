@@ -5,7 +5,11 @@ from concurrent.futures import ThreadPoolExecutor
 import chromium
 
 PROBES = """
-const trap = { stage: null, is_away: false, device: null };
+const trap = { stage: null, is_away: false };
+
+// Lost devices are kept too. Chromium 156 can deadlock if it collects one that still has work under way.
+const devices = [];
+
 const wrap = (owner, name, wrapper) => {
   const real = owner[name];
   owner[name] = function (...all) { return wrapper(() => real.apply(this, all), this, ...all); };
@@ -14,10 +18,13 @@ const pause = ms => new Promise(done => setTimeout(done, ms));
 const reach = stage => {
   if (trap.stage != stage) return;
   Object.assign(trap, { stage: null, is_away: true });
-  trap.device.destroy();
+  devices.at(-1).destroy();
 };
 wrap(GPU.prototype, "requestAdapter", async call => trap.is_away ? null : call());
-wrap(GPUAdapter.prototype, "requestDevice", async call => trap.device = await call());
+wrap(GPUAdapter.prototype, "requestDevice", async call => {
+  devices.push(await call());
+  return devices.at(-1);
+});
 wrap(GPUDevice.prototype, "createTexture", (call, _, { size }) => {
   if ((size.width ?? size[0]) == 624) reach("drawing");
   return call();
