@@ -98,8 +98,9 @@ def check(buttons, stages):
         print("passed:", buttons, stages, flush=True)
 
 
-# Each case mostly waits.
-all_stages = ["drawing"], ["reading"], ["encoding"], ["encoding slowly"], ["reading", "reading"]
-with ThreadPoolExecutor(5) as pool:
-    for buttons in ["Next"], ["Save"], ["Save", "Next"]:
-        list(pool.map(lambda stages: check(buttons, stages), all_stages))
+# Each case mostly waits, so several run at once, the longest first.
+all_stages = ["reading", "reading"], ["encoding slowly"], ["encoding"], ["reading"], ["drawing"]
+all_buttons = ["Next"], ["Save"], ["Save", "Next"]
+with ThreadPoolExecutor(8) as pool:
+    for case in [pool.submit(check, buttons, stages) for stages in all_stages for buttons in all_buttons]:
+        case.result()
