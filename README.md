@@ -27,7 +27,7 @@ The shelf's picture of a finished print is taken three seconds after it finishes
 
 Nothing outlasts the page, so the browser asks before you leave with a print of yours unsaved, whether it's on the plate, on the shelf or waiting for its picture. A plate counts as a print once it has water in it, and until then it isn't shelved. But the browser also asks while a dry plate has a scratch, a dent or wax on it, even if you've saved its picture. A pattern or a force alone is no reason to ask, though a design that either has made yours is a print of yours like any other.
 
-- A plate that's unsealed and finishes again replaces its own picture, even if there's room. **The owner may want to decide one case:** if you save the second ending before its picture is taken, an unsaved first picture stays, since an unsaved print never loses its place to a saved one.
+- A plate that's unsealed and finishes again replaces its own picture, even if there's room. But if you save the second ending before its picture is taken, an unsaved first picture stays, since an unsaved print never loses its place to a saved one.
 - Handwork or a pattern after a print's water last moved doesn't renew its picture on the shelf, or make a saved print unsaved. But wax that finishes a print, or is peeled off to free a finished one, makes it another print. And a shelved design that you've made yours gets a new picture, as yours, when you move on.
 - Leaving doesn't ask about what only Undo or Redo could bring back.
 
