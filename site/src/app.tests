@@ -1,7 +1,7 @@
 import test_tabs { BrowserTab, TestColor, becomes_true, css, open_tab, wait }
 import ./bench {
-  color, drag, figures, is_blue, is_dark, is_green, is_honey, is_red, open_fresh_plate, open_studio,
-  run_for, status, touch,
+  color, drag, figures, is_blue, is_chosen, is_dark, is_green, is_honey, is_red, open_fresh_plate,
+  open_studio, pump_to_end, run_for, status, title, touch,
 }
 
 with test_tabs
@@ -35,6 +35,31 @@ test "left alone, the studio finishes a design, shelves it and goes on to the ne
 
   // A blank picture would compress to far less than this.
   expect tab.downloads().all(file => file.body[1..].starts_with("PNG") and file.body.size > 20_000)
+}
+
+test "a finished design stays while the pump is paused, and for eight seconds once it runs" {
+  set_time_limit(6m)
+  tab = open_studio()
+  pump_to_end(tab)
+  tab.click("Pause")
+  tab.set_frame_rate(2)
+  wait(4s)
+  run_for(tab, 16s)
+  expect title(tab) == "Three Corals" and tab.count(css(".shelf button")) == 1
+
+  tab.click("Pump")
+  run_for(tab, 7s)
+  expect title(tab) == "Three Corals"
+  run_for(tab, 1800ms)
+  expect title(tab) == "Hoarfrost" and tab.is_disabled("Undo")
+}
+
+test "choosing an ink takes up Inject, and leaves a design to the studio" {
+  set_time_limit(3m)
+  tab = open_studio()
+  for button in ["Seal", "Jade"] { tab.click(button) }
+  expect is_chosen(tab, "Inject") and is_chosen(tab, "Jade") and not is_chosen(tab, "Seal")
+  expect title(tab) == "Three Corals" and tab.is_disabled("Undo")
 }
 
 test "a touch puts a drop of the chosen ink under the pointer" {
@@ -120,6 +145,15 @@ test "pausing also holds a design whose first steps are being hurried" {
   before = figures(tab)
   run_for(tab, 500ms)
   expect figures(tab) == before and before[0] != "0"
+}
+
+test "a fresh plate leaves the pump paused, and the next design starts it" {
+  set_time_limit(3m)
+  tab = open_studio()
+  for button in ["Pause", "Treacle"] { tab.click(button) }
+  expect status(tab) == "The pump is paused."
+  tab.click("Next")
+  expect title(tab) == "Hoarfrost" and status(tab) == "The pump is running."
 }
 
 test "a print lightens as it grows, and ends with all its honey set into dark islands" {

@@ -281,6 +281,14 @@ test "a reload asks before it loses the handwork on a dry plate, which is never 
   expect tab.browser_messages().has("Leave site?") == asks
 }
 
+test "with no GPU to draw a dry plate's new scratch, a reload after Save still asks" {
+  set_time_limit(3m)
+  tab = open_fresh_plate()
+  tab.lose_gpu(missing_for: 1m)
+  for step in ["Etch", "Save"] { set_up(tab, step) }
+  expect tab.downloads().is_empty() and reload_asks(tab)
+}
+
 fn average_gray(colors: [TestColor]) -> Int {
   colors.sum(seen => seen.r * 21 + seen.g * 72 + seen.b * 7) / 100 / colors.size
 }
@@ -463,7 +471,44 @@ test "going back to a print that has left a full shelf pushes no other off" {
   expect drops_on_shelf(tab) == [[240], [190], [140], [90]]
 }
 
+test "a force makes the opening design a print of yours, unless a fresh plate comes first" {
+  set_time_limit(3m)
+  (buttons, is_kept) = each((["Gentle", "Nectar"], true), (["Nectar", "Gentle"], false))
+  tab = open_studio()
+  for button in buttons { tab.click(button) }
+  draw_for(tab, 1s)
+  expect shelf_size(tab) == Int(is_kept) and tab.is_visible("Save Your own print") == is_kept
+  expect reload_asks(tab) == is_kept
+}
+
+test "wax makes a saved print unsaved only if it finishes it" {
+  set_time_limit(3m)
+  is_whole_rim = each(false, true)
+  tab = open_fresh_plate()
+  tab.click("Pause")
+  touch(tab, 140, 120)
+  _ = save_by(tab, "Save")
+  tab.click("Seal")
+  if is_whole_rim { seal_rim(tab) } else { touch(tab, 25, 120) }
+  expect reload_asks(tab) == is_whole_rim
+}
+
 // ## Saved prints
+
+test "a second ending replaces the unsaved first, unless it's saved before its picture is taken" {
+  set_time_limit(6m)
+  is_saved = each(false, true)
+  tab = open_fresh_plate()
+  finish_with_drop(tab, 140)
+  expect shelf_size(tab) == 1
+  tab.click("Unseal")
+  touch(tab, 255, 120)
+  run_for(tab, 1s)
+  seal_rim(tab)
+  if is_saved { tab.click("Save") }
+  draw_for(tab, 5s)
+  expect shelf_size(tab) == 1 + Int(is_saved) and reload_asks(tab)
+}
 
 // The picture at this place on the shelf, counting from 1. Looking at it saves it.
 fn shelved(tab: BrowserTab, place: Int) -> Image {

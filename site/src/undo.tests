@@ -119,6 +119,19 @@ test "one Undo removes a whole drag of wax, and a drop on water is no act" {
   expect figures(tab) == ["0", "0", "0"] and is_honey(color(tab, 140, 120))
 }
 
+test "a drag of drops on a sealed plate is refused with one notice, and is no act" {
+  set_time_limit(5m)
+  tab = open_fresh_plate()
+  seal_rim(tab)
+  tab.click("Inject")
+  drag(tab, [(30, 120), (140, 120), (250, 120)])
+  notice = "No syrup there has a way out, so there's no room for water."
+  expect tab.screen().lines().count(line => line.contains(notice)) == 1 and figures(tab)[0] == "0"
+
+  go(tab, "Undo")
+  expect figures(tab) == ["0", "0", "0"] and is_dark(color(tab, 14, 120))
+}
+
 test "the studio's own moving on is no act, and Undo gives a design back to it" {
   set_time_limit(5m)
   tab = open_studio()
@@ -268,4 +281,29 @@ test "what's done during a wait is done in order, once the page is there" {
   arrive(tab)
   expect reading(tab) == "3.0 of 3.0 s" and is_green(color(tab, 200, 180))
   expect is_chosen(tab, "Smooth") and tab.is_enabled("Redo")
+}
+
+test "Pump is no act until the page is there, so an Undo during the wait takes back the one before" {
+  set_time_limit(5m)
+  tab = open_fresh_plate()
+  touch(tab, 140, 120)
+  run_for(tab, 4s)
+  at_end = figures(tab)
+  tab.type("Time", "3")
+  tab.click("Pump")
+  expect status(tab) == "Working…"
+  go(tab, "Undo")
+  expect figures(tab) == ["0", "0", "0"]
+
+  go(tab, "Redo")
+  expect reading(tab) == "3.0 of 4.2 s"
+  slide_to_end(tab)
+  expect figures(tab) == at_end
+
+  slide_to(tab, 3)
+  tab.click("Pump")
+  run_for(tab, 400ms)
+  expect reading(tab) == "3.5 of 3.5 s"
+  go(tab, "Undo")
+  expect reading(tab) == "3.0 of 4.2 s"
 }
