@@ -3,7 +3,8 @@
 import shading { vec2 }
 import ./caption { Setting }
 import ./film { Limits }
-import ./labels { Label, Labeled, Offer }
+import ./keeping/ranking { Kept, Offer }
+import ./labels { Label }
 import ./layout { Layout }
 import ./session { Occasion, Session }
 import ./tools { Dab, Tool }
@@ -35,7 +36,7 @@ data Pending { offer: Offer, is_harmless: Bool }
 unique type Page {
   session: Session,
   pending: List<Pending> = [],
-  shelf: List<Labeled<Int>> = [],
+  shelf: List<Kept<Int>> = [],
   saved: List<Label> = [],
   has_just_finished: Bool = false,
   pumped_out: List<Label> = [],
@@ -58,14 +59,14 @@ fn Page.offer(edit self, occasion: Occasion) {
     expect offer.label == endings[0]
   }
 
-  if labels.wants(@shelf, offer) { @pending.push(Pending { offer, is_harmless: not is_due }) }
+  if ranking.wants(@shelf, offer) { @pending.push(Pending { offer, is_harmless: not is_due }) }
 }
 
 fn Page.receive(edit self) {
   if @pending.is_empty() { return }
   next = @pending.remove(0)
   before = @shelf.map(kept => kept.label)
-  labels.receive(edit @shelf, next.offer, 0, @saved)
+  ranking.receive(edit @shelf, next.offer, 0, @saved)
   if not next.is_harmless { return }
 
   fits = before.size < 4 and not before.any(label => label.is_same_ending(next.offer.label))

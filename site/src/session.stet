@@ -5,7 +5,7 @@ import ./deeds { Deed, stroke_effort }
 import ./film { Film, Limits, MarkId, Replay, Wanted }
 import ./flow/etchings { Etching }
 import ./flow/forces { Force }
-import ./labels { Offer }
+import ./keeping/ranking { Offer }
 import ./print { Print, steps_per_second }
 import ./snapshot { Snapshot }
 import ./tools { Dab, Outcome }

@@ -3,7 +3,8 @@ import browser
 import graphics { Texture }
 import router
 import ./drawing/scene
-import ./labels { Label, Labeled, Offer }
+import ./keeping/ranking { Kept, Offer }
+import ./labels { Label }
 import ./session { Standing }
 import ./snapshot { Snapshot }
 
@@ -27,7 +28,7 @@ fn Order.label(self) -> Label {
 var latest: Sight? = none
 var orders = List<Order>()
 var orders_made = 0
-var pictures = List<Labeled<File>>()
+var pictures = List<Kept<File>>()
 var saved = List<Label>()
 
 // Hears of each frame's print.
@@ -38,7 +39,7 @@ pub fn save_picture() {
   place_order(sight.print, :download(sight.label()))
 }
 
-pub fn wants(offer: Offer) -> Bool { labels.wants(@pictures, offer) }
+pub fn wants(offer: Offer) -> Bool { ranking.wants(@pictures, offer) }
 
 pub fn add_picture(take offer: Offer, take print: Snapshot) { place_order(print, :shelve(offer)) }
 
@@ -71,14 +72,14 @@ action deliver(id: Int, sheet: Texture, title: Text) {
   picture = await to_png(sheet, title)
   k = @orders.find_where(order => order.id == id) else panic("an order stays until it's delivered")
   match @orders.remove(k).purpose {
-    :download(label) => save(Labeled { label, picture })
-    :shelve(offer) => labels.receive(edit @pictures, offer, picture, @saved)
+    :download(label) => save(label, picture)
+    :shelve(offer) => ranking.receive(edit @pictures, offer, picture, @saved)
   }
 }
 
-fn save(file: Labeled<File>) {
-  Files.download(file.picture)
-  @saved.push(file.label)
+fn save(label: Label, picture: File) {
+  Files.download(picture)
+  @saved.push(label)
 }
 
 fn to_png(sheet: Texture, title: Text) -> File {
@@ -116,7 +117,7 @@ pub view Shelf() {
       <button
         aria-label="Save {kept.label.title}"
         data-tip="Save {kept.label.title}"
-        on.click={save(kept)}
+        on.click={save(kept.label, kept.picture)}
       >
         <img file={kept.picture} alt=""/>
       </button>

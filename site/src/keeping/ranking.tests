@@ -10,11 +10,14 @@ const own = Label {
 const unfinished = Label { ..own, is_finished: false }
 const design = Label { ..own, is_own: false }
 
+// An offer that's ranked with the rest.
+fn offer_of(label: Label, attempt: Int = 0) -> Offer { Offer { label, attempt, needs_room: false } }
+
 // Which of these prints are left, by their positions, once each has been shelved in turn.
 fn kept_of(prints: [Label]) -> List<Int> {
-  var shelf = List<Labeled<Int>>()
+  var shelf = List<Kept<Int>>()
   for k, label in prints {
-    put_on(edit shelf, Labeled { label: Label { ..label, plate_number: k }, picture: Int(k) }, [])
+    receive(edit shelf, offer_of(Label { ..label, plate_number: k }), Int(k), [])
   }
 
   shelf.map(kept => kept.picture)
@@ -30,8 +33,8 @@ test kept_of {
 }
 
 test "a print that's unsealed and left unfinished keeps its finished picture too" {
-  var shelf = List<Labeled<Int>>()
-  for label in [own, unfinished] { put_on(edit shelf, Labeled { label, picture: 0 }, []) }
+  var shelf = List<Kept<Int>>()
+  for label in [own, unfinished] { receive(edit shelf, offer_of(label), 0, []) }
   expect shelf.map(kept => kept.label) == [unfinished, own]
 }
 
@@ -45,9 +48,9 @@ test "after going back, another ending goes beside the first, and the same one d
     (design, 1, own, [own]),
     (unfinished, 1, other, [other, unfinished]),
   )
-  var shelf = List<Labeled<Int>>()
-  put_on(edit shelf, Labeled { label: first, picture: 0 }, [])
-  put_on(edit shelf, Labeled { label: second, attempt, picture: 0 }, [])
+  var shelf = List<Kept<Int>>()
+  receive(edit shelf, offer_of(first), 0, [])
+  receive(edit shelf, offer_of(second, attempt: attempt), 0, [])
   expect shelf.map(picture => picture.label) == kept
 }
 
@@ -60,8 +63,8 @@ test "what's been saved doesn't change which picture of a plate stays, unless th
     (left, [own, left], [left, own]),
     (again, [again], [again, own]),
   )
-  var shelf = List<Labeled<Int>>()
-  for label in [own, second] { put_on(edit shelf, Labeled { label, picture: 0 }, saved) }
+  var shelf = List<Kept<Int>>()
+  for label in [own, second] { receive(edit shelf, offer_of(label), 0, saved) }
   expect shelf.map(picture => picture.label) == kept
 }
 
@@ -85,13 +88,13 @@ type Place = Int where 0 <= it <= 3
 type Event = shelve(Sort, is_saved: Bool) | save(Place)
 
 test "the shelf agrees with a plain model of what goes first" (events: List<Event>) {
-  var shelf = List<Labeled<Int>>(), saved = List<Label>(), model = List<Shelved>()
+  var shelf = List<Kept<Int>>(), saved = List<Label>(), model = List<Shelved>()
   for plate_number, event in events {
     match event {
       :shelve(sort, is_saved) => {
         label = Label { ..[own, unfinished, design][Int(sort)], plate_number }
         if is_saved { saved.push(label) }
-        put_on(edit shelf, Labeled { label, picture: 0 }, saved)
+        receive(edit shelf, offer_of(label), 0, saved)
         model.insert(0, Shelved { label, is_saved })
         if model.size > 4 {
           going = Kind.all.filter_map(kind => model.find_last_where(kept => kept.kind() == kind))
