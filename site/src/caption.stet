@@ -5,6 +5,7 @@ import ./flow/forces { Force }
 import ./flow/syrups { Syrup }
 import ./labels { Label }
 import ./layout { Layout }
+import ./print { Print }
 import ./tally { Tally }
 
 // The studio is making its `design`, unless the plate is the person's own.
@@ -29,11 +30,21 @@ pub data Caption {
   is_studios_ending: Bool = false,
 }
 
+pub fn Caption.catch_up_with(edit self, print: Print) {
+  tally = print.tally()
+  if tally.injected != @tally.injected {
+    @fingerprint = print.fingerprint()
+    @is_studios_ending = tally.is_finished() and not @setting.is_own
+  }
+
+  (@tally, @strokes) = (tally, print.strokes)
+}
+
 pub fn Caption.title(self) -> Text {
   if @setting.is_own { "Your own print" } else { @setting.design.title }
 }
 
-pub fn Caption.is_finished(self) -> Bool { @tally.is_stopped() and @tally.injected > 0 }
+pub fn Caption.is_finished(self) -> Bool { @tally.is_finished() }
 
 pub fn Caption.label(self) -> Label {
   Label {

@@ -228,8 +228,13 @@ pub fn Print.step(edit self, is_pumping: Bool = true) {
   @islands.step(@plate)
 
   // Thumbprints would spoil a finished print.
-  if is_pumping and @plate.injected > 0 and @tally().is_stopped() { @glass.relax() }
+  if is_pumping and @is_finished() { @glass.relax() }
 }
+
+fn Print.is_dry(self) -> Bool { @plate.injected == 0 }
+
+// A tally goes through every cell, which a dry plate is spared.
+fn Print.is_finished(self) -> Bool { not @is_dry() and @tally().is_finished() }
 
 // The print's clock stands still unless water moves, so dents can be made ahead of time.
 fn Print.pump_once(edit self) {
@@ -349,7 +354,7 @@ fn Print.snapshot_with(self, islands: Islands) -> Snapshot {
     pressures: @pump.pressures(@plate),
     dents: @glass.dents,
     beads: beads.gather(@plate),
-    is_set_up: @plate.injected == 0 and (@glass.is_marked() or @plate.has_wax()),
+    is_set_up: @is_dry() and (@glass.is_marked() or @plate.has_wax()),
   }
 }
 

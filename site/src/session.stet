@@ -1,7 +1,7 @@
 // The print that's on the bench, and every moment that can be gone back to. It runs as Wasm.
 import ./acts { Acts }
 import ./caption { Caption, Setting }
-import ./deeds { Deed, stroke_effort }
+import ./deeds { Deed, Streak, stroke_effort }
 import ./film { Film, Limits, MarkId, Replay, Wanted }
 import ./flow/etchings { Etching }
 import ./flow/forces { Force }
@@ -44,8 +44,7 @@ pub unique type Session {
   attempt: Int = 0,
   attempts_made: Int = 1,
   has_just_finished: Bool = false,
-  last_deed: Deed? = none,
-  repeats: Int = 0,
+  streak: Streak = Streak {},
 }
   // At every moment that can be reached, the figures are those of the plate that's there.
   claim @replay is not none or @caption.tally == @print.tally()
@@ -199,7 +198,7 @@ export fn Session.step(edit self, is_pumping: Bool) {
     if @caption.strokes % steps_per_second == 0 { @cut(is_stop: true) }
     _ = @do(:stroke)
     if @caption.tally.injected > tally.injected { @acts.forget_undone() }
-  } else if @last_deed != Deed.idle(is_pumping) or @repeats < settling_steps {
+  } else if @streak.length_of(:idle(is_pumping)) < settling_steps {
     _ = @do(:idle(is_pumping))
   }
 }
@@ -225,25 +224,19 @@ fn Session.do(edit self, deed: Deed) -> Outcome {
   if outcome != :changed { return outcome }
 
   if deed.can_change_tally() {
-    tally = @print.tally()
-    if tally.injected != @caption.tally.injected {
-      @caption.fingerprint = @print.fingerprint()
-      @caption.is_studios_ending = tally.is_stopped() and not @caption.setting.is_own
-    }
-
-    if tally != @caption.tally {
-      @has_just_finished = tally.is_stopped() and tally.injected > 0
-    }
-
-    (@caption.tally, @caption.strokes) = (tally, @print.strokes)
+    before = @caption.tally
+    @caption.catch_up_with(@print)
+    if @caption.tally != before { @has_just_finished = @caption.is_finished() }
   }
 
-  @recent.push(deed)
-  @repeats = if @last_deed == deed { @repeats + 1 } else { 1 }
-  @last_deed = deed
-  if @recent.size >= deeds_per_mark { @cut() }
-
+  @record(deed)
   outcome
+}
+
+fn Session.record(edit self, deed: Deed) {
+  @recent.push(deed)
+  @streak = @streak.after(deed)
+  if @recent.size >= deeds_per_mark { @cut() }
 }
 
 fn Session.cut(edit self, is_stop: Bool = false) {
@@ -287,7 +280,7 @@ export fn Session.seek(edit self, second: Size) {
 fn Session.go_to(edit self, moment: Moment) {
   (@mark, @later, @attempt) = (moment.mark, moment.later, moment.attempt)
   @caption = @film.caption(@mark)
-  (@recent, @touch, @last_deed, @has_just_finished) = ([], :lifted, none, false)
+  (@recent, @touch, @streak, @has_just_finished) = ([], :lifted, Streak {}, false)
   @replay = @film.replay_to(@mark)
   @work()
 }

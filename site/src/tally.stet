@@ -27,3 +27,6 @@ pub fn Tally.of(plate: Plate) -> Tally {
 }
 
 pub fn Tally.is_stopped(self) -> Bool { @loose == 0 }
+
+// A dry plate that's sealed has stopped too, but it's no print.
+pub fn Tally.is_finished(self) -> Bool { @is_stopped() and @injected > 0 }
