@@ -26,25 +26,23 @@ data Moment { mark: MarkId, later: MarkId?, attempt: Int }
 // A touch only becomes an act once it has changed something, but the act begins where it `landed`.
 type Touch = lifted | landed(Moment) | acting
 
-// What's shown is the `mark` and then the `recent` deeds. While there's a `replay` on its way
-// there, `print` is out of date. A `refill` is a replay that's only run for the stills that it
-// leaves. A print `has_just_finished` until it's been offered to the shelf.
+// What's shown is the `present` moment's mark, and then the `recent` deeds. While there's a
+// `replay` on its way there, `print` is out of date. A `refill` is a replay that's only run for the
+// stills that it leaves. A print `has_just_finished` until it's been offered to the shelf.
 pub unique type Session {
   film: Film,
-  print: Print,
-  caption: Caption,
-  mark: MarkId,
-  recent: List<Deed> = [],
-  later: MarkId? = none,
-  replay: Replay? = none,
-  refill: Replay? = none,
   acts: Acts<Moment> = Acts(),
-  touch: Touch = :lifted,
+  refill: Replay? = none,
   plates_made: Int = 1,
-  attempt: Int = 0,
   attempts_made: Int = 1,
-  has_just_finished: Bool = false,
+  print: Print,
+  replay: Replay? = none,
+  present: Moment,
+  caption: Caption,
+  recent: List<Deed> = [],
   streak: Streak = Streak {},
+  touch: Touch = :lifted,
+  has_just_finished: Bool = false,
 }
   // At every moment that can be reached, the figures are those of the plate that's there.
   claim @replay is not none or @caption.tally == @print.tally()
@@ -57,7 +55,7 @@ export fn Session.new(setting: Setting, limits: Limits) -> Session {
   print = Print(setting.layout, setting.syrup, setting.seed)
   caption = Caption { plate_number: 0, setting, tally: print.tally() }
   mark = film.mark(none, [], caption, print)
-  var session = Session { film, print, caption, mark }
+  var session = Session { film, print, caption, present: Moment { mark, later: none, attempt: 0 } }
   session.set_up()
   session
 }
@@ -67,7 +65,7 @@ export fn Session.standing(self) -> Standing {
 
   Standing {
     shown: @caption,
-    end: if @later is some(end) { @film.caption(end) } else { @caption },
+    end: if @present.later is some(end) { @film.caption(end) } else { @caption },
     can_undo: not @acts.done.is_empty(),
     can_redo: not @acts.undone.is_empty(),
     is_working: @replay is not none,
@@ -98,7 +96,7 @@ export fn Session.offer(edit self, occasion: Occasion) -> Offer? {
     :waited | :going_back => (@caption.label_as_finished(), not is_new)
   }
 
-  Offer { label, attempt: @attempt, needs_room }
+  Offer { label, attempt: @present.attempt, needs_room }
 }
 
 // What's drawn for an offer.
@@ -113,7 +111,7 @@ export fn Session.picture(self) -> Snapshot {
 // The act of changing plates. It goes to the slider's end, since that's the print that's being
 // left.
 export fn Session.leave_plate(edit self) {
-  before = @moment()
+  before = @mark_present()
   @acts.record(before)
   @touch = :lifted
   if before.later is some(end) { @go_to(Moment { ..before, mark: end, later: none }) }
@@ -123,11 +121,21 @@ export fn Session.leave_plate(edit self) {
 export fn Session.begin_plate(edit self, setting: Setting) {
   @print = Print(setting.layout, setting.syrup, setting.seed)
   @caption = Caption { plate_number: @plates_made, setting, tally: @print.tally() }
+  @replay = none
   @plates_made += 1
-  @mark = @film.mark(none, [], @caption, @print)
-  (@recent, @later, @replay, @touch, @has_just_finished) = ([], none, none, :lifted, false)
+  start = @film.mark(none, [], @caption, @print)
+  @start_from(Moment { ..@present, mark: start, later: none })
   @set_up()
   @tidy()
+}
+
+// Nothing that was under way carries over to a new plate, or to a moment that's gone back to.
+fn Session.start_from(edit self, moment: Moment) {
+  @present = moment
+  @recent = []
+  @streak = Streak {}
+  @touch = :lifted
+  @has_just_finished = false
 }
 
 fn Session.set_up(edit self) {
@@ -140,7 +148,7 @@ fn Session.set_up(edit self) {
 
 // All the dabs until the next `lift` are one act.
 export fn Session.touch(edit self, dab: Dab) -> Outcome {
-  if @touch is :lifted { @touch = :landed(@moment()) }
+  if @touch is :lifted { @touch = :landed(@mark_present()) }
   @caption.setting.is_own = true
   outcome = @do(:dab(dab))
   if outcome == :changed and @touch is :landed(before) {
@@ -155,7 +163,7 @@ export fn Session.lift(edit self) { @touch = :lifted }
 
 export fn Session.etch(edit self, etching: Etching) {
   if etching != @caption.setting.etching {
-    @begin_act(@moment())
+    @begin_act(@mark_present())
     @caption.setting.etching = etching
     _ = @do(:etch(etching))
   }
@@ -165,7 +173,7 @@ export fn Session.etch(edit self, etching: Etching) {
 
 export fn Session.polish(edit self) {
   if not @print.is_scratched() { return }
-  @begin_act(@moment())
+  @begin_act(@mark_present())
   _ = @do(:polish)
 }
 
@@ -180,17 +188,17 @@ export fn Session.set_force(edit self, force: Force) {
   claim @print.has_plate_of(old @print) and @caption.tally == old @caption.tally
 
   if force == @caption.setting.force { return }
-  @begin_act(@moment())
+  @begin_act(@mark_present())
   (@caption.setting.force, @caption.setting.is_own) = (force, true)
   _ = @do(:force(force))
 }
 
 export fn Session.step(edit self, is_pumping: Bool) {
   if not is_pumping and @touch is :lifted { @refill_stills() }
-  if @later is not none {
+  if @present.later is not none {
     // An earlier moment holds quite still, so that it goes on exactly as it did.
     if not is_pumping { return }
-    @begin_act(@moment())
+    @begin_act(@mark_present())
   }
 
   tally = @caption.tally
@@ -205,14 +213,14 @@ export fn Session.step(edit self, is_pumping: Bool) {
 
 fn Session.begin_act(edit self, before: Moment) {
   @acts.record(before)
-  if @later.take() is not none { @begin_attempt() }
+  if @present.later.take() is not none { @begin_attempt() }
 
   // If a touch is under way and has done nothing yet, its act will come after this one.
   if @touch is :landed(_) { @touch = :lifted }
 }
 
 fn Session.begin_attempt(edit self) {
-  @attempt = @attempts_made
+  @present.attempt = @attempts_made
   @attempts_made += 1
 }
 
@@ -240,30 +248,30 @@ fn Session.record(edit self, deed: Deed) {
 }
 
 fn Session.cut(edit self, is_stop: Bool = false) {
-  @mark = @film.mark(@mark, @recent, @caption, @print, is_stop: is_stop)
+  @present.mark = @film.mark(@present.mark, @recent, @caption, @print, is_stop: is_stop)
   @recent = []
   @tidy()
 
   // This takes over a million dabs. The oldest Undos go first, and then the slider's past.
   while @film.is_overfull() and @acts.forget_oldest() { @tidy() }
   if @film.is_overfull() {
-    @film.fold(@mark, none, @print)
+    @film.fold(@present.mark, none, @print)
     @tidy()
   }
 }
 
-// Marks the present, with a still so that it's quick to come back to.
-fn Session.moment(edit self) -> Moment {
-  if not @recent.is_empty() or @caption != @film.caption(@mark) { @cut() }
-  if @replay is none { @film.keep_still(@mark, @print) }
+// It gets a still too, so that it's quick to come back to.
+fn Session.mark_present(edit self) -> Moment {
+  if not @recent.is_empty() or @caption != @film.caption(@present.mark) { @cut() }
+  if @replay is none { @film.keep_still(@present.mark, @print) }
   @tidy()
-  Moment { mark: @mark, later: @later, attempt: @attempt }
+  @present
 }
 
 // ## Going back
 
 export fn Session.undo(edit self) {
-  now = @moment()
+  now = @mark_present()
   @go_to(@acts.undo(now) else return)
   @begin_attempt()
 }
@@ -272,16 +280,15 @@ export fn Session.redo(edit self) { @go_to(@acts.redo() else return) }
 
 // Goes to a stop of the slider, or to its end if the pump never went on from that second.
 export fn Session.seek(edit self, second: Size) {
-  end = @later else @moment().mark
+  end = @present.later else @mark_present().mark
   stop = @film.stop_at(second * steps_per_second, end)
-  @go_to(Moment { mark: stop, later: if stop == end { none } else { end }, attempt: @attempt })
+  @go_to(Moment { ..@present, mark: stop, later: if stop == end { none } else { end } })
 }
 
 fn Session.go_to(edit self, moment: Moment) {
-  (@mark, @later, @attempt) = (moment.mark, moment.later, moment.attempt)
-  @caption = @film.caption(@mark)
-  (@recent, @touch, @streak, @has_just_finished) = ([], :lifted, Streak {}, false)
-  @replay = @film.replay_to(@mark)
+  @replay = @film.replay_to(moment.mark)
+  @caption = @film.caption(moment.mark)
+  @start_from(moment)
   @work()
 }
 
@@ -309,7 +316,7 @@ fn slice_for(caption: Caption) -> Int {
 // that its slider is soon quick again.
 fn Session.refill_stills(edit self) {
   begun = @refill.take()
-  gap = @film.first_gap(@later else @mark) else return
+  gap = @film.first_gap(@present.later else @present.mark) else return
   var replay = match take begun {
     some(replay) if replay.goal() == gap => replay
     else => @film.replay_to(gap)
@@ -321,7 +328,7 @@ fn Session.refill_stills(edit self) {
 }
 
 fn Session.tidy(edit self) {
-  var wanted = marks_of(Moment { mark: @mark, later: @later, attempt: @attempt }, 0)
+  var wanted = marks_of(@present, 0)
   if @touch is :landed(before) { wanted += marks_of(before, 0) }
   for k, before in @acts.done { wanted += marks_of(before, @acts.done.size - k) }
   for k, act in @acts.undone {

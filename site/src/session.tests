@@ -275,7 +275,7 @@ test "a print whose force was changed grows again as it did, up to the next chan
 // The label and the attempt that the print ends with, after these moves.
 fn ending_after(edit session: Session, moves: [Move]) -> (Label, Int) {
   for move in moves + [:lift, :pump(255), :pump(255), :pump(255)] { make(edit session, move) }
-  (session.standing().shown.label(), session.attempt)
+  (session.standing().shown.label(), session.present.attempt)
 }
 
 test "an ending is told from another by its ink or its grooves, and not by what's done afterward" {
@@ -332,7 +332,7 @@ fn make_print(edit session: Session) {
 fn longest_replay(session: Session) -> Int {
   List
       .filled_by(11, second => {
-        stop = session.film.stop_at(second * 30, session.later else session.mark)
+        stop = session.film.stop_at(second * 30, session.present.later else session.present.mark)
         session.film.caption(stop).strokes - session.film.replay_to(stop).print.strokes
       })
       .max()
