@@ -5,7 +5,7 @@ import ./deeds { Deed, Streak, stroke_effort }
 import ./film { Film, Limits, MarkId, Replay, Wanted }
 import ./flow/etchings { Etching }
 import ./flow/forces { Force }
-import ./keeping/ranking { Offer }
+import ./keeping/offers { Occasion, Offer, offer_for }
 import ./print { Print, steps_per_second }
 import ./snapshot { Snapshot }
 import ./tools { Dab, Outcome }
@@ -80,23 +80,12 @@ export fn Session.snapshot(self) -> Snapshot {
 
 // ## The shelf
 
-// The print has been left alone for a while, or is about to be left in one of two ways.
-pub type Occasion = waited | going_back | moving_on
-
-// What the shelf should have of the moment shown. A finish gets one chance to take another
-// picture's place, and then has no more until it's moved on from. Going back, or waiting where it
-// has led, never turns the studio's ending into the person's.
-export fn Session.offer(edit self, occasion: Occasion) -> Offer? {
+// What the shelf should have of the moment shown. Once that's taken, a finish is no longer new.
+export fn Session.take_offer(edit self, occasion: Occasion) -> Offer? {
   if @replay is not none { return none }
-  if occasion != :moving_on and not @caption.is_finished() { return none }
-  is_new = replace(edit @has_just_finished, false)
-  (label, needs_room) = match occasion {
-    :moving_on => (@caption.label(), false)
-    :waited if is_new => (@caption.label(), false)
-    :waited | :going_back => (@caption.label_as_finished(), not is_new)
-  }
-
-  Offer { label, attempt: @present.attempt, needs_room }
+  offer = try offer_for(occasion, @caption, @present.attempt, @has_just_finished)
+  @has_just_finished = false
+  offer
 }
 
 // What's drawn for an offer.

@@ -3,7 +3,8 @@ import browser
 import graphics { Texture }
 import router
 import ./drawing/scene
-import ./keeping/ranking { Kept, Offer }
+import ./keeping/offers { Offer }
+import ./keeping/ranking { Kept }
 import ./labels { Label }
 import ./session { Standing }
 import ./snapshot { Snapshot }

@@ -11,8 +11,9 @@ import ./flow/etchings { Etching }
 import ./flow/forces { Force }
 import ./flow/syrups { Syrup }
 import ./inks { Ink }
+import ./keeping/offers { Occasion }
 import ./layout { Layout }
-import ./session { Occasion, Session, Standing }
+import ./session { Session, Standing }
 import ./shelf
 import ./tools { Dab, Tool }
 
@@ -238,7 +239,7 @@ fn stop_everything(edit session: Session) {
 }
 
 fn offer_print(edit session: Session, occasion: Occasion) {
-  offer = session.offer(occasion) else return
+  offer = session.take_offer(occasion) else return
   if shelf.wants(offer) { shelf.add_picture(offer, session.picture()) }
 }
 

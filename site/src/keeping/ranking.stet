@@ -1,13 +1,11 @@
 // Which pictures the shelf keeps. A shelf is a list with its newest picture first, and `saved` has
 // the label of each print that has a file.
 import ../labels { Label }
+import ./offers { Offer }
 
 const shelf_size = 4
 
-// A print that's put forward for the shelf. One that `needs_room` can take no other's place.
-pub data Offer { label: Label, attempt: Int, needs_room: Bool }
-
-// A plate's pictures have the same `attempt` unless it was taken back between them.
+// A picture on the shelf, with the label and attempt that it was offered with.
 pub data Kept<T> { label: Label, attempt: Int, picture: T }
 
 // ## What a print is worth

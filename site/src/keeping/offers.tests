@@ -1,13 +1,12 @@
 // Generated sessions, in which the shelf is offered prints as studio.stet does it, and each picture
 // takes any time to arrive.
 import shading { vec2 }
-import ./caption { Setting }
-import ./film { Limits }
-import ./keeping/ranking { Kept, Offer }
-import ./labels { Label }
-import ./layout { Layout }
-import ./session { Occasion, Session }
-import ./tools { Dab, Tool }
+import ../caption { Setting }
+import ../film { Limits }
+import ../layout { Layout }
+import ../session { Session }
+import ../tools { Dab, Tool }
+import ./ranking { Kept }
 
 const tiny = Setting { layout: Layout { width: 24, height: 14 }, syrup: :honey, seed: 1 }
 
@@ -46,7 +45,7 @@ fn Page.shown(self) -> Label { @session.standing().shown.label() }
 
 fn Page.offer(edit self, occasion: Occasion) {
   is_due = replace(edit @has_just_finished, false) or occasion == :moving_on
-  made = @session.offer(occasion)
+  made = @session.take_offer(occasion)
   expect (made is not none) == (@shown().is_finished or occasion == :moving_on)
   offer = made else return
   expect offer.label.is_same_ending(@shown()) and not (is_due and offer.needs_room)
@@ -176,5 +175,5 @@ test "a finished design that you unseal and finish again is yours" {
 
   page.pump(1800)
   expect page.pumped_out.map(label => label.is_own) == [false, true]
-  expect page.session.offer(:going_back)?.label.title == "Your own print"
+  expect page.session.take_offer(:going_back)?.label.title == "Your own print"
 }
