@@ -1,8 +1,9 @@
 import test_tabs { BrowserTab, TestColor, becomes_true, css, open_tab, wait }
 import ./bench {
-  color, drag, figures, is_blue, is_chosen, is_dark, is_green, is_honey, is_red, open_fresh_plate,
-  open_studio, pump_to_end, run_for, status, title, touch,
+  color, drag, draw_for, figures, is_blue, is_chosen, is_dark, is_green, is_honey, is_red,
+  open_fresh_plate, open_studio, run_for, status, title, touch, wait_for_end,
 }
+import ./pictures { shelf_size }
 
 with test_tabs
 
@@ -14,18 +15,13 @@ test "left alone, the studio finishes a design, shelves it and goes on to the ne
     and is_red(color(tab, 199, 72))
     and is_green(color(tab, 212, 180))
 
-  tab.set_gpu_drawing(false)
-  for _ in 0..30 {
-    if status(tab) == "The pump is running." { wait(1s) }
-  }
-
-  expect status(tab) == "Nothing has a way out." and tab.is_visible("Three Corals")
+  wait_for_end(tab)
+  expect tab.is_visible("Three Corals")
 
   // The shelf needs frames that are really drawn, though not many.
-  tab.set_gpu_drawing(true)
   tab.set_frame_rate(2)
   wait(10s)
-  expect tab.is_visible("Hoarfrost") and tab.attribute("Frost", "aria-pressed") == "true"
+  expect tab.is_visible("Hoarfrost") and is_chosen(tab, "Frost")
   expect is_blue(color(tab, 140, 120)) and is_dark(color(tab, 60, 60))
 
   tab.click("Save Three Corals")
@@ -40,12 +36,12 @@ test "left alone, the studio finishes a design, shelves it and goes on to the ne
 test "a finished design stays while the pump is paused, and for eight seconds once it runs" {
   set_time_limit(6m)
   tab = open_studio()
-  pump_to_end(tab)
+  wait_for_end(tab)
   tab.click("Pause")
+  draw_for(tab, 4s)
   tab.set_frame_rate(2)
-  wait(4s)
   run_for(tab, 16s)
-  expect title(tab) == "Three Corals" and tab.count(css(".shelf button")) == 1
+  expect title(tab) == "Three Corals" and shelf_size(tab) == 1
 
   tab.click("Pump")
   run_for(tab, 7s)

@@ -26,6 +26,13 @@ pub fn run_for(tab: BrowserTab, time: Duration) {
   wait(100ms)
 }
 
+// A picture needs frames that are really drawn, though not many.
+pub fn draw_for(tab: BrowserTab, time: Duration) {
+  tab.set_frame_rate(4)
+  wait(time)
+  tab.set_frame_rate(60)
+}
+
 pub fn drag(tab: BrowserTab, points: [(F64, F64)]) {
   for k, (x, y) in points {
     tab.point_at(css("canvas"), x, y)
@@ -85,16 +92,21 @@ pub fn arrive(tab: BrowserTab) {
   run_for(tab, 0s)
 }
 
-// Pumps without drawing, until nothing has a way out.
-pub fn pump_to_end(tab: BrowserTab) {
+// Lets a pump that's running go on, without drawing, until nothing has a way out.
+pub fn wait_for_end(tab: BrowserTab, most_seconds: Int = 30) {
   tab.set_gpu_drawing(false)
-  if status(tab) == "The pump is paused." { tab.click("Pump") }
-  for _ in 0..40 {
+  for _ in 0..most_seconds {
     if status(tab) == "The pump is running." { wait(1s) }
   }
 
   tab.set_gpu_drawing(true)
   expect status(tab) == "Nothing has a way out."
+}
+
+// Starts the pump if it's paused. A single drop may take longer than a design.
+pub fn pump_to_end(tab: BrowserTab) {
+  if status(tab) == "The pump is paused." { tab.click("Pump") }
+  wait_for_end(tab, most_seconds: 40)
 }
 
 // The figures, and the colors at 48 places all over the plate.
@@ -105,4 +117,26 @@ pub fn look_over(tab: BrowserTab) -> (List<Text>, List<TestColor>) {
 pub fn seal_rim(tab: BrowserTab) {
   tab.click("Seal")
   drag(tab, [(17, 17), (263, 17), (263, 223), (17, 223), (17, 17)])
+}
+
+// A drop that's sealed in is the quickest way to finish a print.
+pub fn seal_in_drop(tab: BrowserTab, x: Int) {
+  tab.click("Madder")
+  touch(tab, F64(x), 120)
+  seal_rim(tab)
+}
+
+// Presses a button, and if that's a tool other than Inject, uses it by the plate's left edge.
+pub fn use_button(tab: BrowserTab, button: Str) {
+  tab.click(button)
+  if ["Etch", "Press", "Seal", "Unseal"].has(button) {
+    touch(tab, 25, 121)
+  } else {
+    draw_for(tab, 500ms)
+  }
+}
+
+pub fn reload_asks(tab: BrowserTab) -> Bool {
+  tab.reload()
+  tab.browser_messages().has("Leave site?")
 }

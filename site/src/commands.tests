@@ -1,5 +1,5 @@
 import test_tabs { BrowserTab, TestColor, css, role }
-import ./bench { color, drag, figures, is_red, open_fresh_plate, run_for, status }
+import ./bench { color, drag, figures, is_chosen, is_red, open_fresh_plate, run_for, status }
 
 with test_tabs
 
@@ -9,7 +9,7 @@ test "the studio can be worked from the keyboard" {
   for key in ["p", "d", "3"] { tab.press(key) }
   run_for(tab, 0s)
   expect status(tab) == "The pump is paused." and figures(tab)[0] != "0"
-  expect tab.attribute("Etch", "aria-pressed") == "true"
+  expect is_chosen(tab, "Etch")
 
   tab.press("n")
   expect tab.is_visible("Hoarfrost")

@@ -47,6 +47,8 @@ pub fn Deed.effort(self) -> Int {
 // The last deed, and how many times in a row it's been done.
 pub data Streak { deed: Deed? = none, length: Int = 0 }
 
-pub fn Streak.length_of(self, deed: Deed) -> Int { if @deed == deed { @length } else { 0 } }
+pub fn Streak.length_of(self, deed: Deed) -> Int {
+  if @deed == deed { @length } else { 0 }
+}
 
 pub fn Streak.after(self, deed: Deed) -> Streak { Streak { deed, length: @length_of(deed) + 1 } }

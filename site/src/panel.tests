@@ -1,8 +1,9 @@
 import test_tabs { BrowserTab, TestColor, becomes_true, css }
 import ./bench {
-  color, difference, drag, figures, is_dark, is_honey, is_red, open_fresh_plate, open_studio,
-  run_for, status, touch,
+  color, difference, drag, figures, is_chosen, is_dark, is_honey, is_red, open_fresh_plate,
+  open_studio, run_for, seal_rim, status, touch,
 }
+import ./pictures { shelf_size }
 
 with test_tabs
 
@@ -61,7 +62,7 @@ test "wax all round turns the whole plate into an island, until some is peeled o
     and is_dark(color(tab, 14, 40))
     and is_dark(color(tab, 265, 120))
 
-  drag(tab, [(17, 17), (263, 17), (263, 223), (17, 223), (17, 17)])
+  seal_rim(tab)
   run_for(tab, 1s)
   expect status(tab) == "Nothing has a way out." and figures(tab) == ["0", "0", "12,444,000"]
   expect is_dark(color(tab, 140, 120))
@@ -105,7 +106,7 @@ test "Polish removes a scratch, and leaves the pattern, the water, the dent and 
   tab.click("Polish")
   run_for(tab, 0s)
   expect (figures(tab), others.map(((x, y)) => color(tab, x, y)), colors_along(tab, 60)) == before
-  expect tab.attribute("Weave", "aria-pressed") == "true" and status(tab) == "The pump is paused."
+  expect is_chosen(tab, "Weave") and status(tab) == "The pump is paused."
 }
 
 test "Polish removes the scratches from before it and no others, however late they're cut" {
@@ -143,7 +144,7 @@ test "a fresh plate has the chosen pattern, and no scratch" {
   scratch(tab, 60)
   tab.click("Treacle")
   run_for(tab, 0s)
-  expect colors_along(tab, 60) == frost and tab.attribute("Frost", "aria-pressed") == "true"
+  expect colors_along(tab, 60) == frost and is_chosen(tab, "Frost")
 
   tab.click("Smooth")
   run_for(tab, 0s)
@@ -186,7 +187,7 @@ test "the pump's controls, the status and the figures need no scrolling, even wi
   }
 
   run_for(tab, 0s)
-  expect becomes_true(2s, () => tab.count(css(".shelf button")) == 4)
+  expect becomes_true(2s, () => shelf_size(tab) == 4)
   tab.set_gpu_drawing(false)
   for (width, height) in [(1200, 720), (390, 780)] {
     tab.resize(width, height)

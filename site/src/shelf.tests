@@ -1,41 +1,18 @@
 import test_tabs { BrowserTab, TestColor, becomes_true, css, wait }
 import ./bench {
-  arrive, go, look_over, pump_to_end, reading, slide_to, slide_to_end, color, difference, drag,
-  figures, is_blue, is_green, is_honey, is_red, open_fresh_plate, open_studio, run_for, status,
-  title, touch, is_dark, seal_rim,
+  arrive, color, drag, draw_for, figures, go, is_blue, is_dark, is_green, is_honey, is_red,
+  look_over, open_fresh_plate, open_studio, pump_to_end, reading, reload_asks, run_for,
+  seal_in_drop, seal_rim, slide_to, slide_to_end, status, title, touch, use_button, wait_for_end,
+}
+import ./pictures {
+  differences, drops_in, has_drop, places, save_by, save_from_shelf, save_whole_shelf, saved_color,
+  shelf_size, shelve_prints, wait_for_shelving,
 }
 import ./png_reader { Image, read_png }
 
 with test_tabs
 
 const paper = TestColor { r: 0xfd, g: 0xfb, b: 0xf6, a: 255 }
-
-fn save_by(tab: BrowserTab, button: Str) -> Image {
-  count = tab.downloads().size
-  tab.click(button)
-  expect becomes_true(2s, () => tab.downloads().size == count + 1)
-  read_png(tab.downloads()[count].body)
-}
-
-// What a picture has for this pixel of the canvas. It's twice as large, and has a wider border.
-fn saved_color(picture: Image, x: Int, y: Int) -> TestColor {
-  four = [(32, 32), (33, 32), (32, 33), (33, 33)].map(
-    ((left, top)) => picture.color_at(left + x * 2, top + y * 2)
-  )
-  TestColor {
-    r: four.sum(seen => seen.r) / 4,
-    g: four.sum(seen => seen.g) / 4,
-    b: four.sum(seen => seen.b) / 4,
-  }
-}
-
-// How a picture differs from the canvas at 99 places, which keep clear of the glass's bright edge.
-fn differences(picture: Image, tab: BrowserTab) -> List<Int> {
-  List.filled_by(99, k => {
-    (x, y) = (25 + k % 11 * 23, 24 + k / 11 * 24)
-    difference(saved_color(picture, x, y), color(tab, F64(x), F64(y)))
-  })
-}
 
 test "a saved picture is the whole print, the right way round and in its own colors, on paper" {
   set_time_limit(180s)
@@ -70,64 +47,25 @@ test "a saved picture is the whole print, the right way round and in its own col
   expect gaps.count(gap => gap <= 3) >= 66 and gaps.all(gap => gap <= 60)
 }
 
-// A drop that's sealed in is the quickest way to finish a print.
-fn seal_in_drop(tab: BrowserTab, x: F64) {
-  tab.click("Madder")
-  touch(tab, x, 120)
-  tab.click("Seal")
-  drag(tab, [(17, 17), (263, 17), (263, 223), (17, 223), (17, 17)])
-}
-
-// The shelf needs frames that are really drawn, though not many.
-fn draw_for(tab: BrowserTab, time: Duration) {
-  tab.set_frame_rate(4)
-  wait(time)
-  tab.set_frame_rate(60)
-}
-
-fn finish_with_drop(tab: BrowserTab, x: F64) {
-  seal_in_drop(tab, x)
-  run_for(tab, 2500ms)
-  draw_for(tab, 1s)
-}
-
-fn finish_design(tab: BrowserTab) {
-  tab.set_gpu_drawing(false)
-  for _ in 0..30 {
-    if status(tab) == "The pump is running." { wait(1s) }
-  }
-
-  tab.set_gpu_drawing(true)
-  expect status(tab) == "Nothing has a way out."
-}
-
-const places = [40, 90, 140, 190, 240]
-
-// Where each of the shelf's pictures has a drop.
-fn drops_on_shelf(tab: BrowserTab) -> List<List<Int>> {
-  List.filled_by(tab.count(css(".shelf button")), k => {
-    picture = save_by(tab, css(".shelf button:nth-of-type({k + 1})"))
-    places.filter(x => is_red(saved_color(picture, x, 120)))
-  })
-}
-
 test "the shelf keeps the last four prints, with the newest first" {
   set_time_limit(360s)
   tab = open_fresh_plate()
   for x in places {
-    finish_with_drop(tab, F64(x))
+    seal_in_drop(tab, x)
+    wait_for_shelving(tab)
     tab.click("Honey")
     run_for(tab, 300ms)
   }
 
-  expect drops_on_shelf(tab) == [[240], [190], [140], [90]]
+  expect drops_in(save_whole_shelf(tab)) == [[240], [190], [140], [90]]
 }
 
 test "a print that's unsealed and finished again replaces its picture on the shelf" {
   set_time_limit(180s)
   tab = open_fresh_plate()
-  finish_with_drop(tab, 40)
-  expect status(tab) == "Nothing has a way out." and drops_on_shelf(tab) == [[40]]
+  seal_in_drop(tab, 40)
+  wait_for_shelving(tab)
+  expect status(tab) == "Nothing has a way out." and drops_in(save_whole_shelf(tab)) == [[40]]
 
   before = figures(tab)
   tab.click("Unseal")
@@ -135,8 +73,9 @@ test "a print that's unsealed and finished again replaces its picture on the she
   run_for(tab, 500ms)
   expect status(tab) == "The pump is running." and figures(tab)[0] != before[0]
 
-  finish_with_drop(tab, 190)
-  expect drops_on_shelf(tab) == [[40, 190]]
+  seal_in_drop(tab, 190)
+  wait_for_shelving(tab)
+  expect drops_in(save_whole_shelf(tab)) == [[40, 190]]
 
   // Left unfinished, it goes beside the finished picture.
   tab.click("Unseal")
@@ -145,7 +84,7 @@ test "a print that's unsealed and finished again replaces its picture on the she
   touch(tab, 90, 120)
   tab.click("Honey")
   draw_for(tab, 1s)
-  expect drops_on_shelf(tab) == [[40, 90, 190], [40, 190]]
+  expect drops_in(save_whole_shelf(tab)) == [[40, 90, 190], [40, 190]]
 }
 
 test "a finished print is shelved even if a fresh plate follows at once" {
@@ -154,13 +93,13 @@ test "a finished print is shelved even if a fresh plate follows at once" {
   seal_in_drop(tab, 40)
   tab.click("Honey")
   draw_for(tab, 1s)
-  expect drops_on_shelf(tab) == [[40]]
+  expect drops_in(save_whole_shelf(tab)) == [[40]]
 }
 
 test "a design that finishes as its tab is hidden is shelved, and the next one isn't" {
   set_time_limit(180s)
   tab = open_studio()
-  finish_design(tab)
+  wait_for_end(tab)
   tab.hide()
   wait(1m)
   tab.show()
@@ -189,22 +128,23 @@ test "a picture is of the print that it was meant for, however late it's drawn" 
   draw_for(tab, if delay == :lost_gpu { 3s } else { 1s })
   expect tab.downloads().map(file => file.name) == ["Your own print.png"]
   expect is_red(saved_color(read_png(tab.downloads()[0].body), 40, 120))
-  expect drops_on_shelf(tab) == [[40]]
+  expect drops_in(save_whole_shelf(tab)) == [[40]]
 }
 
 test "the studio's designs don't push a person's print off the shelf" {
   set_time_limit(1440s)
   tab = open_fresh_plate()
-  finish_with_drop(tab, 40)
+  seal_in_drop(tab, 40)
+  wait_for_shelving(tab)
   for _ in 0..4 {
     tab.click("Next")
     draw_for(tab, 500ms)
-    finish_design(tab)
+    wait_for_end(tab)
   }
 
   tab.click("Next")
   draw_for(tab, 1s)
-  expect tab.count(css(".shelf button")) == 4 and tab.is_visible("Save Moon in a Thicket")
+  expect shelf_size(tab) == 4 and tab.is_visible("Save Moon in a Thicket")
   expect tab.is_visible("Save Your own print")
 }
 
@@ -217,7 +157,7 @@ test "a stray key doesn't destroy a person's unfinished print" {
   for _ in 0..2 {
     tab.press("n")
     draw_for(tab, 1s)
-    expect drops_on_shelf(tab) == [[90]]
+    expect drops_in(save_whole_shelf(tab)) == [[90]]
   }
 }
 
@@ -245,18 +185,7 @@ test "a reload asks just when it would lose a person's print that they haven't s
     draw_for(tab, 750ms)
   }
 
-  tab.reload()
-  expect tab.browser_messages().has("Leave site?") == asks
-}
-
-// Takes a step with no water in it. Each tool is used at the same place.
-fn set_up(tab: BrowserTab, button: Str) {
-  tab.click(button)
-  if ["Etch", "Press", "Seal", "Unseal"].has(button) {
-    touch(tab, 25, 121)
-  } else {
-    draw_for(tab, 500ms)
-  }
+  expect reload_asks(tab) == asks
 }
 
 test "a reload asks before it loses the handwork on a dry plate, which is never shelved" {
@@ -274,18 +203,17 @@ test "a reload asks before it loses the handwork on a dry plate, which is never 
     ("Etch,Honey", false),
   )
   tab = open_fresh_plate()
-  for step in steps.split(',') { set_up(tab, step) }
+  for step in steps.split(',') { use_button(tab, step) }
   expect tab.downloads().size == Int(steps.ends_with("Save")) and not tab.is_visible(css(".shelf"))
 
-  tab.reload()
-  expect tab.browser_messages().has("Leave site?") == asks
+  expect reload_asks(tab) == asks
 }
 
 test "with no GPU to draw a dry plate's new scratch, a reload after Save still asks" {
   set_time_limit(3m)
   tab = open_fresh_plate()
   tab.lose_gpu(missing_for: 1m)
-  for step in ["Etch", "Save"] { set_up(tab, step) }
+  for step in ["Etch", "Save"] { use_button(tab, step) }
   expect tab.downloads().is_empty() and reload_asks(tab)
 }
 
@@ -337,24 +265,12 @@ test "a full-size print gets plainly lighter to its end, on the screen and in it
 
 // ## Going back
 
-fn finish_for_shelf(tab: BrowserTab) {
-  pump_to_end(tab)
-  run_for(tab, 2s)
-  draw_for(tab, 1500ms)
-}
-
-fn shelf_size(tab: BrowserTab) -> Int { tab.count(css(".shelf button")) }
-
-fn reload_asks(tab: BrowserTab) -> Bool {
-  tab.reload()
-  tab.browser_messages().has("Leave site?")
-}
-
 test "a print that's pumped again from five seconds ends the same, and is shelved once" {
   set_time_limit(6m)
   tab = open_fresh_plate()
   touch(tab, 140, 120)
-  finish_for_shelf(tab)
+  pump_to_end(tab)
+  wait_for_shelving(tab)
   ending = look_over(tab)
   _ = save_by(tab, "Save")
 
@@ -364,7 +280,8 @@ test "a print that's pumped again from five seconds ends the same, and is shelve
   expect status(tab) == "Nothing has a way out." and look_over(tab) == ending
 
   slide_to(tab, 5)
-  finish_for_shelf(tab)
+  pump_to_end(tab)
+  wait_for_shelving(tab)
   expect look_over(tab) == ending and shelf_size(tab) == 1
   expect not reload_asks(tab)
 }
@@ -375,20 +292,22 @@ test "a print that ends differently only in its ink is shelved beside the first,
   tab.click("Pause")
   tab.click("Indigo")
   touch(tab, 140, 120)
-  finish_for_shelf(tab)
+  pump_to_end(tab)
+  wait_for_shelving(tab)
   first = figures(tab)
   _ = save_by(tab, "Save")
 
   go(tab, "Undo")
   tab.click("Madder")
   touch(tab, 140, 120)
-  finish_for_shelf(tab)
+  pump_to_end(tab)
+  wait_for_shelving(tab)
   expect figures(tab) == first and shelf_size(tab) == 2
-  expect is_blue(saved_color(save_by(tab, css(".shelf button:nth-of-type(2)")), 140, 120))
+  expect is_blue(saved_color(save_from_shelf(tab, 2), 140, 120))
   if each(true, false) {
     expect reload_asks(tab)
   } else {
-    expect is_red(saved_color(save_by(tab, css(".shelf button:nth-of-type(1)")), 140, 120))
+    expect is_red(saved_color(save_from_shelf(tab, 1), 140, 120))
     expect not reload_asks(tab)
   }
 }
@@ -397,7 +316,8 @@ test "Save gives the moment shown, and a scratch there drops the later part unti
   set_time_limit(24m)
   tab = open_fresh_plate()
   touch(tab, 80, 120)
-  finish_for_shelf(tab)
+  pump_to_end(tab)
+  wait_for_shelving(tab)
   (ending, at_end) = (look_over(tab), reading(tab))
   whole = save_by(tab, "Save")
 
@@ -440,7 +360,7 @@ test "a reload asks about the slider's end too, and that's the print that's shel
     draw_for(tab, 750ms)
   }
 
-  if steps == "Save,look,Next" { expect drops_on_shelf(tab) == [[40, 190]] }
+  if steps == "Save,look,Next" { expect drops_in(save_whole_shelf(tab)) == [[40, 190]] }
   expect reload_asks(tab) == asks
 }
 
@@ -450,7 +370,7 @@ test "a print that has just finished is shelved even if it's undone at once" {
   seal_in_drop(tab, 40)
   go(tab, "Undo")
   draw_for(tab, 1s)
-  expect drops_on_shelf(tab) == [[40]]
+  expect drops_in(save_whole_shelf(tab)) == [[40]]
 }
 
 test "going back to a print that has left a full shelf pushes no other off" {
@@ -458,7 +378,7 @@ test "going back to a print that has left a full shelf pushes no other off" {
   tab = open_fresh_plate()
   for x in places {
     if x != 40 { tab.click("Honey") }
-    seal_in_drop(tab, F64(x))
+    seal_in_drop(tab, x)
   }
 
   // Each of the later plates took three acts.
@@ -468,7 +388,7 @@ test "going back to a print that has left a full shelf pushes no other off" {
   draw_for(tab, 4s)
   tab.press("ctrl+z")
   draw_for(tab, 1s)
-  expect drops_on_shelf(tab) == [[240], [190], [140], [90]]
+  expect drops_in(save_whole_shelf(tab)) == [[240], [190], [140], [90]]
 }
 
 test "a force makes the opening design a print of yours, unless a fresh plate comes first" {
@@ -499,7 +419,8 @@ test "a second ending replaces the unsaved first, unless it's saved before its p
   set_time_limit(6m)
   is_saved = each(false, true)
   tab = open_fresh_plate()
-  finish_with_drop(tab, 140)
+  seal_in_drop(tab, 140)
+  wait_for_shelving(tab)
   expect shelf_size(tab) == 1
   tab.click("Unseal")
   touch(tab, 255, 120)
@@ -510,33 +431,22 @@ test "a second ending replaces the unsaved first, unless it's saved before its p
   expect shelf_size(tab) == 1 + Int(is_saved) and reload_asks(tab)
 }
 
-// The picture at this place on the shelf, counting from 1. Looking at it saves it.
-fn shelved(tab: BrowserTab, place: Int) -> Image {
-  save_by(tab, css(".shelf button:nth-of-type({place})"))
-}
-
-fn has_drop(picture: Image, x: Int) -> Bool { is_red(saved_color(picture, x, 120)) }
-
-// Moving on shelves a print without the wait.
-fn finish_and_move_on(tab: BrowserTab, x: Int) {
-  seal_in_drop(tab, F64(x))
-  tab.click("Honey")
-  draw_for(tab, 500ms)
-}
-
 test "saved prints leave a full shelf before an unsaved one does" {
   set_time_limit(6m)
   tab = open_fresh_plate()
   for x in places {
-    finish_and_move_on(tab, x)
-    if x != 40 { expect has_drop(shelved(tab, 1), x) }
+    shelve_prints(tab, [x])
+    if x != 40 { expect has_drop(save_from_shelf(tab, 1), x) }
   }
 
   if each(true, false) {
     expect shelf_size(tab) == 4 and reload_asks(tab)
   } else {
     // The first look saves the last of them, and that moves nothing.
-    for _ in 0..2 { expect drops_on_shelf(tab) == [[240], [190], [140], [40]] }
+    for _ in 0..2 {
+      expect drops_in(save_whole_shelf(tab)) == [[240], [190], [140], [40]]
+    }
+
     expect not reload_asks(tab)
   }
 }
@@ -545,14 +455,14 @@ test "saved prints keep a design off a full shelf, but not an unfinished print" 
   set_time_limit(12m)
   tab = open_fresh_plate()
   for x in places[..4] {
-    finish_and_move_on(tab, x)
-    expect has_drop(shelved(tab, 1), x)
+    shelve_prints(tab, [x])
+    expect has_drop(save_from_shelf(tab, 1), x)
   }
 
   tab.click("Next")
-  finish_design(tab)
+  wait_for_end(tab)
   draw_for(tab, 4s)
-  expect drops_on_shelf(tab) == [[190], [140], [90], [40]]
+  expect drops_in(save_whole_shelf(tab)) == [[190], [140], [90], [40]]
 
   tab.click("Honey")
   tab.click("Inject")
@@ -562,25 +472,25 @@ test "saved prints keep a design off a full shelf, but not an unfinished print" 
   if each(true, false) {
     expect reload_asks(tab)
   } else {
-    expect drops_on_shelf(tab) == [[240], [190], [140], [90]]
+    expect drops_in(save_whole_shelf(tab)) == [[240], [190], [140], [90]]
   }
 }
 
 test "a print that's saved before it's shelved doesn't push an unsaved one off" {
   set_time_limit(6m)
   tab = open_fresh_plate()
-  for x in places[..4] { finish_and_move_on(tab, x) }
+  shelve_prints(tab, places[..4])
   seal_in_drop(tab, 240)
   tab.click("Save")
   tab.click("Honey")
   draw_for(tab, 1s)
-  expect drops_on_shelf(tab) == [[190], [140], [90], [40]]
+  expect drops_in(save_whole_shelf(tab)) == [[190], [140], [90], [40]]
 }
 
 test "a saved design is still saved once a pattern or a force has made it yours" {
   set_time_limit(6m)
   tab = open_studio()
-  finish_design(tab)
+  wait_for_end(tab)
   tab.click("Pause")
   _ = save_by(tab, "Save")
   for button in ["Hard", "Web", "Honey"] {
@@ -596,34 +506,34 @@ test "a saved design is still saved once a pattern or a force has made it yours"
 test "a print that's undone as soon as it's finished takes its place on a full shelf" {
   set_time_limit(6m)
   tab = open_fresh_plate()
-  for x in places[..4] { finish_and_move_on(tab, x) }
+  shelve_prints(tab, places[..4])
   seal_in_drop(tab, 240)
   go(tab, "Undo")
   draw_for(tab, 1s)
-  expect drops_on_shelf(tab) == [[240], [190], [140], [90]]
+  expect drops_in(save_whole_shelf(tab)) == [[240], [190], [140], [90]]
 }
 
 test "going back from a finished design that's been made yours pushes no print off" {
   set_time_limit(12m)
   (act, way_back) = each(("Hard", "Undo"), ("Etch", "Undo"), ("Hard", "slider"))
   tab = open_fresh_plate()
-  for x in places[..4] { finish_and_move_on(tab, x) }
+  shelve_prints(tab, places[..4])
   tab.click("Next")
-  finish_design(tab)
+  wait_for_end(tab)
   draw_for(tab, 4s)
   tab.click("Pause")
-  set_up(tab, act)
+  use_button(tab, act)
   expect title(tab) == "Your own print"
   if way_back == "Undo" { go(tab, "Undo") } else { slide_to(tab, 5) }
   draw_for(tab, 1s)
-  expect title(tab) == "Hoarfrost" and drops_on_shelf(tab) == [[190], [140], [90], [40]]
+  expect title(tab) == "Hoarfrost" and drops_in(save_whole_shelf(tab)) == [[190], [140], [90], [40]]
 }
 
 test "going back from a finished design that's been made yours shelves it as the studio's" {
   set_time_limit(6m)
   is_shelved_first = each(true, false)
   tab = open_studio()
-  finish_design(tab)
+  wait_for_end(tab)
   if is_shelved_first { draw_for(tab, 4s) }
   expect shelf_size(tab) == Int(is_shelved_first)
   for button in ["Pause", "Hard"] { tab.click(button) }
@@ -635,7 +545,7 @@ test "going back from a finished design that's been made yours shelves it as the
 test "quick Undos through two finishes of a plate push no print off" {
   set_time_limit(6m)
   tab = open_fresh_plate()
-  for x in places[..3] { finish_and_move_on(tab, x) }
+  shelve_prints(tab, places[..3])
   seal_in_drop(tab, 190)
   tab.click("Unseal")
   touch(tab, 255, 120)
@@ -645,7 +555,7 @@ test "quick Undos through two finishes of a plate push no print off" {
   expect status(tab) == "Nothing has a way out."
   for _ in 0..3 { tab.press("ctrl+z") }
   draw_for(tab, 1s)
-  expect drops_on_shelf(tab) == [[190], [140], [90], [40]]
+  expect drops_in(save_whole_shelf(tab)) == [[190], [140], [90], [40]]
 }
 
 // ## What a picture shows
@@ -653,10 +563,11 @@ test "quick Undos through two finishes of a plate push no print off" {
 test "handwork on a shelved print doesn't renew its picture, or make it unsaved" {
   set_time_limit(6m)
   tab = open_fresh_plate()
-  finish_with_drop(tab, 40)
-  picture = shelved(tab, 1)
-  for step in ["Etch", "Web", "Honey"] { set_up(tab, step) }
-  expect shelf_size(tab) == 1 and shelved(tab, 1) == picture and not reload_asks(tab)
+  seal_in_drop(tab, 40)
+  wait_for_shelving(tab)
+  picture = save_from_shelf(tab, 1)
+  for step in ["Etch", "Web", "Honey"] { use_button(tab, step) }
+  expect shelf_size(tab) == 1 and save_from_shelf(tab, 1) == picture and not reload_asks(tab)
 }
 
 test "a finished print's picture has its islands set, however soon it's left" {
@@ -682,7 +593,7 @@ test "a finished print's picture has its islands set, however soon it's left" {
   draw_for(tab, 1s)
   run_for(tab, 9s)
   expect shelf_size(tab) == 1
-  picture = shelved(tab, 1)
+  picture = save_from_shelf(tab, 1)
   expect is_dark(saved_color(picture, 50, 50)) and picture == save_by(tab, "Save")
   expect is_honey(saved_color(read_png(tab.downloads()[0].body), 50, 50))
 }
