@@ -8,7 +8,7 @@ import ./pictures { shelf_size }
 with test_tabs
 
 test "left alone, the studio finishes a design, shelves it and goes on to the next" {
-  set_time_limit(720s)
+  set_time_limit(12m)
   tab = open_studio()
   expect tab.is_visible("Fingers Between Glass Plates") and tab.is_visible("Three Corals")
   expect is_blue(color(tab, 105, 128))
@@ -59,7 +59,7 @@ test "choosing an ink takes up Inject, and leaves a design to the studio" {
 }
 
 test "a touch puts a drop of the chosen ink under the pointer" {
-  set_time_limit(180s)
+  set_time_limit(3m)
   tab = open_fresh_plate()
   expect status(tab) == "Waiting for a drop." and figures(tab) == ["0", "0", "0"]
   expect is_honey(color(tab, 60, 70)) and is_dark(color(tab, 3, 70))
@@ -84,7 +84,7 @@ fn Fit.color(self, tab: BrowserTab, column: F64, row: F64) -> TestColor {
 }
 
 test "when the window changes shape, the print is refitted and a touch still lands under the pointer" {
-  set_time_limit(180s)
+  set_time_limit(3m)
   fit = each(wide, tall)
   tab = open_fresh_plate()
   tab.click("Pause")
@@ -109,7 +109,7 @@ test "when the window changes shape, the print is refitted and a touch still lan
 }
 
 test "two fingers can inject at once" {
-  set_time_limit(180s)
+  set_time_limit(3m)
   tab = open_fresh_plate()
   tab.finger_down(css("canvas"), 60, 60, finger: 1)
   tab.finger_down(css("canvas"), 200, 60, finger: 2)
@@ -121,7 +121,7 @@ test "two fingers can inject at once" {
 }
 
 test "pausing holds the water still" {
-  set_time_limit(180s)
+  set_time_limit(3m)
   tab = open_fresh_plate()
   touch(tab, 140, 120)
   tab.click("Pause")
@@ -135,7 +135,7 @@ test "pausing holds the water still" {
 }
 
 test "pausing also holds a design whose first steps are being hurried" {
-  set_time_limit(180s)
+  set_time_limit(3m)
   tab = open_studio()
   tab.click("Pause")
   before = figures(tab)
@@ -153,7 +153,7 @@ test "a fresh plate leaves the pump paused, and the next design starts it" {
 }
 
 test "a print lightens as it grows, and ends with all its honey set into dark islands" {
-  set_time_limit(720s)
+  set_time_limit(12m)
   tab = open_fresh_plate()
   tab.click("Indigo")
   touch(tab, 140, 120)
@@ -192,7 +192,7 @@ fn count_bands(line: [TestColor]) -> Int {
 }
 
 test "a bloom has growth rings inside it, and lines of pressure around it" {
-  set_time_limit(180s)
+  set_time_limit(3m)
   tab = open_fresh_plate()
   touch(tab, 80, 120)
   run_for(tab, 7s)
@@ -205,7 +205,7 @@ test "a bloom has growth rings inside it, and lines of pressure around it" {
 }
 
 test "a print outlasts a lost GPU" {
-  set_time_limit(180s)
+  set_time_limit(3m)
   tab = open_fresh_plate()
   touch(tab, 60, 70)
   tab.lose_gpu(missing_for: 1s)

@@ -4,7 +4,7 @@ import ./bench { color, drag, figures, is_chosen, is_red, open_fresh_plate, run_
 with test_tabs
 
 test "the studio can be worked from the keyboard" {
-  set_time_limit(180s)
+  set_time_limit(3m)
   tab = open_fresh_plate()
   for key in ["p", "d", "3"] { tab.press(key) }
   run_for(tab, 0s)
@@ -22,7 +22,7 @@ test "the studio can be worked from the keyboard" {
 }
 
 test "holding a shortcut's key does no more than pressing it" {
-  set_time_limit(180s)
+  set_time_limit(3m)
   tab = open_fresh_plate()
   for command in commands {
     keys = command.keys.replace("mod", "ctrl").split('+').list()
@@ -41,7 +41,7 @@ test "holding a shortcut's key does no more than pressing it" {
 }
 
 test "the keyboard can choose where a drop goes" {
-  set_time_limit(180s)
+  set_time_limit(3m)
   tab = open_fresh_plate()
   tab.press_in("Inject", "shift+tab")
   for key in ["left", "left", "left", "up", "up", "space"] { tab.press(key) }
@@ -58,7 +58,7 @@ fn look(tab: BrowserTab) -> (List<Text>, List<TestColor>) {
 }
 
 test "each tool does the same from the keyboard as from the mouse" {
-  set_time_limit(360s)
+  set_time_limit(6m)
   tool = Tool.all[each(0..Tool.all.size)]
   tab = open_fresh_plate()
   tab.click("Pause")
@@ -93,7 +93,7 @@ test "each tool does the same from the keyboard as from the mouse" {
 }
 
 test "the keyboard's tool is lifted if the focus leaves the plate" {
-  set_time_limit(180s)
+  set_time_limit(3m)
   tab = open_fresh_plate()
   tab.click("Pause")
   tab.press_in("Inject", "shift+tab")

@@ -2,7 +2,7 @@ import ./layout { Layout }
 import ./print { Print }
 
 test "every design gets water flowing, on a plate of any shape" {
-  set_time_limit(120s)
+  set_time_limit(2m)
   (width, height) = each((40, 40), (40, 200), (200, 40))
   layout = Layout { width, height }
   for design in Design.all {
@@ -28,7 +28,7 @@ table strokes_and_fingerprint(design: Design) -> (Int, u64) {
 }
 
 test "left alone, each design ends with the same water, ink and time in every cell as it always has" {
-  set_time_limit(120s)
+  set_time_limit(2m)
   (design, layout) = (Design.all[each(0..Design.all.size)], Layout { width: 100, height: 60 })
   var sheet = Print(layout, design.syrup, 1)
   sheet.etch(design.etching)

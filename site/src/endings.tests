@@ -44,7 +44,7 @@ fn open_outlets(sheet: Print) -> Int {
 }
 
 test "a print ends when wax has left it just one outlet" {
-  set_time_limit(120s)
+  set_time_limit(2m)
   var sheet = Print(small, each(Syrup.nectar, :honey, :treacle), 1)
   sheet.set_force(each(Force.gentle, :steady, :hard))
   use_at(edit sheet, :seal, [
@@ -58,7 +58,7 @@ test "a print ends when wax has left it just one outlet" {
 }
 
 test "a print ends under thumbs that never lift" {
-  set_time_limit(120s)
+  set_time_limit(2m)
   var sheet = Print(small, each(Syrup.nectar, :honey, :treacle), 1)
   sheet.set_force(each(Force.gentle, :steady, :hard))
 
@@ -70,7 +70,7 @@ test "a print ends under thumbs that never lift" {
 }
 
 test "a finished print starts again when it's unsealed, and ends again" {
-  set_time_limit(120s)
+  set_time_limit(2m)
   var sheet = Print(small, each(Syrup.nectar, :honey, :treacle), 1)
   use_at(edit sheet, :seal, everywhere(10))
   use_at(edit sheet, :unseal, [vec2(0, 20)])
@@ -92,7 +92,7 @@ test "a finished print starts again when it's unsealed, and ends again" {
 }
 
 test "every design ends, so the studio can go on to the next" {
-  set_time_limit(120s)
+  set_time_limit(2m)
   design = Design.all[each(0..Design.all.size)]
   layout = each(Layout { width: 40, height: 70 }, Layout { width: 100, height: 60 })
   var sheet = Print(layout, design.syrup, 1)
@@ -103,7 +103,7 @@ test "every design ends, so the studio can go on to the next" {
 }
 
 test "a print ends however often the force is changed" {
-  set_time_limit(120s)
+  set_time_limit(2m)
   var sheet = Print(small, each(Syrup.nectar, :honey, :treacle), 1)
   strokes_between = each(1, 7, 45)
   use_at(edit sheet, :inject, [vec2(8, 32)])
@@ -129,7 +129,7 @@ test "a print ends whatever was done to it" (
   seed: u32,
   moves: Moves,
 ) {
-  set_time_limit(120s)
+  set_time_limit(2m)
   var sheet = Print(small, syrup, seed)
   sheet.etch(etching)
   use_at(edit sheet, :inject, [vec2(20, 20)])

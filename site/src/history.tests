@@ -97,7 +97,7 @@ fn watch_session(syrup: Syrup, seed: u32, moves: [Move]) {
 }
 
 test "a print shows which ink reached each cell, and when" (syrup: Syrup, seed: u32, moves: Moves) {
-  set_time_limit(120s)
+  set_time_limit(2m)
   watch_session(syrup, seed, moves)
 }
 

@@ -8,7 +8,7 @@ import ./pictures { shelf_size }
 with test_tabs
 
 test "a held thumb shows colored rings around itself, and moves no liquid" {
-  set_time_limit(180s)
+  set_time_limit(3m)
   tab = open_fresh_plate()
   (near, far) = (color(tab, 90, 140), color(tab, 190, 100))
   tab.click("Press")
@@ -24,7 +24,7 @@ test "a held thumb shows colored rings around itself, and moves no liquid" {
 }
 
 test "scratches and patterns show where they're cut, and a scratch shows under every pattern" {
-  set_time_limit(180s)
+  set_time_limit(3m)
   tab = open_fresh_plate()
   (scratched, ruled, clear) = (color(tab, 85, 59), color(tab, 144, 137), color(tab, 152, 132))
   tab.click("Frost")
@@ -44,7 +44,7 @@ test "scratches and patterns show where they're cut, and a scratch shows under e
 }
 
 test "syrup beads up at the edge that's nearest to the water" {
-  set_time_limit(180s)
+  set_time_limit(3m)
   tab = open_fresh_plate()
   expect is_dark(color(tab, 16, 115))
   touch(tab, 40, 115)
@@ -54,7 +54,7 @@ test "syrup beads up at the edge that's nearest to the water" {
 }
 
 test "wax all round turns the whole plate into an island, until some is peeled off" {
-  set_time_limit(180s)
+  set_time_limit(3m)
   tab = open_fresh_plate()
   tab.click("Seal")
   touch(tab, 25, 120)
@@ -86,7 +86,7 @@ fn colors_along(tab: BrowserTab, y: F64) -> List<TestColor> {
 }
 
 test "Polish removes a scratch, and leaves the pattern, the water, the dent and the wax" {
-  set_time_limit(180s)
+  set_time_limit(3m)
   tab = open_fresh_plate()
   tab.click("Weave")
   touch(tab, 200, 70)
@@ -110,7 +110,7 @@ test "Polish removes a scratch, and leaves the pattern, the water, the dent and 
 }
 
 test "Polish removes the scratches from before it and no others, however late they're cut" {
-  set_time_limit(180s)
+  set_time_limit(3m)
   tab = open_fresh_plate()
   (upper, lower) = (colors_along(tab, 60), colors_along(tab, 160))
 
@@ -124,7 +124,7 @@ test "Polish removes the scratches from before it and no others, however late th
 }
 
 test "Polish leaves a design to the studio" {
-  set_time_limit(180s)
+  set_time_limit(3m)
   tab = open_studio()
   tab.click("Polish")
   run_for(tab, 0s)
@@ -132,7 +132,7 @@ test "Polish leaves a design to the studio" {
 }
 
 test "a fresh plate has the chosen pattern, and no scratch" {
-  set_time_limit(180s)
+  set_time_limit(3m)
   tab = open_fresh_plate()
   tab.click("Frost")
   tab.click("Treacle")
@@ -152,7 +152,7 @@ test "a fresh plate has the chosen pattern, and no scratch" {
 }
 
 test "a scratch that's under way as the plate is changed doesn't go on across the new one" {
-  set_time_limit(180s)
+  set_time_limit(3m)
   way_on = each("Treacle", "Next")
   tab = open_fresh_plate()
   tab.click("Etch")
@@ -179,7 +179,7 @@ fn is_in_view(tab: BrowserTab, target: Str, width: Int, height: Int) -> Bool {
 }
 
 test "the pump's controls, the status and the figures need no scrolling, even with a full shelf" {
-  set_time_limit(360s)
+  set_time_limit(6m)
   tab = open_fresh_plate()
   for _ in 0..4 {
     tab.press("d")
@@ -200,7 +200,7 @@ test "the pump's controls, the status and the figures need no scrolling, even wi
 }
 
 test "How it works opens at its beginning, though it's longer than the window" {
-  set_time_limit(180s)
+  set_time_limit(3m)
   tab = open_studio()
   tab.click("How it works")
   expect tab.bounding_box(css("dialog h2")).y > 0

@@ -18,7 +18,7 @@ fn count_fingers(print: Print, radius: F32) -> Int {
 }
 
 test "a round drop splits into fingers" {
-  set_time_limit(120s)
+  set_time_limit(2m)
   var print = Print(small, :honey, 1)
   expect print.inject(middle, :indigo)
   run_for(edit print, 250)
@@ -26,7 +26,7 @@ test "a round drop splits into fingers" {
 }
 
 test "the thicker the syrup, the more fingers it grows" {
-  set_time_limit(120s)
+  set_time_limit(2m)
   counts = [Syrup.nectar, :honey, :treacle].map(syrup => {
     var print = Print(small, syrup, 1)
     expect print.inject(middle, :indigo)
@@ -58,7 +58,7 @@ test "a drop lands where it's put, or at the nearest syrup if that's off the pla
 }
 
 test "the water runs until all the syrup that's left is cut off, and then stops" {
-  set_time_limit(120s)
+  set_time_limit(2m)
   var print = Print(Layout { width: 40, height: 30 }, each(Syrup.nectar, :honey, :treacle), 2)
   expect print.inject(vec2(12, 12), :indigo)
   expect print.apply(Dab { tool: :press, at: vec2(30, 20) }).is_accepted()
@@ -93,7 +93,7 @@ fn water_within(print: Print, radius: F32, at: Vec2) -> Int {
 }
 
 test "fingers turn away from where the glass is pressed" {
-  set_time_limit(120s)
+  set_time_limit(2m)
   side = each(vec2(22, 0), vec2(0, -22))
   var print = Print(small, :honey, 1)
   for _ in 0..10 {
@@ -116,7 +116,7 @@ test "a dent springs back slowly, and only while water moves" {
 }
 
 test "a finger races along a scratched groove, whichever way it points" {
-  set_time_limit(120s)
+  set_time_limit(2m)
   heading = direction(F32(each(0.5, 2.0, 4.4)))
   var print = Print(small, :honey, 1)
   for dab in Dab { tool: :etch, at: middle }.trail_to(middle + heading * 42) {
@@ -170,7 +170,7 @@ data Move { tool: Tool, x: Place, y: Place, steps: Place }
 type Moves = List<Move> where it.size <= 12
 
 test "a drop on loose syrup always fills the cell that it lands on" (moves: Moves) {
-  set_time_limit(120s)
+  set_time_limit(2m)
   var print = Print(Layout { width: 30, height: 30 }, :honey, 1)
   for move in moves {
     cell = move.y * 30 + move.x
@@ -183,7 +183,7 @@ test "a drop on loose syrup always fills the cell that it lands on" (moves: Move
 }
 
 test "a dab says that it changed the plate just when it did" (moves: Moves) {
-  set_time_limit(120s)
+  set_time_limit(2m)
   var print = Print(Layout { width: 30, height: 30 }, :honey, 1)
   for move in moves {
     // A thumb that's held stops sinking in the end.
@@ -198,7 +198,7 @@ test "a dab says that it changed the plate just when it did" (moves: Moves) {
 }
 
 test "a print that's packed and unpacked goes on exactly as one that wasn't" (moves: Moves) {
-  set_time_limit(120s)
+  set_time_limit(2m)
   layout = Layout { width: 30, height: 30 }
   var kept = Print(layout, :honey, 1), packed = Print(layout, :honey, 1)
   for move in [Move { tool: :inject, x: 8, y: 8, steps: 9 }] + moves {
@@ -235,7 +235,7 @@ fn scratch_line(edit print: Print, to: Vec2) {
 }
 
 test "a scratch outlasts the patterns that are tried over it, and a finger still races along it" {
-  set_time_limit(120s)
+  set_time_limit(2m)
   heading = direction(0.5)
   var print = Print(small, :honey, 1)
   scratch_line(edit print, middle + heading * 42)
@@ -279,7 +279,7 @@ fn handwork(print: Print) -> (List<F32>, List<(u8, Bool)>) {
 test "a plate is a set-up just while it's dry, and differs from a fresh one by more than its pattern" (
   steps: Preparations,
 ) {
-  set_time_limit(120s)
+  set_time_limit(2m)
   layout = Layout { width: 30, height: 30 }
   var print = Print(layout, :honey, 1), pattern = Etching.smooth
   fresh = handwork(print)

@@ -15,7 +15,7 @@ with test_tabs
 const paper = TestColor { r: 0xfd, g: 0xfb, b: 0xf6, a: 255 }
 
 test "a saved picture is the whole print, the right way round and in its own colors, on paper" {
-  set_time_limit(180s)
+  set_time_limit(3m)
   tab = open_fresh_plate()
   touch(tab, 60, 60)
   tab.click("Jade")
@@ -48,7 +48,7 @@ test "a saved picture is the whole print, the right way round and in its own col
 }
 
 test "the shelf keeps the last four prints, with the newest first" {
-  set_time_limit(360s)
+  set_time_limit(6m)
   tab = open_fresh_plate()
   for x in places {
     seal_in_drop(tab, x)
@@ -61,7 +61,7 @@ test "the shelf keeps the last four prints, with the newest first" {
 }
 
 test "a print that's unsealed and finished again replaces its picture on the shelf" {
-  set_time_limit(180s)
+  set_time_limit(3m)
   tab = open_fresh_plate()
   seal_in_drop(tab, 40)
   wait_for_shelving(tab)
@@ -88,7 +88,7 @@ test "a print that's unsealed and finished again replaces its picture on the she
 }
 
 test "a finished print is shelved even if a fresh plate follows at once" {
-  set_time_limit(180s)
+  set_time_limit(3m)
   tab = open_fresh_plate()
   seal_in_drop(tab, 40)
   tab.click("Honey")
@@ -97,7 +97,7 @@ test "a finished print is shelved even if a fresh plate follows at once" {
 }
 
 test "a design that finishes as its tab is hidden is shelved, and the next one isn't" {
-  set_time_limit(180s)
+  set_time_limit(3m)
   tab = open_studio()
   wait_for_end(tab)
   tab.hide()
@@ -112,7 +112,7 @@ test "a design that finishes as its tab is hidden is shelved, and the next one i
 type Delay = next_frame | lost_gpu | hidden_tab
 
 test "a picture is of the print that it was meant for, however late it's drawn" {
-  set_time_limit(360s)
+  set_time_limit(6m)
   (delay, way_on) = (each(Delay.next_frame, :lost_gpu, :hidden_tab), each("Honey", "Next"))
   tab = open_fresh_plate()
   seal_in_drop(tab, 40)
@@ -132,7 +132,7 @@ test "a picture is of the print that it was meant for, however late it's drawn" 
 }
 
 test "the studio's designs don't push a person's print off the shelf" {
-  set_time_limit(1440s)
+  set_time_limit(24m)
   tab = open_fresh_plate()
   seal_in_drop(tab, 40)
   wait_for_shelving(tab)
@@ -149,7 +149,7 @@ test "the studio's designs don't push a person's print off the shelf" {
 }
 
 test "a stray key doesn't destroy a person's unfinished print" {
-  set_time_limit(180s)
+  set_time_limit(3m)
   tab = open_fresh_plate()
   touch(tab, 90, 120)
 
@@ -162,7 +162,7 @@ test "a stray key doesn't destroy a person's unfinished print" {
 }
 
 test "a reload asks just when it would lose a person's print that they haven't saved" {
-  set_time_limit(360s)
+  set_time_limit(6m)
   (steps, asks) = each(
     ("Next", false),
     ("Honey", false),
@@ -189,7 +189,7 @@ test "a reload asks just when it would lose a person's print that they haven't s
 }
 
 test "a reload asks before it loses the handwork on a dry plate, which is never shelved" {
-  set_time_limit(360s)
+  set_time_limit(6m)
   (steps, asks) = each(
     ("Etch", true),
     ("Press", true),
@@ -365,7 +365,7 @@ test "a reload asks about the slider's end too, and that's the print that's shel
 }
 
 test "a print that has just finished is shelved even if it's undone at once" {
-  set_time_limit(180s)
+  set_time_limit(3m)
   tab = open_fresh_plate()
   seal_in_drop(tab, 40)
   go(tab, "Undo")

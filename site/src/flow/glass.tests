@@ -29,7 +29,7 @@ fn model_grooves(etching: Etching, scratches: [Dab]) -> List<u8> {
 }
 
 test "the grooves are the last pattern, and the scratches since the last polish" (moves: Moves) {
-  set_time_limit(120s)
+  set_time_limit(2m)
   var sheet = Print(small, :honey, 1), pattern = Etching.smooth, dabs = List<Dab>()
   for move in moves {
     match move {

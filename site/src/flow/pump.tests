@@ -39,7 +39,7 @@ fn Stroke.drop(self, from: Int, to: Int) -> F32 {
 }
 
 test "the two sides of a wall of water advance as their pressures drop" {
-  set_time_limit(120s)
+  set_time_limit(2m)
   (syrup, left) = (each(Syrup.nectar, :honey, :treacle), each(14, 76))
   right = left + 9
 
@@ -62,7 +62,7 @@ test "the two sides of a wall of water advance as their pressures drop" {
 }
 
 test "a bump races ahead of the straight front beside it" {
-  set_time_limit(120s)
+  set_time_limit(2m)
   stroke = settled_stroke(
     each(Syrup.nectar, :honey, :treacle),
     at => at.x < 20 or (at - vec2(20, 41)).length() < 10,
@@ -103,7 +103,7 @@ fn model_pressures(cells: [Contents], syrup: Syrup) -> List<F32> {
 data Spot { drop: F32, advance: Int }
 
 test "a bloom advances most where the pressure drops fastest" {
-  set_time_limit(120s)
+  set_time_limit(2m)
   syrup = each(Syrup.nectar, :honey, :treacle)
   var sheet = Print(square, syrup, 1)
   expect sheet.apply(Dab { tool: :seal, at: vec2(0, 40) }).is_accepted()
