@@ -8,10 +8,11 @@ import widgets/tooltips
 import ./aim
 import ./commands { Help }
 import ./drawing/scene
+import ./keeping/leaving
+import ./keeping/orders
 import ./panel { Panel }
 import ./print { steps_per_second }
 import ./session { Session }
-import ./shelf
 import ./studio
 
 const config = site.Config { wasm: ["site/src/session"] }
@@ -27,7 +28,7 @@ task find_gpu {
     if @has_gpu == true {
       await gpu.lost()
       @has_gpu = none
-      shelf.start_orders_over()
+      orders.start_over()
     }
 
     await sleep(2s)
@@ -74,9 +75,9 @@ fn draw(canvas: HTMLCanvasElement, session: Session) {
   print = session.snapshot()
 
   // These come first, since each also draws its own print on the canvas.
-  shelf.fill_orders(canvas)
+  orders.fill(canvas)
   scene.draw(canvas, print)
-  shelf.watch(session.standing(), print)
+  leaving.note_plate(session)
 }
 
 view Page() {

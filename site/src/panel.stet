@@ -5,9 +5,9 @@ import ./flow/etchings { Etching }
 import ./flow/forces { Force }
 import ./flow/syrups { Syrup }
 import ./inks { Ink }
+import ./keeping/shelf { Shelf }
 import ./print { steps_per_second }
 import ./session { Standing }
-import ./shelf { Shelf }
 import ./studio
 import ./tools { Tool }
 

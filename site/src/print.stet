@@ -122,6 +122,9 @@ pub fn Print.set_force(edit self, force: Force) {
 
 pub fn Print.is_scratched(self) -> Bool { @glass.is_scratched() }
 
+// Whether it has no water yet, but has a scratch, a dent or wax.
+pub fn Print.is_set_up(self) -> Bool { @is_dry() and (@glass.is_marked() or @plate.has_wax()) }
+
 // Removes all the hand scratches.
 pub fn Print.polish(edit self) {
   claim every depth in @glass.scratches { depth == 0 }
@@ -354,7 +357,6 @@ fn Print.snapshot_with(self, islands: Islands) -> Snapshot {
     pressures: @pump.pressures(@plate),
     dents: @glass.dents,
     beads: beads.gather(@plate),
-    is_set_up: @is_dry() and (@glass.is_marked() or @plate.has_wax()),
   }
 }
 

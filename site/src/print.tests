@@ -297,6 +297,6 @@ test "a plate is a set-up just while it's dry, and differs from a fresh one by m
     print.etch(:smooth)
     is_changed = handwork(print) != fresh
     print.etch(pattern)
-    expect print.snapshot().is_set_up == (is_changed and print.tally().injected == 0)
+    expect print.is_set_up() == (is_changed and print.tally().injected == 0)
   }
 }

@@ -78,6 +78,12 @@ export fn Session.snapshot(self) -> Snapshot {
   @print.snapshot()
 }
 
+export fn Session.is_set_up(self) -> Bool {
+  require @replay is none
+
+  @print.is_set_up()
+}
+
 // ## The shelf
 
 // What the shelf should have of the moment shown. Once that's taken, a finish is no longer new.

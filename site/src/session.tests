@@ -181,6 +181,7 @@ fn compare(edit session: Session, model: Model) {
   arrive(edit session)
   (standing, shown) = (session.standing(), model.bench.shown)
   expect session.snapshot() == shown.print.snapshot()
+  expect session.is_set_up() == shown.print.is_set_up()
   expect standing.shown.setting == shown.setting and standing.shown.tally == shown.print.tally()
   expect standing.shown.strokes == shown.print.strokes and session.print.force == shown.print.force
   expect standing.end.strokes == (model.bench.later else shown).print.strokes

@@ -8,8 +8,7 @@ import ./layout { Layout }
 import ./rules/plate { full }
 
 // `cells` holds packed Contents, and `seconds` is how long the pump has run. Each of the
-// `pressures` is a share of the pump's. A plate `is_set_up` if it has no water yet, but has a
-// scratch, a dent or wax.
+// `pressures` is a share of the pump's.
 pub data Snapshot {
   layout: Layout,
   syrup: Syrup,
@@ -19,7 +18,6 @@ pub data Snapshot {
   pressures: List<F32>,
   dents: List<F32>,
   beads: List<Bead>,
-  is_set_up: Bool,
 }
 
 pub data Contents {

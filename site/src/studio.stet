@@ -11,10 +11,12 @@ import ./flow/etchings { Etching }
 import ./flow/forces { Force }
 import ./flow/syrups { Syrup }
 import ./inks { Ink }
+import ./keeping/leaving
 import ./keeping/offers { Occasion }
+import ./keeping/orders
+import ./keeping/shelf
 import ./layout { Layout }
 import ./session { Session, Standing }
-import ./shelf
 import ./tools { Dab, Tool }
 
 pub var tool = Tool.inject
@@ -208,11 +210,7 @@ fn perform(edit session: Session, request: Request, canvas: HTMLCanvasElement) {
       session.begin_plate(next)
     }
     :toggle_pump => @is_paused = not @is_paused
-    :save => {
-      // The last frame may be older than the print.
-      shelf.watch(session.standing(), session.snapshot())
-      shelf.save_picture()
-    }
+    :save => save_print(session)
     :shelve => offer_print(edit session, :waited)
     :undo => if session.standing().can_undo {
       stop_everything(edit session)
@@ -238,9 +236,16 @@ fn stop_everything(edit session: Session) {
   offer_print(edit session, :going_back)
 }
 
+fn save_print(session: Session) {
+  orders.place(session.snapshot(), :download(session.standing().shown.label()))
+
+  // With no GPU there are no frames to do this, and leaving has to ask about a set-up even so.
+  leaving.note_plate(session)
+}
+
 fn offer_print(edit session: Session, occasion: Occasion) {
   offer = session.take_offer(occasion) else return
-  if shelf.wants(offer) { shelf.add_picture(offer, session.picture()) }
+  if shelf.wants(offer) { orders.place(session.picture(), :shelve(offer)) }
 }
 
 pub fn step(edit session: Session) {
