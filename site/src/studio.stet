@@ -1,8 +1,7 @@
 // What the person has chosen, and what they've asked for. app.stet owns the session, and lends it
 // to `serve` and `step`.
 import browser
-import shading { Vec2, vec2 }
-import widgets/toasts
+import shading { vec2 }
 import ./caption { Caption, Setting }
 import ./designs { Design }
 import ./drawing/scene
@@ -10,14 +9,14 @@ import ./film { Limits }
 import ./flow/etchings { Etching }
 import ./flow/forces { Force }
 import ./flow/syrups { Syrup }
+import ./hands { Gesture }
 import ./inks { Ink }
 import ./keeping/leaving
 import ./keeping/offers { Occasion }
 import ./keeping/orders
 import ./keeping/shelf
-import ./layout { Layout }
 import ./session { Session, Standing }
-import ./tools { Dab, Tool }
+import ./tools { Tool }
 
 pub var tool = Tool.inject
 pub var ink = Ink.madder
@@ -35,16 +34,13 @@ pub live force = @standing?.shown.setting.force
 pub live report: Standing? = if @has_stepped { @standing } else { none }
 
 // A design's first steps are hurried, so that there's soon something to see.
+const hurried_steps = 60
 var steps_to_hurry = 0
 
-// The latest dab of each pointer that's down.
-var hands = Map<Int, Dab>()
+type WayBack = undo | redo | seek(second: Size)
 
 type Request =
-  | land(PointerEvent, Tool, Ink)
-  | drag(PointerEvent)
-  | lift(id: Int)
-  | dab_somewhere(Tool, Ink)
+  | hand(Gesture)
   | etch(Etching)
   | polish
   | force(Force)
@@ -54,13 +50,11 @@ type Request =
   | toggle_pump
   | save
   | shelve
-  | undo
-  | redo
-  | seek(second: Size)
+  | go_back(WayBack)
 
 // The rest can be done while the session is still on its way to a moment.
 fn Request.needs_print(self) -> Bool {
-  self is :land(..) | :dab_somewhere(..) | :etch(_) | :polish | :force(_) | :begin(_) | :save
+  self is :hand(:land(..) | :dab_somewhere(..)) | :etch(_) | :polish | :force(_) | :begin(_) | :save
 }
 
 var waiting = Deque<Request>()
@@ -106,46 +100,29 @@ pub fn toggle_pump() { @waiting.push_back(:toggle_pump) }
 
 pub fn save_picture() { @waiting.push_back(:save) }
 
-pub fn undo() { @waiting.push_back(:undo) }
+pub fn undo() { @waiting.push_back(:go_back(:undo)) }
 
-pub fn redo() { @waiting.push_back(:redo) }
+pub fn redo() { @waiting.push_back(:go_back(:redo)) }
 
-pub fn seek(second: Size) { @waiting.push_back(:seek(second)) }
+pub fn seek(second: Size) { @waiting.push_back(:go_back(:seek(second))) }
 
 // ## Hands
 
 pub fn touch(event: PointerEvent) {
-  if event.button == 0 { @waiting.push_back(:land(event, @tool, @ink)) }
+  if event.button == 0 { @waiting.push_back(:hand(:land(event, @tool, @ink))) }
 }
 
-pub fn drag(event: PointerEvent) { @waiting.push_back(:drag(event)) }
+pub fn drag(event: PointerEvent) { @waiting.push_back(:hand(:drag(event))) }
 
-pub fn lift(event: PointerEvent) { @waiting.push_back(:lift(event.id)) }
+pub fn lift(event: PointerEvent) { @waiting.push_back(:hand(:lift(event.id))) }
 
-pub fn dab_somewhere() { @waiting.push_back(:dab_somewhere(@tool, @ink)) }
-
-fn place_of(event: PointerEvent, layout: Layout) -> Vec2 {
-  window = vec2(F32(event.width), F32(event.height)).max(vec2(1, 1))
-  camera = scene.camera_for(layout, window)
-  camera.top_left + vec2(F32(event.x), F32(event.y)) / window * camera.size
-}
+pub fn dab_somewhere() { @waiting.push_back(:hand(:dab_somewhere(@tool, @ink))) }
 
 // ## The session
 
 pub fn open(canvas: HTMLCanvasElement) -> Session {
-  @steps_to_hurry = 60
+  @steps_to_hurry = hurried_steps
   Session(setting_of(:corals, canvas), Limits {})
-}
-
-fn setting_of(design: Design, canvas: HTMLCanvasElement) -> Setting {
-  Setting {
-    layout: scene.layout_for(vec2(F32(canvas.client_width), F32(canvas.client_height))),
-    syrup: design.syrup,
-    seed: u32(Random.below(1_000_000)),
-    etching: design.etching,
-    design,
-    is_own: false,
-  }
 }
 
 // Does what has been asked for, in order, as far as it can without waiting.
@@ -163,78 +140,98 @@ pub fn serve(edit session: Session, canvas: HTMLCanvasElement) {
 }
 
 fn perform(edit session: Session, request: Request, canvas: HTMLCanvasElement) {
-  setting = session.standing().shown.setting
   match request {
-    :land(event, tool, ink) => {
-      dab = Dab { tool, at: place_of(event, setting.layout), ink }
-      @hands[event.id] = dab
-      apply(edit session, dab)
-    }
-    :drag(event) => {
-      last = @hands.get(event.id) else return
-      for dab in last.trail_to(place_of(event, setting.layout)) {
-        @hands[event.id] = dab
-        apply(edit session, dab)
-      }
-    }
-    :lift(id) => _ = @hands.swap_remove(id)
-    :dab_somewhere(tool, ink) => {
-      cell = Random.below(setting.layout.cell_count())
-      apply(edit session, Dab { tool, at: setting.layout.center_of(cell), ink })
-    }
+    :hand(gesture) => hands.follow(edit session, gesture)
     :etch(etching) => session.etch(etching)
     :polish => session.polish()
     :force(force) => session.set_force(force)
-    :fresh_plate(syrup) => {
-      session.leave_plate()
-      fitted = setting_of(setting.design, canvas)
-      @waiting.push_front(:begin(Setting {
-        ..fitted,
-        syrup,
-        etching: setting.etching,
-        force: setting.force,
-        is_own: true,
-      }))
-    }
-    :next_design(is_act) => {
-      if is_act { session.leave_plate() }
-      @is_paused = false
-      @waiting.push_front(:begin(setting_of(setting.design.next(), canvas)))
-    }
-    :begin(next) => {
-      offer_print(edit session, :moving_on)
-
-      // Nothing that was under way on the old plate may reach the new one.
-      @hands.clear()
-      @steps_to_hurry = if next.is_own { 0 } else { 60 }
-      session.begin_plate(next)
-    }
+    :fresh_plate(syrup) => leave_for_fresh_plate(edit session, syrup, canvas)
+    :next_design(is_act) => leave_for_next_design(edit session, is_act, canvas)
+    :begin(next) => begin_plate(edit session, next)
     :toggle_pump => @is_paused = not @is_paused
     :save => save_print(session)
     :shelve => offer_print(edit session, :waited)
-    :undo => if session.standing().can_undo {
-      stop_everything(edit session)
-      session.undo()
-    }
-    :redo => if session.standing().can_redo {
-      stop_everything(edit session)
-      session.redo()
-    }
-    :seek(second) => {
-      stop_everything(edit session)
-      session.seek(second)
-    }
+    :go_back(way) => go_back(edit session, way)
+  }
+}
+
+pub fn step(edit session: Session) {
+  hands.keep_pressing(edit session)
+  if @steps_to_hurry > 0 and not @is_paused {
+    @steps_to_hurry -= 1
+    session.step(true)
   }
 
-  if @hands.is_empty() { session.lift() }
+  session.step(not @is_paused)
+  (@standing, @has_stepped) = (session.standing(), true)
 }
 
-// This comes before going back. A print that has only just finished may not be on the shelf yet.
+// ## Changing plates
+
+// It takes two requests to change plates. Leaving one may start a replay to the slider's end, and
+// `:begin` waits for that, since it offers that print to the shelf.
+fn leave_for_fresh_plate(edit session: Session, syrup: Syrup, canvas: HTMLCanvasElement) {
+  shown = session.standing().shown.setting
+  session.leave_plate()
+  @waiting.push_front(:begin(Setting {
+    ..setting_of(shown.design, canvas),
+    syrup,
+    etching: shown.etching,
+    force: shown.force,
+    is_own: true,
+  }))
+}
+
+fn leave_for_next_design(edit session: Session, is_act: Bool, canvas: HTMLCanvasElement) {
+  design = session.standing().shown.setting.design.next()
+  if is_act { session.leave_plate() }
+  @is_paused = false
+  @waiting.push_front(:begin(setting_of(design, canvas)))
+}
+
+fn begin_plate(edit session: Session, next: Setting) {
+  offer_print(edit session, :moving_on)
+
+  // Nothing that was under way on the old plate may reach the new one.
+  hands.lift_all(edit session)
+  @steps_to_hurry = if next.is_own { 0 } else { hurried_steps }
+  session.begin_plate(next)
+}
+
+fn setting_of(design: Design, canvas: HTMLCanvasElement) -> Setting {
+  Setting {
+    layout: scene.layout_for(vec2(F32(canvas.client_width), F32(canvas.client_height))),
+    syrup: design.syrup,
+    seed: u32(Random.below(1_000_000)),
+    etching: design.etching,
+    design,
+    is_own: false,
+  }
+}
+
+// ## Going back
+
+fn go_back(edit session: Session, way: WayBack) {
+  if way == :undo and not session.standing().can_undo { return }
+  if way == :redo and not session.standing().can_redo { return }
+
+  // A print that has only just finished may not be on the shelf yet.
+  offer_print(edit session, :going_back)
+  match way {
+    :undo => session.undo()
+    :redo => session.redo()
+    :seek(second) => session.seek(second)
+  }
+
+  stop_everything(edit session)
+}
+
 fn stop_everything(edit session: Session) {
   (@is_paused, @steps_to_hurry) = (true, 0)
-  @hands.clear()
-  offer_print(edit session, :going_back)
+  hands.lift_all(edit session)
 }
+
+// ## Pictures
 
 fn save_print(session: Session) {
   orders.place(session.snapshot(), :download(session.standing().shown.label()))
@@ -246,35 +243,4 @@ fn save_print(session: Session) {
 fn offer_print(edit session: Session, occasion: Occasion) {
   offer = session.take_offer(occasion) else return
   if shelf.wants(offer) { orders.place(session.picture(), :shelve(offer)) }
-}
-
-pub fn step(edit session: Session) {
-  // A thumb goes on pressing for as long as it's down.
-  for _, dab in @hands {
-    if dab.tool == :press { _ = session.touch(dab) }
-  }
-
-  if @steps_to_hurry > 0 and not @is_paused {
-    @steps_to_hurry -= 1
-    session.step(true)
-  }
-
-  session.step(not @is_paused)
-  (@standing, @has_stepped) = (session.standing(), true)
-}
-
-fn apply(edit session: Session, dab: Dab) {
-  match session.touch(dab) {
-    :only_water => explain_refusal("There's only water there.")
-    :no_way_out => explain_refusal("No syrup there has a way out, so there's no room for water.")
-    :changed | :unchanged => {}
-  }
-}
-
-// A drag may be refused many times, and one notice is enough.
-action explain_refusal(reason: Text) {
-  skip if running for reason
-
-  toasts.show(reason, duration: 4s)
-  await sleep(4s)
 }
