@@ -1,6 +1,6 @@
 // What can be said of a moment without working out its print.
 import ./designs { Design }
-import ./flow/etchings { Etching }
+import ./flow/patterns { Pattern }
 import ./flow/forces { Force }
 import ./flow/syrups { Syrup }
 import ./labels { Label }
@@ -13,7 +13,7 @@ pub data Setting {
   layout: Layout,
   syrup: Syrup,
   seed: u32,
-  etching: Etching = :smooth,
+  pattern: Pattern = :smooth,
   force: Force = :steady,
   design: Design = :corals,
   is_own: Bool = true,

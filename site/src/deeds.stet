@@ -1,19 +1,25 @@
 // Everything that can happen to a print. The same deeds in the same order make the same print.
-import ./flow/etchings { Etching }
+import ./flow/patterns { Pattern }
 import ./flow/forces { Force }
 import ./print { Print }
 import ./tools { Dab, Outcome, Tool }
 
 // A `stroke` is a step in which water can move. In any other, the islands set and the glass
 // relaxes.
-pub type Deed = dab(Dab) | etch(Etching) | polish | force(Force) | stroke | idle(is_pumping: Bool)
+pub type Deed =
+  | dab(Dab)
+  | pattern(Pattern)
+  | polish
+  | force(Force)
+  | stroke
+  | idle(is_pumping: Bool)
 
 pub fn Deed.do_to(self, edit print: Print) -> Outcome {
   claim (result == :changed and @can_change_tally()) or print.has_plate_of(old print)
 
   match self {
     :dab(dab) => return print.apply(dab)
-    :etch(etching) => print.etch(etching)
+    :pattern(pattern) => print.set_pattern(pattern)
     :polish => print.polish()
     :force(force) => print.set_force(force)
     :stroke => print.step()
@@ -27,7 +33,7 @@ pub fn Deed.can_change_tally(self) -> Bool {
   match self {
     :dab(dab) => dab.tool is :inject | :seal | :unseal
     :stroke | :idle(true) => true
-    :etch(_) | :polish | :force(_) | :idle(false) => false
+    :pattern(_) | :polish | :force(_) | :idle(false) => false
   }
 }
 
@@ -36,7 +42,7 @@ pub const stroke_effort = 100
 // Roughly how long it takes, where a stroke takes 100.
 pub fn Deed.effort(self) -> Int {
   match self {
-    :stroke | :etch(_) => stroke_effort
+    :stroke | :pattern(_) => stroke_effort
     :idle(true) => 10
     :idle(false) | :polish => 3
     :force(_) => 1

@@ -2,12 +2,12 @@
 // same tools that a person has.
 import math { tau }
 import shading { Vec2, direction, vec2 }
-import ./flow/etchings { Etching }
+import ./flow/patterns { Pattern }
 import ./flow/syrups { Syrup }
 import ./inks { Ink }
 import ./tools { Dab, Tool }
 
-pub table Design | title: Str               | syrup: Syrup | etching: Etching {
+pub table Design | title: Str               | syrup: Syrup | pattern: Pattern {
   corals         | "Three Corals"           | :honey       | :smooth
   hoarfrost      | "Hoarfrost"              | :treacle     | :frost
   peony          | "Peony with Thumbprints" | :nectar      | :smooth

@@ -7,7 +7,7 @@ test "every design gets water flowing, on a plate of any shape" {
   layout = Layout { width, height }
   for design in Design.all {
     var sheet = Print(layout, design.syrup, 1)
-    sheet.etch(design.etching)
+    sheet.set_pattern(design.pattern)
     for dab in design.dabs(layout.size()) { _ = sheet.apply(dab) }
     dropped = sheet.tally().injected
     for _ in 0..60 { sheet.step() }
@@ -31,7 +31,7 @@ test "left alone, each design ends with the same water, ink and time in every ce
   set_time_limit(2m)
   (design, layout) = (Design.all[each(0..Design.all.size)], Layout { width: 100, height: 60 })
   var sheet = Print(layout, design.syrup, 1)
-  sheet.etch(design.etching)
+  sheet.set_pattern(design.pattern)
   for dab in design.dabs(layout.size()) { _ = sheet.apply(dab) }
   for _ in 0..600 { sheet.step() }
   expect (sheet.strokes, sheet.fingerprint()) == strokes_and_fingerprint(design)

@@ -2,7 +2,7 @@
 // stall before then, however hard it's made to flow.
 import shading { Vec2, vec2 }
 import ./designs { Design }
-import ./flow/etchings { Etching }
+import ./flow/patterns { Pattern }
 import ./flow/forces { Force }
 import ./flow/syrups { Syrup }
 import ./layout { Layout }
@@ -96,7 +96,7 @@ test "every design ends, so the studio can go on to the next" {
   design = Design.all[each(0..Design.all.size)]
   layout = each(Layout { width: 40, height: 70 }, Layout { width: 100, height: 60 })
   var sheet = Print(layout, design.syrup, 1)
-  sheet.etch(design.etching)
+  sheet.set_pattern(design.pattern)
   for dab in design.dabs(layout.size()) { _ = sheet.apply(dab) }
   finish(edit sheet)
   expect sheet.tally().injected > 0
@@ -125,13 +125,13 @@ type Moves = List<Move> where it.size <= 10
 
 test "a print ends whatever was done to it" (
   syrup: Syrup,
-  etching: Etching,
+  pattern: Pattern,
   seed: u32,
   moves: Moves,
 ) {
   set_time_limit(2m)
   var sheet = Print(small, syrup, seed)
-  sheet.etch(etching)
+  sheet.set_pattern(pattern)
   use_at(edit sheet, :inject, [vec2(20, 20)])
   for move in moves {
     _ = sheet.apply(Dab { tool: move.tool, at: vec2(F32(move.x), F32(move.y)) })

@@ -9,7 +9,7 @@ const setting = Setting { layout: Layout { width: 60, height: 14 }, syrup: :hone
 // Films ten seconds of one drop, with a stop at each, and returns what was seen at the stops.
 fn shoot(edit film: Film) -> List<(MarkId, Snapshot)> {
   var print = Print(setting.layout, setting.syrup, setting.seed)
-  var deeds: List<Deed> = [:etch(:weave), :dab(Dab { tool: :inject, at: vec2(2, 7) })]
+  var deeds: List<Deed> = [:pattern(:weave), :dab(Dab { tool: :inject, at: vec2(2, 7) })]
   var stops = List<(MarkId, Snapshot)>()
   for second in 0..10 {
     for deed in deeds { _ = deed.do_to(edit print) }

@@ -1,5 +1,5 @@
 import shading { vec2 }
-import ./flow/etchings { Etching }
+import ./flow/patterns { Pattern }
 import ./flow/forces { Force }
 import ./flow/syrups { Syrup }
 import ./print { Print }
@@ -29,7 +29,7 @@ type Row = Int where 0 <= it <= rows
 type Move =
   | drop(Ink, Column, Row)
   | dab(Tool, Column, Row)
-  | etch(Etching)
+  | pattern(Pattern)
   | force(Force)
   | pump
   | pause
@@ -86,7 +86,7 @@ fn watch_session(syrup: Syrup, seed: u32, moves: [Move]) {
         _ = sheet.apply(Dab { tool, at: vec2(F32(x), F32(y)), ink: :violet })
         onlooker.check(sheet, :violet)
       }
-      :etch(etching) => sheet.etch(etching)
+      :pattern(pattern) => sheet.set_pattern(pattern)
       :force(force) => sheet.set_force(force)
       :pump | :pause => for _ in 0..15 {
         sheet.step(is_pumping: move is :pump)

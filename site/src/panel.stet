@@ -1,7 +1,7 @@
 // The controls and figures beside the plate.
 import icons { Icon }
 import ./commands
-import ./flow/etchings { Etching }
+import ./flow/patterns { Pattern }
 import ./flow/forces { Force }
 import ./flow/syrups { Syrup }
 import ./inks { Ink }
@@ -20,7 +20,7 @@ pub view Panel() {
       <p class="hint muted">{studio.tool.hint}</p>
       <Inks/>
       <Forces/>
-      <Etchings/>
+      <Patterns/>
       <Syrups/>
       <div class="actions">
         <button on.click={studio.show_next_design()}>
@@ -81,12 +81,12 @@ view Forces() {
   </fieldset>
 }
 
-view Etchings() {
+view Patterns() {
   <fieldset class="grooves">
     <legend>"Grooves in the glass"</legend>
-    for etching in Etching.all {
-      <button aria-pressed={etching == studio.etching} on.click={studio.choose_etching(etching)}>
-        {etching.label}
+    for pattern in Pattern.all {
+      <button aria-pressed={pattern == studio.pattern} on.click={studio.choose_pattern(pattern)}>
+        {pattern.label}
       </button>
     }
     <button class="polish" data-tip="Remove the hand scratches" on.click={studio.polish()}>

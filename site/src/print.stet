@@ -1,7 +1,7 @@
 // One print in the making: the plate, and everything that moves the water across it.
 import shading { Vec2, saturate }
 import ./beads
-import ./flow/etchings { Etching }
+import ./flow/patterns { Pattern }
 import ./flow/forces { Force }
 import ./flow/glass { Glass }
 import ./flow/outline { Outline }
@@ -105,12 +105,12 @@ pub proof fn unpacks_as_it_was(print: Print) {
   }
 }
 
-pub fn Print.etch(edit self, etching: Etching) {
+pub fn Print.set_pattern(edit self, pattern: Pattern) {
   claim identical(@plate, old @plate) and identical(@history, old @history)
   claim @strokes == old @strokes and @force == old @force
   claim @glass.scratches == old @glass.scratches and identical(@glass.dents, old @glass.dents)
 
-  @glass.etch(etching)
+  @glass.set_pattern(pattern)
 }
 
 // It applies to every bloom from the next stroke on.

@@ -131,7 +131,7 @@ test "a finger races along a scratched groove, whichever way it points" {
 
 test "frost gives the water six favorite directions" {
   var print = Print(small, :honey, 1)
-  print.etch(:frost)
+  print.set_pattern(:frost)
   expect print.inject(middle, :indigo)
   run_for(edit print, 138)
   for k in 0..12 {
@@ -141,11 +141,11 @@ test "frost gives the water six favorite directions" {
 
 test "each pattern cuts grooves of its own, and leaves most of the glass smooth" {
   var print = Print(small, :honey, 1), seen = Set<List<u8>>()
-  for etching in reverse Etching.all {
-    print.etch(etching)
+  for pattern in reverse Pattern.all {
+    print.set_pattern(pattern)
     seen.add(print.glass.grooves)
     percent = print.glass.grooves.count(depth => depth > 60) * 100 / small.cell_count()
-    expect if etching == :smooth { print.glass.grooves.max() == 0 } else { 5 < percent < 40 }
+    expect if pattern == :smooth { print.glass.grooves.max() == 0 } else { 5 < percent < 40 }
   }
 
   expect seen.size == 6
@@ -240,8 +240,8 @@ test "a scratch outlasts the patterns that are tried over it, and a finger still
   var print = Print(small, :honey, 1)
   scratch_line(edit print, middle + heading * 42)
   scratched = copy print.glass.grooves
-  for etching in [Etching.frost, :web, :smooth] {
-    print.etch(etching)
+  for pattern in [Pattern.frost, :web, :smooth] {
+    print.set_pattern(pattern)
     for cell, depth in scratched { expect print.glass.grooves[cell] >= depth }
   }
 
@@ -254,8 +254,8 @@ test "a scratch outlasts the patterns that are tried over it, and a finger still
 test "a scratch and a pattern cut the same grooves in either order, and polishing leaves the pattern" {
   var first = Print(small, :honey, 1), second = Print(small, :honey, 1)
   scratch_line(edit first, vec2(80, 55))
-  first.etch(:weave)
-  second.etch(:weave)
+  first.set_pattern(:weave)
+  second.set_pattern(:weave)
   weave = copy second.glass.grooves
   scratch_line(edit second, vec2(80, 55))
   expect first.glass.grooves == second.glass.grooves and first.glass.grooves != weave
@@ -267,7 +267,7 @@ test "a scratch and a pattern cut the same grooves in either order, and polishin
 
 // ## Set-ups
 
-type Preparation = dab(Tool, Place, Place) | etch(Etching) | polish | unseal_all | pump
+type Preparation = dab(Tool, Place, Place) | pattern(Pattern) | polish | unseal_all | pump
 type Preparations = List<Preparation> where it.size <= 10
 
 // What a person can see of the glass and the rim.
@@ -281,12 +281,12 @@ test "a plate is a set-up just while it's dry, and differs from a fresh one by m
 ) {
   set_time_limit(2m)
   layout = Layout { width: 30, height: 30 }
-  var print = Print(layout, :honey, 1), pattern = Etching.smooth
+  var print = Print(layout, :honey, 1), pattern = Pattern.smooth
   fresh = handwork(print)
   for step in steps {
     match step {
       :dab(tool, x, y) => _ = print.apply(Dab { tool, at: vec2(F32(x), F32(y)) })
-      :etch(etching) => pattern = etching
+      :pattern(choice) => pattern = choice
       :polish => print.polish()
       :unseal_all => for at in [vec2(15, 0), vec2(15, 30), vec2(0, 15), vec2(30, 15)] {
         _ = print.set_edge(at, true)
@@ -294,9 +294,9 @@ test "a plate is a set-up just while it's dry, and differs from a fresh one by m
       :pump => run_for(edit print, 5)
     }
 
-    print.etch(:smooth)
+    print.set_pattern(:smooth)
     is_changed = handwork(print) != fresh
-    print.etch(pattern)
+    print.set_pattern(pattern)
     expect print.is_set_up() == (is_changed and print.tally().injected == 0)
   }
 }

@@ -3,7 +3,7 @@ import ./acts { Acts }
 import ./caption { Caption, Setting }
 import ./deeds { Deed, Streak, stroke_effort }
 import ./film { Film, Limits, MarkId, Replay, Wanted }
-import ./flow/etchings { Etching }
+import ./flow/patterns { Pattern }
 import ./flow/forces { Force }
 import ./keeping/offers { Occasion, Offer, offer_for }
 import ./print { Print, steps_per_second }
@@ -135,7 +135,7 @@ fn Session.start_from(edit self, moment: Moment) {
 
 fn Session.set_up(edit self) {
   setting = @caption.setting
-  _ = @do(:etch(setting.etching))
+  _ = @do(:pattern(setting.pattern))
   _ = @do(:force(setting.force))
   if setting.is_own { return }
   for dab in setting.design.dabs(setting.layout.size()) { _ = @do(:dab(dab)) }
@@ -156,11 +156,11 @@ export fn Session.touch(edit self, dab: Dab) -> Outcome {
 
 export fn Session.lift(edit self) { @touch = :lifted }
 
-export fn Session.etch(edit self, etching: Etching) {
-  if etching != @caption.setting.etching {
+export fn Session.set_pattern(edit self, pattern: Pattern) {
+  if pattern != @caption.setting.pattern {
     @begin_act(@mark_present())
-    @caption.setting.etching = etching
-    _ = @do(:etch(etching))
+    @caption.setting.pattern = pattern
+    _ = @do(:pattern(pattern))
   }
 
   @caption.setting.is_own = true

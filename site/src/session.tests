@@ -32,7 +32,7 @@ type Model {
 
 fn new_bench(setting: Setting) -> Bench {
   var print = Print(setting.layout, setting.syrup, setting.seed)
-  print.etch(setting.etching)
+  print.set_pattern(setting.pattern)
   print.set_force(setting.force)
   if not setting.is_own {
     for dab in setting.design.dabs(setting.layout.size()) { _ = print.apply(dab) }
@@ -80,7 +80,7 @@ type Second = Int where 0 <= it <= 6
 type Move =
   | dab(Tool, Ink, Column, Row)
   | lift
-  | etch(Etching)
+  | pattern(Pattern)
   | polish
   | force(Force)
   | fresh(Syrup, Force)
@@ -95,10 +95,10 @@ type Move =
 fn Model.make(edit self, move: Move) {
   match move {
     :dab(tool, ink, x, y) => @touch(Dab { tool, ink, at: vec2(F32(x), F32(y)) })
-    :etch(etching) => {
-      if etching != @bench.shown.setting.etching { @act(copy @bench) }
-      @bench.shown.print.etch(etching)
-      @bench.shown.setting = Setting { ..@bench.shown.setting, etching, is_own: true }
+    :pattern(pattern) => {
+      if pattern != @bench.shown.setting.pattern { @act(copy @bench) }
+      @bench.shown.print.set_pattern(pattern)
+      @bench.shown.setting = Setting { ..@bench.shown.setting, pattern, is_own: true }
     }
     :polish => {
       before = copy @bench
@@ -135,7 +135,7 @@ fn Model.make(edit self, move: Move) {
     :lift => {}
   }
 
-  if move is not :dab(..) | :etch(_) | :polish | :force(_) | :pump(_) | :pause(_) { @lift() }
+  if move is not :dab(..) | :pattern(_) | :polish | :force(_) | :pump(_) | :pause(_) { @lift() }
 }
 
 fn setting_for(move: Move) -> Setting {
@@ -149,7 +149,7 @@ fn setting_for(move: Move) -> Setting {
     :next(design) | :move_on(design) => Setting {
       ..honey,
       syrup: design.syrup,
-      etching: design.etching,
+      pattern: design.pattern,
       design,
       is_own: false,
     }
@@ -163,7 +163,7 @@ fn make(edit session: Session, move: Move) {
   match move {
     :dab(tool, ink, x, y) => _ = session.touch(Dab { tool, ink, at: vec2(F32(x), F32(y)) })
     :lift => session.lift()
-    :etch(etching) => session.etch(etching)
+    :pattern(pattern) => session.set_pattern(pattern)
     :polish => session.polish()
     :force(force) => session.set_force(force)
     :fresh(..) | :next(_) | :move_on(_) => {
@@ -222,12 +222,12 @@ test "they also agree in the cases that a generated session seldom meets" {
     [stray, :lift, :pump(60), :undo, :seek(1), :redo, :undo],
     // A touch is refused at first, and goes on to change something.
     [refused, :pump(20), stray, :lift, :undo],
-    [refused, :etch(:web), stray, :lift, :undo, :undo],
+    [refused, :pattern(:web), stray, :lift, :undo, :undo],
     // Nothing is lost to a refused drop at an earlier moment, or to a pump with nothing to move.
     [:seek(1), refused, :lift, :pause(9), :seek(6)],
     [:undo, :pump(9), :redo],
     // The slider goes back to before a design was taken over.
-    [:next(:hoarfrost), :pump(45), :etch(:web), :pump(30), :seek(1), :pump(9), :undo],
+    [:next(:hoarfrost), :pump(45), :pattern(:web), :pump(30), :seek(1), :pump(9), :undo],
     // Dents relax and islands set for longer than it's worth recording.
     [:dab(:press, :jade, 30, 6)] + seal + [:lift, :pause(200), :pump(200), :seek(1), :seek(6)],
     // The force changes between two stops, or at one.
@@ -236,7 +236,7 @@ test "they also agree in the cases that a generated session seldom meets" {
     // Choosing the force in use loses neither the later part nor a Redo.
     [:force(:hard), :undo, :seek(1), :force(:steady), :redo],
     // There are more acts than can be undone.
-    List.filled_by(32, k => Move.etch(if k % 2 == 0 { :web } else { :frost })),
+    List.filled_by(32, k => Move.pattern(if k % 2 == 0 { :web } else { :frost })),
   )
   agree_on([drop, :lift, :pump(100)] + moves)
 }

@@ -6,7 +6,7 @@ import ./caption { Caption, Setting }
 import ./designs { Design }
 import ./drawing/scene
 import ./film { Limits }
-import ./flow/etchings { Etching }
+import ./flow/patterns { Pattern }
 import ./flow/forces { Force }
 import ./flow/syrups { Syrup }
 import ./hands { Gesture }
@@ -27,7 +27,7 @@ pub var standing: Standing? = none
 var has_stepped = false
 
 pub live syrup = @standing?.shown.setting.syrup
-pub live etching = @standing?.shown.setting.etching
+pub live pattern = @standing?.shown.setting.pattern
 pub live force = @standing?.shown.setting.force
 
 // There's nothing to report if the browser has never had a GPU.
@@ -41,7 +41,7 @@ type WayBack = undo | redo | seek(second: Size)
 
 type Request =
   | hand(Gesture)
-  | etch(Etching)
+  | pattern(Pattern)
   | polish
   | force(Force)
   | fresh_plate(Syrup)
@@ -54,7 +54,12 @@ type Request =
 
 // The rest can be done while the session is still on its way to a moment.
 fn Request.needs_print(self) -> Bool {
-  self is :hand(:land(..) | :dab_somewhere(..)) | :etch(_) | :polish | :force(_) | :begin(_) | :save
+  self is :hand(:land(..) | :dab_somewhere(..))
+    | :pattern(_)
+    | :polish
+    | :force(_)
+    | :begin(_)
+    | :save
 }
 
 var waiting = Deque<Request>()
@@ -68,7 +73,7 @@ pub fn choose_ink(choice: Ink) { (@ink, @tool) = (choice, :inject) }
 
 pub fn choose_syrup(choice: Syrup) { @waiting.push_back(:fresh_plate(choice)) }
 
-pub fn choose_etching(choice: Etching) { @waiting.push_back(:etch(choice)) }
+pub fn choose_pattern(choice: Pattern) { @waiting.push_back(:pattern(choice)) }
 
 pub fn polish() { @waiting.push_back(:polish) }
 
@@ -142,7 +147,7 @@ pub fn serve(edit session: Session, canvas: HTMLCanvasElement) {
 fn perform(edit session: Session, request: Request, canvas: HTMLCanvasElement) {
   match request {
     :hand(gesture) => hands.follow(edit session, gesture)
-    :etch(etching) => session.etch(etching)
+    :pattern(pattern) => session.set_pattern(pattern)
     :polish => session.polish()
     :force(force) => session.set_force(force)
     :fresh_plate(syrup) => leave_for_fresh_plate(edit session, syrup, canvas)
@@ -176,7 +181,7 @@ fn leave_for_fresh_plate(edit session: Session, syrup: Syrup, canvas: HTMLCanvas
   @waiting.push_front(:begin(Setting {
     ..setting_of(shown.design, canvas),
     syrup,
-    etching: shown.etching,
+    pattern: shown.pattern,
     force: shown.force,
     is_own: true,
   }))
@@ -203,7 +208,7 @@ fn setting_of(design: Design, canvas: HTMLCanvasElement) -> Setting {
     layout: scene.layout_for(vec2(F32(canvas.client_width), F32(canvas.client_height))),
     syrup: design.syrup,
     seed: u32(Random.below(1_000_000)),
-    etching: design.etching,
+    pattern: design.pattern,
     design,
     is_own: false,
   }

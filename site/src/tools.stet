@@ -1,4 +1,5 @@
-// What a hand can do to the plate.
+// What a hand can do to the plate. Each tool has its button's name, and what it leaves has another:
+// a drop, a dent, a scratch or wax.
 import shading { Vec2 }
 import ./inks { Ink }
 

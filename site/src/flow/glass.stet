@@ -2,7 +2,7 @@
 // through a cell, and not how many units the cell holds.
 import shading { Vec2, noise, random, saturate, smoothstep, vec2 }
 import ../layout { Layout }
-import ./etchings { Etching }
+import ./patterns { Pattern }
 
 const thumb_radius: F32 = 34
 
@@ -61,10 +61,10 @@ pub fn Glass.new(layout: Layout, seed: u32) -> Glass {
 }
 
 // Replaces the pattern. Its grooves are half as deep as those that are scratched by hand.
-pub fn Glass.etch(edit self, etching: Etching) {
+pub fn Glass.set_pattern(edit self, pattern: Pattern) {
   layout = @layout
   for cell in 0..@pattern.size {
-    distance = etching.distance_from(layout.center_of(cell) - layout.size() / 2) else groove_radius
+    distance = pattern.distance_from(layout.center_of(cell) - layout.size() / 2) else groove_radius
     @pattern[cell] = groove_depth(distance) / 2
     @grooves[cell] = max(@pattern[cell], @scratches[cell])
   }

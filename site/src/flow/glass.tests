@@ -7,7 +7,7 @@ const small = Layout { width: 30, height: 24 }
 
 type Column = Int where 0 <= it <= 30
 type Row = Int where 0 <= it <= 24
-type Move = scratch(Column, Row) | dab(Tool, Column, Row) | etch(Etching) | polish | pump
+type Move = scratch(Column, Row) | dab(Tool, Column, Row) | pattern(Pattern) | polish | pump
 type Moves = List<Move> where it.size <= 16
 
 fn grooves_of(sheet: Print) -> List<u8> {
@@ -15,9 +15,9 @@ fn grooves_of(sheet: Print) -> List<u8> {
 }
 
 // Each is cut by itself in a plate of its own, and the deepest counts.
-fn model_grooves(etching: Etching, scratches: [Dab]) -> List<u8> {
+fn model_grooves(pattern: Pattern, scratches: [Dab]) -> List<u8> {
   var patterned = Print(small, :honey, 1)
-  patterned.etch(etching)
+  patterned.set_pattern(pattern)
   var deepest = grooves_of(patterned)
   for scratch in scratches {
     var scratched = Print(small, :honey, 1)
@@ -30,7 +30,7 @@ fn model_grooves(etching: Etching, scratches: [Dab]) -> List<u8> {
 
 test "the grooves are the last pattern, and the scratches since the last polish" (moves: Moves) {
   set_time_limit(2m)
-  var sheet = Print(small, :honey, 1), pattern = Etching.smooth, dabs = List<Dab>()
+  var sheet = Print(small, :honey, 1), pattern = Pattern.smooth, dabs = List<Dab>()
   for move in moves {
     match move {
       :scratch(x, y) => {
@@ -42,9 +42,9 @@ test "the grooves are the last pattern, and the scratches since the last polish"
         dab = Dab { tool, at: vec2(F32(x), F32(y)) }
         if sheet.apply(dab).is_accepted() { dabs.push(dab) }
       }
-      :etch(etching) => {
-        sheet.etch(etching)
-        pattern = etching
+      :pattern(choice) => {
+        sheet.set_pattern(choice)
+        pattern = choice
       }
       :polish => {
         sheet.polish()

@@ -2,7 +2,7 @@
 import math { tau }
 import shading { Vec2, abs, direction, ln, round, sin }
 
-pub table Etching | label: Str {
+pub table Pattern | label: Str {
   smooth          | "Smooth"
   frost           | "Frost"
   weave           | "Weave"
@@ -12,7 +12,7 @@ pub table Etching | label: Str {
 }
 
 // How far a place is from the nearest groove. It's measured from the middle of the plate, in cells.
-pub fn Etching.distance_from(self, at: Vec2) -> F32? {
+pub fn Pattern.distance_from(self, at: Vec2) -> F32? {
   match self {
     :smooth => none
     :frost => to_triangles(at.rotate(direction(tau / 24)), 13)
