@@ -18,6 +18,8 @@ pub data Limits {
 
 const bytes_per_deed = 16
 const bytes_per_mark = 400
+
+// This is a still's own 25 bytes and the 4 that it shares, since it may be the last to hold them.
 const bytes_per_cell = 29
 
 pub type MarkId = Int

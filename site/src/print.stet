@@ -1,5 +1,6 @@
 // One print in the making: the plate, and everything that moves the water across it.
 import shading { Vec2, saturate }
+import ./arrivals { Arrivals }
 import ./beads
 import ./flow/patterns { Pattern }
 import ./flow/forces { Force }
@@ -7,7 +8,6 @@ import ./flow/glass { Glass }
 import ./flow/outline { Outline }
 import ./flow/pump { PackedPump, Pump }
 import ./flow/syrups { Syrup }
-import ./history { History }
 import ./inks { Ink }
 import ./islands { Islands, top_level }
 import ./layout { Layout }
@@ -28,13 +28,13 @@ pub type Print {
   glass: Glass,
   outline: Outline,
   pump: Pump,
-  history: History,
+  arrivals: Arrivals,
   islands: Islands,
   pub readonly force: Force = :steady,
   pub readonly strokes: Int = 0,
 }
   claim @plate.width == @layout.width and @plate.height == @layout.height
-  claim @history.inks.size == @plate.water.size and @history.reached.size == @plate.water.size
+  claim @arrivals.inks.size == @plate.water.size and @arrivals.reached.size == @plate.water.size
 
 pub fn Print.new(layout: Layout, syrup: Syrup, seed: u32) -> Print {
   claim result.layout == layout and result.plate.injected == 0 and result.force == :steady
@@ -47,12 +47,13 @@ pub fn Print.new(layout: Layout, syrup: Syrup, seed: u32) -> Print {
     glass: Glass(layout, seed),
     outline: Outline(layout),
     pump: Pump(layout),
-    history: History(layout),
+    arrivals: Arrivals(layout),
     islands: Islands(layout),
   }
 }
 
-// A print that's been put aside. It takes 25 bytes for each cell, where a Print takes over 70.
+// A print that's been put aside. It takes 25 bytes of its own for each cell, where a Print takes
+// over 70. The glass's resting gaps take 4 more, and those are shared with the print.
 pub type Still {
   layout: Layout,
   syrup: Syrup,
@@ -60,13 +61,13 @@ pub type Still {
   glass: Glass,
   outline: Outline,
   pump: PackedPump,
-  history: History,
+  arrivals: Arrivals,
   islands: Islands,
   force: Force,
   strokes: Int,
 }
   claim @plate.width == @layout.width and @plate.height == @layout.height
-  claim @history.inks.size == @plate.water.size and @history.reached.size == @plate.water.size
+  claim @arrivals.inks.size == @plate.water.size and @arrivals.reached.size == @plate.water.size
 
 pub fn Print.pack(self) -> Still {
   Still {
@@ -76,7 +77,7 @@ pub fn Print.pack(self) -> Still {
     glass: @glass,
     outline: @outline,
     pump: @pump.pack(),
-    history: @history,
+    arrivals: @arrivals,
     islands: @islands,
     force: @force,
     strokes: @strokes,
@@ -91,7 +92,7 @@ pub fn Still.unpack(self) -> Print {
     glass: @glass,
     outline: @outline,
     pump: @pump.unpack(@layout),
-    history: @history,
+    arrivals: @arrivals,
     islands: @islands,
     force: @force,
     strokes: @strokes,
@@ -106,7 +107,7 @@ pub proof fn unpacks_as_it_was(print: Print) {
 }
 
 pub fn Print.set_pattern(edit self, pattern: Pattern) {
-  claim identical(@plate, old @plate) and identical(@history, old @history)
+  claim identical(@plate, old @plate) and identical(@arrivals, old @arrivals)
   claim @strokes == old @strokes and @force == old @force
   claim @glass.scratches == old @glass.scratches and identical(@glass.dents, old @glass.dents)
 
@@ -152,12 +153,12 @@ pub fn Print.apply(edit self, dab: Dab) -> Outcome {
   claim result == :changed or identical(self, old self)
 
   // A drop colors the cells that it's the first to reach, and nothing else changes the shading.
-  claim @history.keeps(old @history, old @plate)
-  claim every cell, ink in @history.inks {
+  claim @arrivals.keeps(old @arrivals, old @plate)
+  claim every cell, ink in @arrivals.inks {
     if is_newly_wet(cell, old @plate, @plate) { ink == dab.ink }
   }
 
-  claim dab.tool == :inject or identical(@history, old @history)
+  claim dab.tool == :inject or identical(@arrivals, old @arrivals)
   claim @strokes == old @strokes and @force == old @force
 
   // No tool removes a scratch, or changes the pattern.
@@ -209,17 +210,17 @@ fn Print.set_edge(edit self, at: Vec2, is_open: Bool) -> Bool {
 
 pub fn Print.step(edit self, is_pumping: Bool = true) {
   claim is_lawful_flow(old @plate, @plate) and only_advances_front(old @plate, @plate)
-  claim @history.keeps(old @history, old @plate)
+  claim @arrivals.keeps(old @arrivals, old @plate)
 
   // A finger carries the ink of the water that pushed it.
-  claim every cell, ink in @history.inks {
-    if is_newly_wet(cell, old @plate, @plate) { (old @history).can_feed(old @plate, cell, ink) }
+  claim every cell, ink in @arrivals.inks {
+    if is_newly_wet(cell, old @plate, @plate) { (old @arrivals).can_feed(old @plate, cell, ink) }
   }
 
   // The clock ticks just when water moves, and none does in a print that's paused or finished.
   claim @strokes == old @strokes + Int(@plate.injected > old @plate.injected)
   claim if not is_pumping or (old @plate).is_stuck() {
-    identical(@plate, old @plate) and identical(@history, old @history)
+    identical(@plate, old @plate) and identical(@arrivals, old @arrivals)
   }
 
   // What's been set up on the glass stays for as long as the print is paused, or has no water.
@@ -242,14 +243,14 @@ fn Print.is_finished(self) -> Bool { not @is_dry() and @tally().is_finished() }
 // The print's clock stands still unless water moves, so dents can be made ahead of time.
 fn Print.pump_once(edit self) {
   claim is_lawful_flow(old @plate, @plate) and only_advances_front(old @plate, @plate)
-  claim @history.keeps(old @history, old @plate)
-  claim every cell, ink in @history.inks {
-    if is_newly_wet(cell, old @plate, @plate) { (old @history).can_feed(old @plate, cell, ink) }
+  claim @arrivals.keeps(old @arrivals, old @plate)
+  claim every cell, ink in @arrivals.inks {
+    if is_newly_wet(cell, old @plate, @plate) { (old @arrivals).can_feed(old @plate, cell, ink) }
   }
 
   claim @strokes == old @strokes + Int(@plate.injected > old @plate.injected)
   claim if (old @plate).is_stuck() {
-    identical(@plate, old @plate) and identical(@history, old @history)
+    identical(@plate, old @plate) and identical(@arrivals, old @arrivals)
   }
 
   pushes = @pump.plan_stroke(@plate, @glass, @outline, @syrup, @force)
@@ -269,30 +270,34 @@ fn Print.push_water(edit self, pushes: [Push], drop: Ink?) {
 
   claim (@plate.injected > old @plate.injected) == (old @plate).has_room_for(pushes)
   claim if @plate.injected == old @plate.injected { identical(self, old self) }
-  claim @history.keeps(old @history, old @plate)
-  claim every cell, ink in @history.inks {
+  claim @arrivals.keeps(old @arrivals, old @plate)
+  claim every cell, ink in @arrivals.inks {
     if is_newly_wet(cell, old @plate, @plate) {
-      if drop is none { (old @history).can_feed(old @plate, cell, ink) } else { drop == ink }
+      if drop is none { (old @arrivals).can_feed(old @plate, cell, ink) } else { drop == ink }
     }
   }
 
   before = pushes.map(push => @plate.water[push.cell])
-  carried = pushes.map(push => drop else @history.ink_beside(@plate, push.cell))
+  carried = pushes.map(push => drop else @arrivals.ink_beside(@plate, push.cell))
   @plate.inject(pushes)
   for k, push in pushes {
     // Only a cell that was dry gets an ink, and only one that had room gets a new time.
-    invariant @history.keeps(old @history, old @plate)
+    invariant @arrivals.keeps(old @arrivals, old @plate)
     invariant every done in pushes[..k] {
-      ink = @history.inks[done.cell]
+      ink = @arrivals.inks[done.cell]
       if is_newly_wet(done.cell, old @plate, @plate) {
-        if drop is none { (old @history).can_feed(old @plate, done.cell, ink) } else { drop == ink }
+        if drop is none {
+          (old @arrivals).can_feed(old @plate, done.cell, ink)
+        } else {
+          drop == ink
+        }
       }
     }
 
     units = @plate.water[push.cell] - before[k]
     if units == 0 { continue }
     @outline.add(push.cell, F32(units) / full)
-    @history.note_arrival(@plate, push.cell, units, carried[k], @seconds())
+    @arrivals.note(@plate, push.cell, units, carried[k], @seconds())
   }
 }
 
@@ -311,7 +316,7 @@ pub fn Print.tally(self) -> Tally {
 pub fn Print.fingerprint(self) -> u64 {
   var hash: u64 = 0
   for cell, water in @plate.water {
-    shading = (u64(@history.reached[cell].bits()) << 2) | u64.wrap(Int(@history.inks[cell]))
+    shading = (u64(@arrivals.reached[cell].bits()) << 2) | u64.wrap(Int(@arrivals.inks[cell]))
     word = (shading << 24) | (u64(@glass.grooves[cell]) << 16) | u64(water)
     hash = (hash ^ (hash >> 29) ^ word) *% 0x9e3779b97f4a7c15
   }
@@ -322,11 +327,11 @@ pub fn Print.fingerprint(self) -> u64 {
 pub fn Print.snapshot(self) -> Snapshot {
   // The shaders are given each cell's real water, ink and time, and the real outlets.
   claim result.layout == @layout and result.cells.size == @plate.water.size
-  claim identical(result.reached, @history.reached)
+  claim identical(result.reached, @arrivals.reached)
   claim every cell, bits in result.cells {
     shown = Contents.unpack(bits)
     shown.water == @plate.water[cell]
-      and shown.ink == @history.inks[cell]
+      and shown.ink == @arrivals.inks[cell]
       and shown.is_outlet == @plate.is_outlet[cell]
   }
 
@@ -336,12 +341,12 @@ pub fn Print.snapshot(self) -> Snapshot {
 // The print as it will look once its islands have had time to set.
 pub fn Print.snapshot_when_set(self) -> Snapshot {
   // Every island is fully set, nothing else is set at all, and the water is as it is now.
-  claim result.cells.size == @plate.water.size and identical(result.reached, @history.reached)
+  claim result.cells.size == @plate.water.size and identical(result.reached, @arrivals.reached)
   claim every cell, bits in result.cells {
     shown = Contents.unpack(bits)
     shown.firmness == (if @plate.is_island(cell) { top_level } else { 0 })
       and shown.water == @plate.water[cell]
-      and shown.ink == @history.inks[cell]
+      and shown.ink == @arrivals.inks[cell]
   }
 
   @snapshot_with(@islands.when_set(@plate))
@@ -353,7 +358,7 @@ fn Print.snapshot_with(self, islands: Islands) -> Snapshot {
     syrup: @syrup,
     seconds: @seconds(),
     cells: List.filled_by(@layout.cell_count(), cell => @contents_of(cell, islands).pack()),
-    reached: @history.reached,
+    reached: @arrivals.reached,
     pressures: @pump.pressures(@plate),
     dents: @glass.dents,
     beads: beads.gather(@plate),
@@ -363,7 +368,7 @@ fn Print.snapshot_with(self, islands: Islands) -> Snapshot {
 inline fn Print.contents_of(self, cell: Size, islands: Islands) -> Contents {
   Contents {
     water: @plate.water[cell],
-    ink: @history.inks[cell],
+    ink: @arrivals.inks[cell],
     firmness: islands.firmness[cell],
     shade: islands.shades[cell],
     groove: @glass.grooves[cell],

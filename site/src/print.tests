@@ -53,7 +53,7 @@ test "a drop lands where it's put, or at the nearest syrup if that's off the pla
   var print = Print(small, :honey, 1)
   expect print.apply(Dab { tool: :inject, at, ink: :violet }).is_accepted()
   cell = row * small.width + column
-  expect print.plate.water[cell] == full and print.history.inks[cell] == :violet
+  expect print.plate.water[cell] == full and print.arrivals.inks[cell] == :violet
   expect water_within(print, 5, small.center_of(cell)) == print.plate.injected
 }
 

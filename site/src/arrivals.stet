@@ -5,16 +5,16 @@ import ./rules/plate { Plate, full }
 import ./rules/ways_out { are_beside }
 
 // A cell fills over several strokes, so its time in `reached` is the average over its water.
-pub type History { pub readonly inks: List<Ink>, pub readonly reached: List<F32> }
+pub type Arrivals { pub readonly inks: List<Ink>, pub readonly reached: List<F32> }
 
-pub fn History.new(layout: Layout) -> History {
+pub fn Arrivals.new(layout: Layout) -> Arrivals {
   count = layout.cell_count()
-  History { inks: List.filled(count, :indigo), reached: List.filled(count, 0) }
+  Arrivals { inks: List.filled(count, :indigo), reached: List.filled(count, 0) }
 }
 
 // Whether each cell that was wet on `plate` has the ink that it had `earlier`, and each that was
 // full has its time.
-pub spec fn History.keeps(self, earlier: History, plate: Plate) -> Bool {
+pub spec fn Arrivals.keeps(self, earlier: Arrivals, plate: Plate) -> Bool {
   every cell, units in plate.water {
     (units == 0 or @inks.get(cell) == earlier.inks.get(cell))
       and (units < full or identical(@reached.get(cell), earlier.reached.get(cell)))
@@ -22,19 +22,19 @@ pub spec fn History.keeps(self, earlier: History, plate: Plate) -> Bool {
 }
 
 // Whether a full cell beside this one has this ink.
-pub spec fn History.can_feed(self, plate: Plate, cell: Int, ink: Ink) -> Bool {
+pub spec fn Arrivals.can_feed(self, plate: Plate, cell: Int, ink: Ink) -> Bool {
   any side in 0..@inks.size {
     are_beside(cell, side, plate.width) and plate.is_full(side) and @inks[side] == ink
   }
 }
 
 // Notes that these `units` of an ink have just entered a cell.
-pub fn History.note_arrival(edit self, plate: Plate, cell: Size, units: u16, ink: Ink, now: F32) {
+pub fn Arrivals.note(edit self, plate: Plate, cell: Size, units: u16, ink: Ink, now: F32) {
   if units == plate.water[cell] { @inks[cell] = ink }
   @reached[cell] += (now - @reached[cell]) * F32(units) / F32(plate.water[cell])
 }
 
-pub fn History.ink_beside(self, plate: Plate, cell: Size) -> Ink {
+pub fn Arrivals.ink_beside(self, plate: Plate, cell: Size) -> Ink {
   claim @can_feed(plate, cell, result)
 
   sides = [cell - 1, cell + 1, cell - plate.width, cell + plate.width]

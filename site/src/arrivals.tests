@@ -3,18 +3,19 @@ import ./flow/patterns { Pattern }
 import ./flow/forces { Force }
 import ./flow/syrups { Syrup }
 import ./print { Print }
+import ./rules/plate { Push }
 import ./snapshot { Contents }
 import ./tools { Dab, Tool }
 
 test "a cell keeps the first ink to reach it, and the average time of its water" {
-  var glass = Plate(3, 3), past = History(Layout { width: 3, height: 3 })
-  glass.inject([plate.Push { cell: 4, units: 250 }])
-  past.note_arrival(glass, 4, 250, :jade, 2)
-  expect past.inks[4] == :jade and past.reached[4] == 2
+  var plate = Plate(3, 3), arrivals = Arrivals(Layout { width: 3, height: 3 })
+  plate.inject([Push { cell: 4, units: 250 }])
+  arrivals.note(plate, 4, 250, :jade, 2)
+  expect arrivals.inks[4] == :jade and arrivals.reached[4] == 2
 
-  glass.inject([plate.Push { cell: 4, units: 750 }])
-  past.note_arrival(glass, 4, 750, :madder, 10)
-  expect past.inks[4] == :jade and past.reached[4] == 8
+  plate.inject([Push { cell: 4, units: 750 }])
+  arrivals.note(plate, 4, 750, :madder, 10)
+  expect arrivals.inks[4] == :jade and arrivals.reached[4] == 8
 }
 
 // ## A plain model
