@@ -41,16 +41,16 @@ type Moves = List<Move> where it.size <= 12
 // to enter it, and how much.
 type Onlooker { cells: List<Contents>, arrivals: List<List<(Int, Int)>>, steps: Int = 0 }
 
-fn Onlooker.new(sheet: Print) -> Onlooker {
+fn Onlooker.new(print: Print) -> Onlooker {
   Onlooker {
-    cells: sheet.snapshot().cells.map(Contents.unpack),
+    cells: print.snapshot().cells.map(Contents.unpack),
     arrivals: List.filled(columns * rows, []),
   }
 }
 
 // Any new water came from this `drop`, or else from a step of the pump.
-fn Onlooker.check(edit self, sheet: Print, drop: Ink?) {
-  shown = sheet.snapshot()
+fn Onlooker.check(edit self, print: Print, drop: Ink?) {
+  shown = print.snapshot()
   before = replace(edit @cells, shown.cells.map(Contents.unpack))
   has_grown = @cells.sum(now => Int(now.water)) > before.sum(then => Int(then.water))
   if has_grown and drop is none { @steps += 1 }
@@ -75,23 +75,23 @@ fn Onlooker.check(edit self, sheet: Print, drop: Ink?) {
 }
 
 fn watch_session(syrup: Syrup, seed: u32, moves: [Move]) {
-  var sheet = Print(Layout { width: columns, height: rows }, syrup, seed)
-  var onlooker = Onlooker(sheet)
+  var print = Print(Layout { width: columns, height: rows }, syrup, seed)
+  var onlooker = Onlooker(print)
   for move in moves {
     match move {
       :drop(ink, x, y) => {
-        _ = sheet.apply(Dab { tool: :inject, at: vec2(F32(x), F32(y)), ink })
-        onlooker.check(sheet, ink)
+        _ = print.apply(Dab { tool: :inject, at: vec2(F32(x), F32(y)), ink })
+        onlooker.check(print, ink)
       }
       :dab(tool, x, y) => {
-        _ = sheet.apply(Dab { tool, at: vec2(F32(x), F32(y)), ink: :violet })
-        onlooker.check(sheet, :violet)
+        _ = print.apply(Dab { tool, at: vec2(F32(x), F32(y)), ink: :violet })
+        onlooker.check(print, :violet)
       }
-      :pattern(pattern) => sheet.set_pattern(pattern)
-      :force(force) => sheet.set_force(force)
+      :pattern(pattern) => print.set_pattern(pattern)
+      :force(force) => print.set_force(force)
       :pump | :pause => for _ in 0..15 {
-        sheet.step(is_pumping: move is :pump)
-        onlooker.check(sheet, none)
+        print.step(is_pumping: move is :pump)
+        onlooker.check(print, none)
       }
     }
   }

@@ -6,16 +6,16 @@ test "every design gets water flowing, on a plate of any shape" {
   (width, height) = each((40, 40), (40, 200), (200, 40))
   layout = Layout { width, height }
   for design in Design.all {
-    var sheet = Print(layout, design.syrup, 1)
-    sheet.set_pattern(design.pattern)
-    for dab in design.dabs(layout.size()) { _ = sheet.apply(dab) }
-    dropped = sheet.tally().injected
-    for _ in 0..60 { sheet.step() }
-    expect sheet.tally().injected > dropped > 0
+    var print = Print(layout, design.syrup, 1)
+    print.set_pattern(design.pattern)
+    for dab in design.dabs(layout.size()) { _ = print.apply(dab) }
+    dropped = print.tally().injected
+    for _ in 0..60 { print.step() }
+    expect print.tally().injected > dropped > 0
   }
 }
 
-// These were recorded before the pump had a choice of force.
+// How each design ends on a small plate, so that any change to how Steady grows is noticed.
 table strokes_and_fingerprint(design: Design) -> (Int, u64) {
   :corals      => (276, 15971143635930907402)
   :hoarfrost   => (380, 8086069432534196683)
@@ -30,11 +30,11 @@ table strokes_and_fingerprint(design: Design) -> (Int, u64) {
 test "left alone, each design ends with the same water, ink and time in every cell as it always has" {
   set_time_limit(2m)
   (design, layout) = (Design.all[each(0..Design.all.size)], Layout { width: 100, height: 60 })
-  var sheet = Print(layout, design.syrup, 1)
-  sheet.set_pattern(design.pattern)
-  for dab in design.dabs(layout.size()) { _ = sheet.apply(dab) }
-  for _ in 0..600 { sheet.step() }
-  expect (sheet.strokes, sheet.fingerprint()) == strokes_and_fingerprint(design)
+  var print = Print(layout, design.syrup, 1)
+  print.set_pattern(design.pattern)
+  for dab in design.dabs(layout.size()) { _ = print.apply(dab) }
+  for _ in 0..600 { print.step() }
+  expect (print.strokes, print.fingerprint()) == strokes_and_fingerprint(design)
 }
 
 expect Design.corals.next() == :hoarfrost and Design.tapestry.next() == :corals

@@ -9,25 +9,25 @@ import ./syrups { Syrup }
 const full_size = Layout { width: 417, height: 329 }
 
 fn with_drop(syrup: Syrup, force: Force) -> Print {
-  var sheet = Print(full_size, syrup, 1)
-  sheet.set_force(force)
-  expect sheet.apply(Dab { tool: :inject, at: full_size.size() / 2 }) == :changed
-  sheet
+  var print = Print(full_size, syrup, 1)
+  print.set_force(force)
+  expect print.apply(Dab { tool: :inject, at: full_size.size() / 2 }) == :changed
+  print
 }
 
-fn finish(edit sheet: Print) {
+fn finish(edit print: Print) {
   for _ in 0..120 * 30 {
-    if sheet.tally().is_stopped() { break }
-    sheet.step()
+    if print.tally().is_stopped() { break }
+    print.step()
   }
 
-  expect sheet.tally().is_stopped() and sheet.tally().injected == sheet.tally().drained
+  expect print.tally().is_stopped() and print.tally().injected == print.tally().drained
 }
 
 // How many cells the leading finger moved in a second, between these times. The growth rings show
 // the same times, so this is also how far apart they lie.
-fn pace(sheet: Print, from: F32, to: F32) -> F32 {
-  shown = sheet.snapshot()
+fn pace(print: Print, from: F32, to: F32) -> F32 {
+  shown = print.snapshot()
   var near: F32 = 0, far: F32 = 0
   for cell, bits in shown.cells {
     if Contents.unpack(bits).wetness() < 1 { continue }
@@ -43,9 +43,9 @@ test "Gentle is slower and leaves more syrup, and Hard is faster and leaves less
   set_time_limit(20m)
   syrup = each(Syrup.nectar, :honey, :treacle)
   [gentle, steady, hard] = [Force.gentle, :steady, :hard].map(force => {
-    var sheet = with_drop(syrup, force)
-    finish(edit sheet)
-    sheet
+    var print = with_drop(syrup, force)
+    finish(edit print)
+    print
   }) else panic("there are three")
 
   expect gentle.strokes * 3 >= steady.strokes * 4 and hard.strokes * 4 <= steady.strokes * 3

@@ -10,8 +10,8 @@ type Row = Int where 0 <= it <= 24
 type Move = scratch(Column, Row) | dab(Tool, Column, Row) | pattern(Pattern) | polish | pump
 type Moves = List<Move> where it.size <= 16
 
-fn grooves_of(sheet: Print) -> List<u8> {
-  sheet.snapshot().cells.map(bits => Contents.unpack(bits).groove)
+fn grooves_of(print: Print) -> List<u8> {
+  print.snapshot().cells.map(bits => Contents.unpack(bits).groove)
 }
 
 // Each is cut by itself in a plate of its own, and the deepest counts.
@@ -30,29 +30,29 @@ fn model_grooves(pattern: Pattern, scratches: [Dab]) -> List<u8> {
 
 test "the grooves are the last pattern, and the scratches since the last polish" (moves: Moves) {
   set_time_limit(2m)
-  var sheet = Print(small, :honey, 1), pattern = Pattern.smooth, dabs = List<Dab>()
+  var print = Print(small, :honey, 1), pattern = Pattern.smooth, dabs = List<Dab>()
   for move in moves {
     match move {
       :scratch(x, y) => {
         dab = Dab { tool: :etch, at: vec2(F32(x), F32(y)) }
-        expect sheet.apply(dab).is_accepted()
+        expect print.apply(dab).is_accepted()
         dabs.push(dab)
       }
       :dab(tool, x, y) => {
         dab = Dab { tool, at: vec2(F32(x), F32(y)) }
-        if sheet.apply(dab).is_accepted() { dabs.push(dab) }
+        if print.apply(dab).is_accepted() { dabs.push(dab) }
       }
       :pattern(choice) => {
-        sheet.set_pattern(choice)
+        print.set_pattern(choice)
         pattern = choice
       }
       :polish => {
-        sheet.polish()
+        print.polish()
         dabs.clear()
       }
-      :pump => for _ in 0..15 { sheet.step() }
+      :pump => for _ in 0..15 { print.step() }
     }
 
-    expect grooves_of(sheet) == model_grooves(pattern, dabs.filter(dab => dab.tool == :etch))
+    expect grooves_of(print) == model_grooves(pattern, dabs.filter(dab => dab.tool == :etch))
   }
 }

@@ -12,17 +12,17 @@ data Stroke { pushes: List<Push>, pressures: List<F32> }
 // The stroke that the pump settles on, while the water is held in this shape.
 fn settled_stroke(syrup: Syrup, is_water: fn(Vec2) -> Bool, is_waxed: fn(Vec2) -> Bool) -> Stroke {
   cells = List.filled_by(strip.cell_count(), cell => Size(cell))
-  var sheet = Plate(strip.width, strip.height), edge = Outline(strip), pump = Pump(strip)
+  var plate = Plate(strip.width, strip.height), edge = Outline(strip), pump = Pump(strip)
   wet = cells.filter(cell => is_water(strip.center_of(cell)))
-  sheet.inject(wet.map(cell => Push { cell, units: full }))
-  sheet.set_outlets(cells.filter(cell => is_waxed(strip.center_of(cell))), false)
+  plate.inject(wet.map(cell => Push { cell, units: full }))
+  plate.set_outlets(cells.filter(cell => is_waxed(strip.center_of(cell))), false)
   for cell in wet { edge.add(cell, 1) }
 
   gaps = Glass(strip, 1)
-  for _ in 0..120 { _ = pump.plan_stroke(sheet, gaps, edge, syrup, :steady) }
+  for _ in 0..120 { _ = pump.plan_stroke(plate, gaps, edge, syrup, :steady) }
   Stroke {
-    pushes: pump.plan_stroke(sheet, gaps, edge, syrup, :steady),
-    pressures: pump.pressures(sheet),
+    pushes: pump.plan_stroke(plate, gaps, edge, syrup, :steady),
+    pressures: pump.pressures(plate),
   }
 }
 
@@ -105,14 +105,14 @@ data Spot { drop: F32, advance: Int }
 test "a bloom advances most where the pressure drops fastest" {
   set_time_limit(2m)
   syrup = each(Syrup.nectar, :honey, :treacle)
-  var sheet = Print(square, syrup, 1)
-  expect sheet.apply(Dab { tool: :seal, at: vec2(0, 40) }).is_accepted()
-  expect sheet.apply(Dab { tool: :inject, at: vec2(36, 40) }).is_accepted()
-  for _ in 0..160 { sheet.step() }
+  var print = Print(square, syrup, 1)
+  expect print.apply(Dab { tool: :seal, at: vec2(0, 40) }).is_accepted()
+  expect print.apply(Dab { tool: :inject, at: vec2(36, 40) }).is_accepted()
+  for _ in 0..160 { print.step() }
 
-  before = sheet.snapshot().cells.map(Contents.unpack)
-  sheet.step()
-  (shown, pressures) = (sheet.snapshot(), model_pressures(before, syrup))
+  before = print.snapshot().cells.map(Contents.unpack)
+  print.step()
+  (shown, pressures) = (print.snapshot(), model_pressures(before, syrup))
 
   var front = List<Spot>(), worst_error: F32 = 0
   for cell, contents in before {
