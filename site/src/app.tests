@@ -3,9 +3,21 @@ import ./bench {
   color, drag, draw_for, figures, is_blue, is_chosen, is_dark, is_green, is_honey, is_red,
   open_fresh_plate, open_studio, run_for, status, title, touch, wait_for_end,
 }
-import ./pictures { shelf_size }
+import ./pictures { has_drop, save_by, shelf_size }
 
 with test_tabs
+
+test "README.md's first print can be made and saved as it says" {
+  set_time_limit(6m)
+  tab = open_studio()
+  tab.click("Honey")
+  expect status(tab) == "Waiting for a drop."
+  tab.click("Frost")
+  touch(tab, 140, 120)
+  wait_for_end(tab)
+  expect has_drop(save_by(tab, "Save"), 140)
+  expect tab.downloads().map(file => file.name) == ["Your own print.png"]
+}
 
 test "left alone, the studio finishes a design, shelves it and goes on to the next" {
   set_time_limit(12m)
