@@ -13,7 +13,7 @@ The page opens on "Three Corals", the first of eight designs that the studio mak
 1. Under "Fresh plate of", choose **Honey**. The status says "Waiting for a drop."
 2. Under "Grooves in the glass", choose **Frost**.
 3. Click the middle of the plate. A red drop lands there, and its fingers begin to follow the grooves.
-4. Wait until the status says "Nothing has a way out." That takes about a minute, and the print is then finished.
+4. Wait until the status says "Nothing has a way out." That takes up to about a minute, and the print is then finished.
 5. Press **Save**. The browser downloads "Your own print.png".
 
 Nothing outlasts the page, so save each print that you want to keep.
@@ -81,6 +81,7 @@ The proofs are about calls that return. Indexes and sums are checked at run time
 - **That the tools and the pump do anything** is only tested, since the proofs would allow ones that did nothing. Tests check which cells a tool touches, and that a drop on loose syrup is accepted.
 - **Where the liquids go** is only tested. Syrup leaves by the nearest outlet that it's joined to. Two straight fronts advance in proportion to their drops in pressure, to within a tenth once the syrup's grip is allowed for. A bump races ahead, and a drop splits into fingers, avoids a dent and follows a groove. The plate, a bloom's pressure, each cell's time and the grooves are compared with plain models.
 - **That a print comes to an end** is tested on small plates: open all round, with one outlet, under thumbs that never lift, unsealed after finishing, for every design, with the force changed at every stroke, and after generated sessions.
+- **That each design grows the same from the same seed** is tested on a small plate. Its time, and a hash of every cell as it ends, have to match recorded ones, so any change to how Steady grows is noticed.
 - **What the force does** to pace, time, islands and rings is measured on full-size plates. Tests also check a drop's size at each force, and which force a plate begins with.
 - **The inks' shades** are checked at every stroke of the first ten minutes, and at generated times up to four years. A full-size print is checked on the screen and in its saved picture.
 - **That going back gives exactly the plate that was there, and that it grows on as it did,** is only tested. Undo, Redo, the slider and what counts as an act are compared with a plain model that copies every moment, over generated sessions. The limits on memory are tested at small sizes, and measured at full size.
@@ -94,7 +95,7 @@ The proofs are about calls that return. Indexes and sums are checked at run time
 ### The plate
 
 - A plate counts as a *print* once it has water in it, and is *finished* when nothing has a way out.
-- A finished design stays until the pump has been on for eight seconds together, and then the next one begins. A touch, a pattern or another force makes a design yours, and then it stays. Polish doesn't make it yours.
+- A finished design stays until the pump has been on for eight seconds without a pause, and then the next one begins. A touch, a pattern or another force makes a design yours, and then it stays. Polish doesn't make it yours.
 - Dents fade as the pump runs, by half in about 40 seconds, and go within seconds once nothing has a way out. They stay while the pump is paused, or the plate is dry.
 - Choosing a pattern, even Smooth, replaces only the pattern. A fresh plate keeps the pattern and the force in use, and the studio's designs begin at Steady.
 - A drop that finds no room is refused with a notice, which a drag shows just once. Where all that shows is water, it says "There's only water there."
